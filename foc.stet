@@ -1,0 +1,11 @@
+// The current loop of a field-oriented motor drive, in fixed point, for C to call from an
+// interrupt.
+
+must not panic
+
+import ./src/rotation
+
+// One turn of a sine wave. Entry i is 32767 * sin(2 * pi * i / 256), rounded.
+pub type SineTable = rotation.SineTable
+
+export const sine_table_size = rotation.table_size

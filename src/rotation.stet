@@ -1,0 +1,39 @@
+// Finds the sine and cosine of the rotor's angle, in a table that the caller owns.
+
+pub const table_size = 256
+
+pub type SineTable = [i16; table_size]
+
+// An angle has 65,536 steps in a turn.
+const quarter_turn: u16 = 16_384
+
+// Sines and cosines have 15 fraction bits, so this is 1.0.
+pub const one = 32_768
+
+// Limits on the length of (cosine, sine), which would be `one` if nothing were rounded. The upper
+// one is tight, since a longer pair would stretch the output voltage. The lower one is 1% short.
+pub const longest = one + 4
+const shortest = 32_440
+
+pub type Sine = Int where -one <= it < one
+
+pub type Rotation { pub readonly sine: Sine, pub readonly cosine: Sine }
+  claim @sine * @sine + @cosine * @cosine <= longest * longest
+
+// Returns none if the table doesn't hold a sine wave at this angle, as when it was never filled.
+pub fn Rotation.at(angle: u16, sines: SineTable) -> Rotation? {
+  sine = interpolate(sines, angle)
+  cosine = interpolate(sines, angle +% quarter_turn)
+  length_squared = sine * sine + cosine * cosine
+  if not (shortest * shortest <= length_squared <= longest * longest) { return none }
+  Rotation { sine, cosine }
+}
+
+// The angle's high byte picks an entry, and its low byte says how far to go toward the next one.
+fn interpolate(sines: SineTable, angle: u16) -> Sine {
+  index = Int(angle >> 8)
+  fraction = Int(angle & 255)
+  before = Int(sines[index])
+  after = Int(sines[(index + 1) % table_size])
+  before + (((after - before) * fraction + 128) >> 8)
+}
