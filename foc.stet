@@ -3,9 +3,13 @@
 
 must not panic
 
+import ./src/currents
 import ./src/rotation
 
 // One turn of a sine wave. Entry i is 32767 * sin(2 * pi * i / 256), rounded.
 pub type SineTable = rotation.SineTable
 
 export const sine_table_size = rotation.table_size
+
+// The largest current that the sensor can report, in either direction.
+export const full_scale = currents.full_scale
