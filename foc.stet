@@ -3,6 +3,7 @@
 
 must not panic
 
+import ./src/circle
 import ./src/currents
 import ./src/rotation
 
@@ -13,3 +14,6 @@ export const sine_table_size = rotation.table_size
 
 // The largest current that the sensor can report, in either direction.
 export const full_scale = currents.full_scale
+
+// The largest voltage that the loop applies, where 32768 is the bus voltage divided by sqrt(3).
+export const max_voltage = circle.radius

@@ -1,0 +1,89 @@
+// Keeps the voltage vector inside the bus circle.
+//
+// A voltage of 32,768 is the bus voltage divided by the square root of 3, which is the most that
+// the bridge can apply in every direction.
+
+import ./lemmas
+import ./square_root { square_root }
+
+// This is 4 short of the bus circle, since a sine table may stretch a vector by that much.
+pub const radius = 32_764
+
+// What a regulator may ask for, which can be far more than there is.
+pub type Demand = Int where -(1 << 25) <= it <= 1 << 25
+pub data Request { d: Demand, q: Demand }
+
+pub type AxisVoltage = Int where -radius <= it <= radius
+
+// A voltage on the rotor's axes, which the bridge is able to apply.
+pub type Voltage { pub readonly d: AxisVoltage, pub readonly q: AxisVoltage }
+  claim @d * @d + @q * @q <= radius * radius
+
+// What to do with a request that's outside the circle.
+pub type Limiting =
+  // Scale both axes by the same factor.
+  | keep_angle
+  // Give the direct axis what it asks for, and the quadrature axis what's left.
+  | direct_first
+
+pub fn Request.fits(self) -> Bool { @d * @d + @q * @q <= radius * radius }
+
+// Whether the voltage is within 3 counts of the edge.
+spec fn Voltage.fills_circle(self) -> Bool { @d * @d + @q * @q >= (radius - 3) * (radius - 3) }
+
+// Whether the voltage is within one count of the line that the request lies on.
+spec fn Voltage.points_along(self, request: Request) -> Bool {
+  (@d * request.q - @q * request.d).abs() <= max(request.d.abs(), request.q.abs())
+}
+
+pub fn limit(request: Request, limiting: Limiting) -> Voltage {
+  spec d = request.d
+  spec q = request.q
+
+  // A request that fits is granted exactly. Any other gets nearly the whole circle.
+  claim if d * d + q * q <= radius * radius {
+    result.d == d and result.q == q
+  } else {
+    result.fills_circle()
+  }
+
+  // Neither axis is reversed, or given more than it asked for.
+  claim min(d, 0) <= result.d <= max(d, 0) and min(q, 0) <= result.q <= max(q, 0)
+
+  claim if limiting is :keep_angle { result.points_along(request) }
+
+  // What the direct axis gets doesn't depend on the quadrature axis.
+  claim if limiting is :direct_first { result.d == d.clamp(-radius, radius) }
+
+  if request.fits() { return Voltage { d: request.d, q: request.q } }
+  match limiting {
+    :keep_angle => scale_down(request)
+    :direct_first => cut_quadrature(request)
+  }
+}
+
+// The length is rounded up and the axes toward zero, so that no rounding leaves the circle.
+fn scale_down(request: Request) -> Voltage {
+  require not request.fits()
+
+  claim result.fills_circle()
+  claim result.points_along(request)
+
+  length = square_root(request.d * request.d + request.q * request.q - 1) + 1
+  proof lemmas.division_shortens(request.d * radius, request.q * radius, length, radius)
+  proof product_grows(
+    (radius - 1) * length,
+    (radius - 1) * length,
+    radius * (length - 1),
+    radius * (length - 1),
+  )
+  proof lemmas.division_loses_little(request.d * radius, request.q * radius, length, radius - 1)
+  proof lemmas.scaling_keeps_angle(request.d, request.q, radius, length)
+  Voltage { d: request.d * radius / length, q: request.q * radius / length }
+}
+
+fn cut_quadrature(request: Request) -> Voltage {
+  d = request.d.clamp(-radius, radius)
+  room = square_root(radius * radius - d * d)
+  Voltage { d, q: request.q.clamp(-room, room) }
+}

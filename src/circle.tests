@@ -1,0 +1,31 @@
+fn limited(d: Demand, q: Demand, limiting: Limiting) -> (Int, Int) {
+  voltage = limit(Request { d, q }, limiting)
+  (voltage.d, voltage.q)
+}
+
+test "a request inside the circle, or on it, is left alone" {
+  limiting = each(Limiting.all)
+  (d, q) = each((0, 0), (-20_000, 25_000), (radius, 0), (0, -radius))
+  expect limited(d, q, limiting) == (d, q)
+}
+
+test "one count too many is taken off" {
+  limiting = each(Limiting.all)
+  expect limited(radius + 1, 0, limiting) == (radius, 0)
+  expect limited(0, -radius - 1, limiting) == (0, -radius)
+}
+
+// A triangle with sides of 3, 4 and 5.
+expect limited(-30_000, 40_000, :keep_angle) == (-19_658, 26_211)
+expect limited(1 << 25, -(1 << 25), :keep_angle) == (23_167, -23_167)
+
+expect limited(-30_000, 40_000, :direct_first) == (-30_000, 13_171)
+expect limited(1 << 25, -(1 << 25), :direct_first) == (radius, 0)
+
+test "scaling agrees with floating point" (request: Request) {
+  (d, q) = (F64(request.d), F64(request.q))
+  factor = F64(radius) / max((d * d + q * q).sqrt(), F64(radius))
+  voltage = limit(request, :keep_angle)
+  expect (F64(voltage.d) - d * factor).abs() < 2.0
+  expect (F64(voltage.q) - q * factor).abs() < 2.0
+}
