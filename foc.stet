@@ -3,6 +3,7 @@
 
 must not panic
 
+import ./src/bridge
 import ./src/circle
 import ./src/currents
 import ./src/rotation
@@ -17,3 +18,5 @@ export const full_scale = currents.full_scale
 
 // The largest voltage that the loop applies, where 32768 is the bus voltage divided by sqrt(3).
 export const max_voltage = circle.radius
+
+pub type Duties = bridge.Duties

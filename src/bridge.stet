@@ -1,0 +1,118 @@
+// Turns a voltage on the rotor's axes into the bridge's three duty cycles.
+//
+// Every rounding here shortens the vector, so the duty cycles stay inside the bus circle with no
+// clamp, however short the timer's period is.
+
+import ./circle { Voltage, radius }
+import ./lemmas
+import ./rotation { Rotation, longest, one }
+
+// How many timer ticks of each period a phase's high-side switch is on.
+pub data Duties { a: u32, b: u32, c: u32 }
+
+pub spec fn Duties.are_within(self, period: Int) -> Bool {
+  0 <= @a <= period and 0 <= @b <= period and 0 <= @c <= period
+}
+
+// The vector that three phases apply has the length sqrt(2 * spread) / 3, and the circle's radius
+// is the bus voltage divided by sqrt(3). A duty cycle of `period` is the whole bus voltage.
+pub spec fn Duties.are_in_bus_circle(self, period: Int) -> Bool {
+  2 * spread(@a, @b, @c) <= 3 * period * period
+}
+
+// The sum of the squares of the three line-to-line voltages.
+spec fn spread(a: Int, b: Int, c: Int) -> Int {
+  (a - b) * (a - b) + (b - c) * (b - c) + (c - a) * (c - a)
+}
+
+type StatorAxis = Int where -one <= it <= one
+
+// A voltage on the stator's axes.
+pub type StatorVoltage { alpha: StatorAxis, beta: StatorAxis }
+  claim @alpha * @alpha + @beta * @beta <= one * one
+
+pub fn inverse_park(voltage: Voltage, rotor: Rotation) -> StatorVoltage {
+  alpha = voltage.d * rotor.cosine - voltage.q * rotor.sine
+  beta = voltage.d * rotor.sine + voltage.q * rotor.cosine
+
+  spec voltage_squared = voltage.d * voltage.d + voltage.q * voltage.q
+  spec rotor_squared = rotor.sine * rotor.sine + rotor.cosine * rotor.cosine
+  prove alpha * alpha + beta * beta == voltage_squared * rotor_squared
+  proof product_grows(voltage_squared, rotor_squared, radius * radius, longest * longest)
+  proof lemmas.division_shortens(alpha, beta, one, one)
+
+  StatorVoltage { alpha: alpha / one, beta: beta / one }
+}
+
+// The whole bus voltage, in the finer units that phase voltages have.
+const bus = 1 << 30
+
+// What one count of alpha or beta adds to phase B. They're -1 / (2 * sqrt(3)), rounded toward
+// zero, and 1 / 2, each times `bus / one`.
+const alpha_weight = -9459
+const beta_weight = 16_384
+
+type PhaseVoltage = Int where -850_000_000 <= it <= 850_000_000
+
+// The inverse Clarke transform, and then space-vector modulation.
+pub fn modulate(voltage: StatorVoltage, period: u32) -> Duties {
+  claim result.are_within(period)
+  claim result.are_in_bus_circle(period)
+
+  common = voltage.alpha * alpha_weight
+  opposed = voltage.beta * beta_weight
+  center(-2 * common, common + opposed, common - opposed, period)
+}
+
+// Measures each phase from the middle one, and centers the three in the period.
+fn center(a: PhaseVoltage, b: PhaseVoltage, c: PhaseVoltage, period: u32) -> Duties {
+  proved require 2 * spread(a, b, c) <= 3 * bus * bus
+
+  claim result.are_within(period)
+  claim result.are_in_bus_circle(period)
+
+  high = max(a, max(b, c))
+  low = min(a, min(b, c))
+  middle = a + b + c - high - low
+
+  // Rounding these toward zero shortens both of the active switch states, and so the vector. That
+  // isn't true of rounding each phase's own voltage.
+  ticks_a = to_ticks(a - middle, period)
+  ticks_b = to_ticks(b - middle, period)
+  ticks_c = to_ticks(c - middle, period)
+
+  above = max(ticks_a, max(ticks_b, ticks_c))
+  below = -min(ticks_a, min(ticks_b, ticks_c))
+  prove above == (high - middle) * period / bus
+  prove below == (middle - low) * period / bus
+  prove spread(a, b, c) == spread(high - middle, 0, low - middle)
+  proof active_times_fit(high - middle, middle - low, period)
+  prove spread(ticks_a, ticks_b, ticks_c) == spread(above, 0, -below)
+
+  offset = below + (Int(period) - above - below) / 2
+  Duties { a: u32(offset + ticks_a), b: u32(offset + ticks_b), c: u32(offset + ticks_c) }
+}
+
+type LineVoltage = Int where -1_700_000_000 <= it <= 1_700_000_000
+
+fn to_ticks(voltage: LineVoltage, period: u32) -> Int { voltage * Int(period) / bus }
+
+// If the gaps above and below the middle phase are inside the circle, then so are their times in
+// whole ticks, and those fit in one period.
+proof fn active_times_fit(upper: Int, lower: Int, period: Int) {
+  require upper >= 0, lower >= 0, period >= 0
+  require 2 * spread(upper, 0, -lower) <= 3 * bus * bus
+
+  spec above = upper * period / bus
+  spec below = lower * period / bus
+  claim 2 * spread(above, 0, -below) <= 3 * period * period
+  claim above >= 0, below >= 0, above + below <= period
+
+  product_grows(above * bus, above * bus, upper * period, upper * period)
+  product_grows(above * bus, below * bus, upper * period, lower * period)
+  product_grows(below * bus, below * bus, lower * period, lower * period)
+  mul_monotonic(2 * spread(upper, 0, -lower), 3 * bus * bus, period * period)
+  prove 2 * spread(above, 0, -below) <= 3 * period * period
+  prove (above - below) * (above - below) >= 0
+  prove (above + below) * (above + below) <= period * period
+}
