@@ -6,6 +6,7 @@ must not panic
 import ./src/bridge
 import ./src/circle
 import ./src/currents
+import ./src/regulator
 import ./src/rotation
 
 // One turn of a sine wave. Entry i is 32767 * sin(2 * pi * i / 256), rounded.
@@ -20,3 +21,8 @@ export const full_scale = currents.full_scale
 export const max_voltage = circle.radius
 
 pub type Duties = bridge.Duties
+
+pub type Regulator = regulator.Regulator
+
+// A gain of 1, which asks for one count of voltage for each count of error.
+export const unit_gain = regulator.unit_gain
