@@ -3,15 +3,13 @@
 
 must not panic
 
-import ./src/bridge
-import ./src/circle
-import ./src/currents
-import ./src/regulator
-import ./src/rotation
+import ./src/bridge { Duties, inverse_park, modulate }
+import ./src/circle { Limiting, Request, Voltage }
+import ./src/currents { RotorCurrents, Sensed, clarke, park }
+import ./src/regulator { Regulator }
+import ./src/rotation { Rotation, SineTable }
 
-// One turn of a sine wave. Entry i is 32767 * sin(2 * pi * i / 256), rounded.
-pub type SineTable = rotation.SineTable
-
+// A sine table has one turn. Entry i is 32767 * sin(2 * pi * i / 256), rounded.
 export const sine_table_size = rotation.table_size
 
 // The largest current that the sensor can report, in either direction.
@@ -20,9 +18,104 @@ export const full_scale = currents.full_scale
 // The largest voltage that the loop applies, where 32768 is the bus voltage divided by sqrt(3).
 export const max_voltage = circle.radius
 
-pub type Duties = bridge.Duties
-
-pub type Regulator = regulator.Regulator
-
 // A gain of 1, which asks for one count of voltage for each count of error.
 export const unit_gain = regulator.unit_gain
+
+// All that the loop keeps for one motor. The caller may change any field between cycles.
+pub data State {
+  // The regulator of the direct axis, which sets the flux.
+  d: Regulator,
+  // The regulator of the quadrature axis, which sets the torque.
+  q: Regulator,
+  // The timer ticks in one PWM period.
+  period: u32,
+  // If this is false, a request outside the circle is scaled down with its angle kept. If it's
+  // true, the direct axis gets what it asks for, and the quadrature axis gets what's left.
+  cuts_quadrature_first: Bool = false,
+}
+
+// What one cycle is given. Currents are wider than `full_scale` needs, so that a reading that's out
+// of range is refused. In 16 bits, C would silently reverse its sign.
+pub data Inputs {
+  // The measured currents into the motor. With two sensors, the third is minus their sum.
+  current_a: i32,
+  current_b: i32,
+  current_c: i32,
+  // The electrical angle from phase A's axis to the rotor's direct axis, with 65536 in a turn.
+  angle: u16,
+  // The wanted currents, in the same units as the measured ones.
+  target_d: i32,
+  target_q: i32,
+}
+
+// Why a cycle was refused.
+pub type Fault = current_out_of_range | target_out_of_range | bad_sine_table
+
+// Runs one cycle of the current loop. After a fault there are no duty cycles, so turn the bridge
+// off.
+export fn step(edit state: State, inputs: Inputs, sines: SineTable) -> Duties fails Fault {
+  claim never allocates
+  claim never frees
+  claim never panics
+  claim terminates
+
+  claim succeeds == (inputs.are_in_range() and Rotation.at(inputs.angle, sines) is not none)
+  claim if succeeds {
+    result.are_within(state.period) and result.are_in_bus_circle(state.period)
+  }
+
+  claim if succeeds { state.d.is_inside_clamp() and state.q.is_inside_clamp() }
+  claim state.has_settings_of(old state)
+  claim if fails { state == old state }
+
+  a = Sensed.of(inputs.current_a) else fail Fault.current_out_of_range
+  b = Sensed.of(inputs.current_b) else fail Fault.current_out_of_range
+  c = Sensed.of(inputs.current_c) else fail Fault.current_out_of_range
+  target_d = Sensed.of(inputs.target_d) else fail Fault.target_out_of_range
+  target_q = Sensed.of(inputs.target_q) else fail Fault.target_out_of_range
+  rotor = Rotation.at(inputs.angle, sines) else fail Fault.bad_sine_table
+
+  measured = park(clarke(a, b, c), rotor)
+  voltage = state.regulate(target_d - measured.d, target_q - measured.q)
+  modulate(inverse_park(voltage, rotor), state.period)
+}
+
+// Runs both regulators, and returns as much of their request as the bus can give.
+fn State.regulate(edit self, error_d: regulator.Error, error_q: regulator.Error) -> Voltage {
+  spec asked = Request { d: (old @d).demand(error_d), q: (old @q).demand(error_q) }
+  claim result == circle.limit(asked, @limiting())
+
+  // An integrator doesn't grow toward a voltage that its axis isn't getting, except that the direct
+  // one may still win voltage from the quadrature axis while the angle is kept.
+  claim if result.q != asked.q { @q.has_not_wound_up(old @q, asked.q) }
+  claim if result.d != asked.d and (@cuts_quadrature_first or asked.d.abs() > max_voltage) {
+    @d.has_not_wound_up(old @d, asked.d)
+  }
+
+  request = Request { d: @d.demand(error_d), q: @q.demand(error_q) }
+
+  // The direct axis is served first, so only its own demand can saturate it.
+  @d.integrate(error_d, request.d, is_saturated: request.d.abs() > max_voltage)
+  @q.integrate(error_q, request.q, is_saturated: not request.fits())
+  circle.limit(request, @limiting())
+}
+
+// State holds a Bool in place of this, since a bad tag from C would stop the processor.
+fn State.limiting(self) -> Limiting {
+  if @cuts_quadrature_first { :direct_first } else { :keep_angle }
+}
+
+spec fn Inputs.are_in_range(self) -> Bool {
+  every current in [@current_a, @current_b, @current_c, @target_d, @target_q] {
+    -full_scale <= current <= full_scale
+  }
+}
+
+// Whether only the integrals differ.
+spec fn State.has_settings_of(self, other: State) -> Bool {
+  self == State {
+    ..other,
+    d: Regulator { ..other.d, integral: @d.integral },
+    q: Regulator { ..other.q, integral: @q.integral },
+  }
+}

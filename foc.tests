@@ -1,0 +1,99 @@
+import ./src/helpers { good_sines }
+
+const idle = Inputs { current_a: 0, current_b: 0, current_c: 0, angle: 0, target_d: 0, target_q: 0 }
+
+// Both regulators have gains of 2 and 1/8.
+fn fresh(cuts_quadrature_first: Bool = false) -> State {
+  axis = Regulator { proportional_gain: 2 * unit_gain, integral_gain: unit_gain / 8, clamp: 30_000 }
+  State { d: axis, q: axis, period: 2000, cuts_quadrature_first }
+}
+
+fn integrals(state: State) -> (Int, Int) {
+  (state.d.integral / unit_gain, state.q.integral / unit_gain)
+}
+
+test "with no error, every phase is at half the period" {
+  var state = fresh()
+  expect step(edit state, idle, good_sines()) == Duties { a: 1000, b: 1000, c: 1000 }
+  expect state == fresh()
+}
+
+test "torque is asked of the phases a quarter turn ahead of the rotor" {
+  // 8,000 counts of error ask for 17,000 of voltage, which is 1,037.6 ticks from B to C.
+  var state = fresh()
+  duties = step(edit state, Inputs { ..idle, target_q: 8000 }, good_sines())
+  expect duties == Duties { a: 1000, b: 1518, c: 482 }
+  expect integrals(state) == (0, 1000)
+}
+
+test "a current that's on target leaves the integrators alone" {
+  var state = fresh()
+  inputs = Inputs {
+    ..idle,
+    current_a: -8000,
+    current_b: 4000,
+    current_c: 4000,
+    angle: 16_384,
+    target_q: 8000,
+  }
+
+  _ = step(edit state, inputs, good_sines())
+  expect state == fresh()
+}
+
+test "in saturation, the direct integrator goes on and the quadrature one waits" {
+  var state = fresh(each(false, true))
+  for _ in 0..10 {
+    _ = step(edit state, Inputs { ..idle, target_d: -800, target_q: 30_000 }, good_sines())
+  }
+
+  expect integrals(state) == (-1000, 0)
+}
+
+test "a long saturation leaves nothing to unwind" {
+  var state = fresh(each(false, true))
+  sines = good_sines()
+  for _ in 0..10_000 {
+    _ = step(edit state, Inputs { ..idle, target_d: 30_000, target_q: -30_000 }, sines)
+  }
+
+  expect step(edit state, idle, sines) == Duties { a: 1000, b: 1000, c: 1000 }
+}
+
+test "a fault says what's wrong, and changes nothing" {
+  bad = each(i32(full_scale + 1), -full_scale - 1, i32.max_value(), i32.min_value())
+  busy = Inputs { ..idle, target_d: 500, target_q: 500 }
+  sines = good_sines()
+  var state = fresh()
+  expect step(edit state, Inputs { ..busy, current_a: bad }, sines) fails :current_out_of_range
+  expect step(edit state, Inputs { ..busy, current_b: bad }, sines) fails :current_out_of_range
+  expect step(edit state, Inputs { ..busy, current_c: bad }, sines) fails :current_out_of_range
+  expect step(edit state, Inputs { ..busy, target_d: bad }, sines) fails :target_out_of_range
+  expect step(edit state, Inputs { ..busy, target_q: bad }, sines) fails :target_out_of_range
+  expect step(edit state, busy, [0; sine_table_size]) fails :bad_sine_table
+  expect state == fresh()
+}
+
+test "the largest gains and errors use the whole bus" {
+  most = u32.max_value()
+  axis = Regulator { proportional_gain: most, integral_gain: most, clamp: u16.max_value() }
+  var state = State { d: axis, q: axis, period: most, cuts_quadrature_first: each(false, true) }
+  (high, low) = each((i32(full_scale), i32(-full_scale)), (-full_scale, full_scale))
+  sines = good_sines()
+  for angle in 0..65_536 by 251 {
+    inputs = Inputs {
+      current_a: high,
+      current_b: low,
+      current_c: low,
+      angle: u16(angle),
+      target_d: low,
+      target_q: high,
+    }
+
+    duties = step(edit state, inputs, sines)
+    widest = max(duties.a, max(duties.b, duties.c)) - min(duties.a, min(duties.b, duties.c))
+
+    // On the circle, the widest line-to-line voltage is at least sqrt(3) / 2 of the bus.
+    expect F64(widest) / F64(most) > 0.865
+  }
+}
