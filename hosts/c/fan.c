@@ -1,0 +1,53 @@
+// A small caller. It spins up a simulated fan until the bus runs out of voltage, and then brakes it.
+#include <stdio.h>
+
+#include "bench.h"
+#include "foc.h"
+
+// The caller owns both of these.
+static foc_State state;
+static foc_I16Array256 sines;
+
+// These stand for the hardware's registers, and for a speed loop's output.
+static Motor motor;
+static foc_Duties compare_registers;
+static bool is_bridge_on = true;
+static double wanted_amps;
+
+static void timer_interrupt(void) {
+  foc_Inputs inputs = motor_sense(&motor, 0, wanted_amps);
+  foc_DutiesOrFault result = foc_step(&state, &inputs, &sines);
+  if (result.kind == foc_DutiesOrFault_ok) {
+    compare_registers = result.ok;
+  } else {
+    is_bridge_on = false;
+  }
+}
+
+// Lets one cycle pass. The torque speeds the fan up, and the air slows it down.
+static void turn_fan(void) {
+  motor_drive(&motor, compare_registers.a, compare_registers.b, compare_registers.c);
+  motor.speed += (3000 * motor.amps_q - 0.004 * motor.speed * fabs(motor.speed)) * CYCLE_SECONDS;
+}
+
+int main(void) {
+  fill_sine_table(&sines);
+  state = tuned_state();
+
+  puts(" ms  wanted q  amps q  amps d  rad/s  duty cycles");
+  for (int cycle = 1; cycle <= 3200; cycle++) {
+    wanted_amps = cycle <= 2400 ? 6 : -4;
+    timer_interrupt();
+    if (!is_bridge_on) {
+      fprintf(stderr, "fault in cycle %d\n", cycle);
+      return 1;
+    }
+
+    turn_fan();
+    if (cycle % 400 == 0) {
+      printf("%3.0f  %8.1f  %6.1f  %6.1f  %5.0f  %4u %4u %4u\n", cycle * CYCLE_SECONDS * 1000,
+             wanted_amps, motor.amps_q, motor.amps_d, motor.speed, compare_registers.a,
+             compare_registers.b, compare_registers.c);
+    }
+  }
+}
