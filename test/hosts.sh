@@ -11,3 +11,7 @@ compile() {
 
 compile fan
 dist/fan
+
+compile record
+compile test_replay
+dist/test_replay test/runs/*.csv

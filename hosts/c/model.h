@@ -1,0 +1,90 @@
+// A plain floating-point current loop, for the tests to compare the library with. It takes the
+// library's records, and calls none of its code. A voltage of 1 is the bus circle.
+#ifndef MODEL_H
+#define MODEL_H
+
+#include "bench.h"
+
+typedef struct {
+  double proportional_gain, integral_gain, clamp, integral;
+} ModelAxis;
+
+typedef struct {
+  ModelAxis d, q;
+  double period;
+  bool cuts_quadrature_first;
+} Model;
+
+typedef struct {
+  double duties[3];
+  bool is_saturated;
+  // When the quadrature axis is cut, how far 8 counts of rounding on the direct axis would move it,
+  // in ticks. That's under one tick until the direct axis has 90% of the circle, and then grows fast.
+  double uncertain_ticks;
+} ModelOutput;
+
+static inline ModelAxis model_axis(foc_Regulator regulator) {
+  return (ModelAxis){
+      .proportional_gain = regulator.proportional_gain / 0x1p24,
+      .integral_gain = regulator.integral_gain / 0x1p24,
+      .clamp = regulator.clamp / 0x1p15,
+      .integral = regulator.integral / 0x1p39,
+  };
+}
+
+static inline Model model_of(foc_State state) {
+  return (Model){model_axis(state.d), model_axis(state.q), state.period, state.cuts_quadrature_first};
+}
+
+static inline double limited(double value, double limit) { return fmax(-limit, fmin(value, limit)); }
+
+static const double radius = 32764 / 0x1p15;
+
+static inline double room_beside(double d) { return sqrt(fmax(0, radius * radius - d * d)); }
+
+static inline ModelOutput model_step(Model *model, foc_Inputs inputs) {
+  double currents[3] = {inputs.current_a, inputs.current_b, inputs.current_c};
+  double angles[3];
+
+  // Each phase is projected straight onto the rotor's axes.
+  double error_d = inputs.target_d / 0x1p15, error_q = inputs.target_q / 0x1p15;
+  for (int phase = 0; phase < 3; phase++) {
+    angles[phase] = inputs.angle * TAU / 65536 - phase * TAU / 3;
+    error_d -= currents[phase] / 0x1p15 * cos(angles[phase]) * 2 / 3;
+    error_q += currents[phase] / 0x1p15 * sin(angles[phase]) * 2 / 3;
+  }
+
+  double integral_d = limited(model->d.integral + model->d.integral_gain * error_d, model->d.clamp);
+  double integral_q = limited(model->q.integral + model->q.integral_gain * error_q, model->q.clamp);
+  double d = model->d.proportional_gain * error_d + integral_d;
+  double q = model->q.proportional_gain * error_q + integral_q;
+  double length = hypot(d, q);
+  if (fabs(d) <= radius || error_d * d < 0) model->d.integral = integral_d;
+  if (length <= radius || error_q * q < 0) model->q.integral = integral_q;
+
+  ModelOutput output = {.is_saturated = length > radius};
+  if (model->cuts_quadrature_first) {
+    double nearby_q = limited(q, room_beside(fabs(d) - 8 / 0x1p15));
+    d = limited(d, radius);
+    q = limited(q, room_beside(d));
+    output.uncertain_ticks = fabs(nearby_q - q) * model->period * sqrt(3) / 2;
+  } else if (length > radius) {
+    d *= radius / length;
+    q *= radius / length;
+  }
+
+  // These are fractions of the bus voltage. The highest and lowest are centered in the period.
+  double volts[3], high = -1, low = 1;
+  for (int phase = 0; phase < 3; phase++) {
+    volts[phase] = (d * cos(angles[phase]) - q * sin(angles[phase])) / sqrt(3);
+    high = fmax(high, volts[phase]);
+    low = fmin(low, volts[phase]);
+  }
+
+  for (int phase = 0; phase < 3; phase++) {
+    output.duties[phase] = (0.5 + volts[phase] - (high + low) / 2) * model->period;
+  }
+  return output;
+}
+
+#endif

@@ -1,0 +1,32 @@
+// Records a run of the simulated motor at a fixed speed, with the model in control.
+//
+//     record SPEED AMPS_D AMPS_Q AMPS_D AMPS_Q ... > run.csv
+//
+// Each pair of targets lasts for 100 cycles. The first line of the run repeats the arguments.
+#include <stdio.h>
+#include <stdlib.h>
+
+#include "model.h"
+
+int main(int argc, char **argv) {
+  if (argc < 4 || argc % 2 != 0) {
+    fputs("usage: record SPEED AMPS_D AMPS_Q ...\n", stderr);
+    return 2;
+  }
+
+  printf("# record");
+  for (int i = 1; i < argc; i++) printf(" %s", argv[i]);
+  puts("\ncurrent_a,current_b,current_c,angle,target_d,target_q");
+
+  Motor motor = {.angle = 1, .speed = atof(argv[1])};
+  Model model = model_of(tuned_state());
+  for (int pair = 2; pair < argc; pair += 2) {
+    for (int cycle = 0; cycle < 100; cycle++) {
+      foc_Inputs inputs = motor_sense(&motor, atof(argv[pair]), atof(argv[pair + 1]));
+      printf("%d,%d,%d,%d,%d,%d\n", inputs.current_a, inputs.current_b, inputs.current_c,
+             inputs.angle, inputs.target_d, inputs.target_q);
+      ModelOutput output = model_step(&model, inputs);
+      motor_drive(&motor, output.duties[0], output.duties[1], output.duties[2]);
+    }
+  }
+}

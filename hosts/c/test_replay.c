@@ -1,0 +1,79 @@
+// Replays recorded runs through the library and the floating-point model, and compares them.
+//
+//     test_replay RUN.csv ...
+//
+// A recording doesn't respond to the output, so nothing would correct two integrators that drifted
+// apart. The model therefore starts each cycle from the library's state, and both the duty cycles
+// and the new integrals are compared.
+#include <stdio.h>
+#include <stdlib.h>
+
+#include "model.h"
+
+#define TOLERANCE_TICKS 3.0
+#define TOLERANCE_COUNTS 1.0
+
+static foc_I16Array256 sines;
+
+static void give_up(const char *path, int cycle, const char *why) {
+  fprintf(stderr, "%s, cycle %d: %s\n", path, cycle, why);
+  exit(1);
+}
+
+static void replay(const char *path, bool cuts_quadrature_first) {
+  FILE *run = fopen(path, "r");
+  if (!run) give_up(path, 0, "can't open it");
+
+  foc_State state = tuned_state();
+  state.cuts_quadrature_first = cuts_quadrature_first;
+  int cycles = 0, saturated = 0;
+  double worst_ticks = 0, worst_counts = 0;
+  char line[200];
+  while (fgets(line, sizeof line, run)) {
+    if (line[0] == '#' || line[0] == 'c') continue;  // A comment, or the columns' names.
+    cycles++;
+    foc_Inputs inputs;
+    int fields = sscanf(line, "%d,%d,%d,%hu,%d,%d", &inputs.current_a, &inputs.current_b,
+                        &inputs.current_c, &inputs.angle, &inputs.target_d, &inputs.target_q);
+    if (fields != 6) give_up(path, cycles, "the line doesn't have six numbers");
+
+    Model model = model_of(state);
+    ModelOutput expected = model_step(&model, inputs);
+    foc_DutiesOrFault result = foc_step(&state, &inputs, &sines);
+    if (result.kind != foc_DutiesOrFault_ok) give_up(path, cycles, "the library refused it");
+    saturated += expected.is_saturated;
+
+    double duties[3] = {result.ok.a, result.ok.b, result.ok.c};
+    for (int phase = 0; phase < 3; phase++) {
+      double ticks = fabs(duties[phase] - expected.duties[phase]);
+      if (ticks > TOLERANCE_TICKS + expected.uncertain_ticks) {
+        give_up(path, cycles, "the duty cycles differ");
+      }
+      worst_ticks = fmax(worst_ticks, ticks);
+    }
+
+    Model actual = model_of(state);
+    worst_counts = fmax(worst_counts, fabs(actual.d.integral - model.d.integral) * 32768);
+    worst_counts = fmax(worst_counts, fabs(actual.q.integral - model.q.integral) * 32768);
+    if (worst_counts > TOLERANCE_COUNTS) give_up(path, cycles, "the integrals differ");
+  }
+
+  fclose(run);
+  if (cycles == 0) give_up(path, 0, "it's empty");
+  printf("%s, %s: %d cycles, %d saturated, within %.2f ticks and %.2f counts\n", path,
+         cuts_quadrature_first ? "quadrature cut" : "angle kept", cycles, saturated, worst_ticks,
+         worst_counts);
+}
+
+int main(int argc, char **argv) {
+  if (argc < 2) {
+    fputs("usage: test_replay RUN.csv ...\n", stderr);
+    return 2;
+  }
+
+  fill_sine_table(&sines);
+  for (int i = 1; i < argc; i++) {
+    replay(argv[i], false);
+    replay(argv[i], true);
+  }
+}
