@@ -15,3 +15,6 @@ dist/fan
 compile record
 compile test_replay
 dist/test_replay test/runs/*.csv
+
+compile test_closed_loop
+dist/test_closed_loop
