@@ -2,7 +2,7 @@
 # Builds the library as firmware would, and runs the C callers. It runs in the package's folder.
 set -eu
 
-stet build foc.stet --lib c --freestanding -o dist/c
+stet release foc.stet --lib c --freestanding -o dist/c
 cc -O2 -ffreestanding -c dist/c/foc_rt.c -o dist/foc_rt.o
 
 compile() {
@@ -18,3 +18,6 @@ dist/test_replay test/runs/*.csv
 
 compile test_closed_loop
 dist/test_closed_loop
+
+compile test_extremes
+dist/test_extremes
