@@ -5,7 +5,7 @@ must not panic
 
 import ./src/bridge { Duties, inverse_park, modulate }
 import ./src/circle { Limiting, Request, Voltage }
-import ./src/currents { RotorCurrents, Sensed, clarke, park }
+import ./src/currents { Sensed, clarke, park }
 import ./src/regulator { Regulator }
 import ./src/rotation { Rotation, SineTable }
 

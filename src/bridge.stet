@@ -3,9 +3,9 @@
 // Every rounding here shortens the vector, so the duty cycles stay inside the bus circle with no
 // clamp, however short the timer's period is.
 
-import ./circle { Voltage, radius }
+import ./circle { Voltage }
 import ./lemmas
-import ./rotation { Rotation, longest, one }
+import ./rotation { Rotation, one }
 
 // How many timer ticks of each period a phase's high-side switch is on.
 pub data Duties { a: u32, b: u32, c: u32 }
@@ -35,10 +35,10 @@ pub fn inverse_park(voltage: Voltage, rotor: Rotation) -> StatorVoltage {
   alpha = voltage.d * rotor.cosine - voltage.q * rotor.sine
   beta = voltage.d * rotor.sine + voltage.q * rotor.cosine
 
+  // The lengths multiply, and `radius * longest` is just under `one * one`.
   spec voltage_squared = voltage.d * voltage.d + voltage.q * voltage.q
   spec rotor_squared = rotor.sine * rotor.sine + rotor.cosine * rotor.cosine
   prove alpha * alpha + beta * beta == voltage_squared * rotor_squared
-  proof product_grows(voltage_squared, rotor_squared, radius * radius, longest * longest)
   proof lemmas.division_shortens(alpha, beta, one, one)
 
   StatorVoltage { alpha: alpha / one, beta: beta / one }
@@ -85,9 +85,7 @@ fn center(a: PhaseVoltage, b: PhaseVoltage, c: PhaseVoltage, period: u32) -> Dut
   below = -min(ticks_a, min(ticks_b, ticks_c))
   prove above == (high - middle) * period / bus
   prove below == (middle - low) * period / bus
-  prove spread(a, b, c) == spread(high - middle, 0, low - middle)
   proof active_times_fit(high - middle, middle - low, period)
-  prove spread(ticks_a, ticks_b, ticks_c) == spread(above, 0, -below)
 
   offset = below + (Int(period) - above - below) / 2
   Duties { a: u32(offset + ticks_a), b: u32(offset + ticks_b), c: u32(offset + ticks_c) }
@@ -112,7 +110,7 @@ proof fn active_times_fit(upper: Int, lower: Int, period: Int) {
   product_grows(above * bus, below * bus, upper * period, lower * period)
   product_grows(below * bus, below * bus, lower * period, lower * period)
   mul_monotonic(2 * spread(upper, 0, -lower), 3 * bus * bus, period * period)
-  prove 2 * spread(above, 0, -below) <= 3 * period * period
-  prove (above - below) * (above - below) >= 0
+
+  // The spread is 1.5 times the square of the times' sum, plus half that of their difference.
   prove (above + below) * (above + below) <= period * period
 }

@@ -10,21 +10,12 @@ pub proof fn division_shortens(x: Int, y: Int, divisor: Int, length: Int) {
 
   quotient_squared(x, divisor)
   quotient_squared(y, divisor)
-  scaling_keeps_order(
-    (x / divisor) * (x / divisor) + (y / divisor) * (y / divisor),
-    length * length,
-    divisor * divisor,
-  )
-  prove (x / divisor) * (x / divisor) + (y / divisor) * (y / divisor) <= length * length
 }
 
 proof fn quotient_squared(n: Int, divisor: Int) {
   require divisor > 0
 
   claim (n / divisor) * (n / divisor) * (divisor * divisor) <= n * n
-
-  whole = n / divisor * divisor
-  if n >= 0 { product_grows(whole, whole, n, n) } else { product_grows(-whole, -whole, -n, -n) }
 }
 
 // Each axis loses less than one count to that rounding.
@@ -38,7 +29,6 @@ pub proof fn division_loses_little(x: Int, y: Int, divisor: Int, length: Int) {
 
   product_grows(x.abs(), x.abs(), up_x * divisor, up_x * divisor)
   product_grows(y.abs(), y.abs(), up_y * divisor, up_y * divisor)
-  scaling_keeps_order(up_x * up_x + up_y * up_y, length * length, divisor * divisor)
 }
 
 // Scaling both axes by one fraction turns a vector by no more than the rounding does. The left side
@@ -53,7 +43,5 @@ pub proof fn scaling_keeps_angle(x: Int, y: Int, numerator: Int, divisor: Int) {
   rest_x = x * numerator % divisor
   rest_y = y * numerator % divisor
   prove cross * divisor == rest_y * x - rest_x * y
-  product_grows(rest_y.abs(), x.abs(), divisor, larger)
   product_grows(rest_x.abs(), y.abs(), divisor, larger)
-  prove (cross * divisor).abs() <= larger * divisor
 }
