@@ -1,3 +1,73 @@
 # foc
 
-The current loop of a field-oriented motor drive, in fixed point, as a library for C. SPEC.md says what it has to do.
+The current loop of a field-oriented motor drive, in fixed point, for C to call from a timer interrupt. `foc_step` takes three phase currents and the rotor's angle, runs the Clarke and Park transforms and two PI regulators, limits the voltage to the bus circle, and returns three space-vector duty cycles.
+
+It uses no heap, floating point or C library. It's about 4 KB of code with under 200 bytes of stack frames, and a cycle took 36 ns on an x86-64 server, or 96 ns when saturated. **It only builds for 64-bit processors,** so not for a Cortex-M.
+
+## Try it
+This builds the library, and runs a small caller that spins up a simulated fan:
+
+    stet release foc.stet --lib c --freestanding -o dist/c
+    cc -O2 -iquote dist/c hosts/c/fan.c dist/c/foc_rt.c dist/c/libfoc.a -lm -o dist/fan
+    dist/fan
+
+For 64-bit Arm, add `--target aarch64-linux-gnu` to the first line. `test/hosts.sh` runs the C tests.
+
+## Call it
+You own the state and the sine table. dist/c/foc.h describes each field.
+
+```c
+#include <math.h>
+#include <stdio.h>
+
+#include "foc.h"
+
+static foc_I16Array256 sines;
+static foc_State state = {
+    .d = {.proportional_gain = 2 * foc_unit_gain, .integral_gain = foc_unit_gain / 8, .clamp = foc_max_voltage},
+    .q = {.proportional_gain = 2 * foc_unit_gain, .integral_gain = foc_unit_gain / 8, .clamp = foc_max_voltage},
+    .period = 2000,
+};
+
+int main(void) {
+  for (int i = 0; i < foc_sine_table_size; i++) {
+    sines.data[i] = lround(32767 * sin(2 * M_PI * i / foc_sine_table_size));
+  }
+
+  // This part goes in the interrupt.
+  foc_Inputs inputs = {.current_a = 0, .current_b = 0, .current_c = 0, .angle = 0, .target_q = 8000};
+  foc_DutiesOrFault result = foc_step(&state, &inputs, &sines);
+  if (result.kind != foc_DutiesOrFault_ok) return 1;  // Turn the bridge off.
+  printf("%u %u %u\n", result.ok.a, result.ok.b, result.ok.c);  // 1000 1518 482
+}
+```
+
+| Quantity | Unit |
+|-|-|
+| Currents and targets | The sensor's full scale is ±32768. Anything beyond that is refused. |
+| Angle | 65536 is one electrical turn, from phase A toward phase B. |
+| Voltages and clamps | 32768 is the bus voltage / √3. The loop uses up to 32764. |
+| Gains | `foc_unit_gain` (2²⁴) is one count of voltage per count of error, so gains go up to 256. The integral gain is per cycle. `tuned_state` in hosts/c/bench.h works them out from a motor's data. |
+| Duty cycles | Timer ticks for which the high side is on, from 0 to `period`. |
+
+Change the state only between cycles, so mask the interrupt while you do.
+
+**When the bus runs out,** the vector is scaled down with its angle kept. The quadrature integrator stops, and the direct one goes on, to win its voltage back. If your speed loop can ask for far more current than the bus can drive, or you weaken the field, set `state.cuts_quadrature_first`. The direct axis then gets its voltage at once, and the angle may turn. NOTES.md compares the two.
+
+## What's proved
+For every state, input and sine table, even one that's corrupt:
+- The voltage that the three duty cycles apply is inside the bus circle, after all rounding.
+- Every duty cycle is between zero and the period.
+- Nothing overflows. A cycle always returns, and never allocates or frees.
+- After each cycle that isn't refused, both integrators are inside their clamps.
+- The quadrature integrator doesn't grow toward a voltage that it isn't getting. Nor does the direct one, if it asks for more than the whole circle or `cuts_quadrature_first` is set. Otherwise it may, up to its clamp.
+- The limiter passes a request that fits unchanged, and brings any other to within 3 counts of the edge. It keeps the direction to within one count or, with `cuts_quadrature_first`, gives the direct axis all that it asks for, up to the whole circle.
+- A cycle is refused exactly when a current or a target is beyond full scale, or the sine table fails its check. A refused cycle changes nothing, and any other changes only the integrals.
+
+The proofs are about the Stet source. The generated C wrapper is trusted, and it stops the program if the state overlaps another argument.
+
+## What's only tested
+- **That the numbers are right:** the sine lookup, the transforms, the regulators' arithmetic, and that the duty cycles apply the voltage that the limiter granted. On the runs in test/runs/, each cycle's duty cycles are within 3 ticks in 2100 of a floating-point model that starts from the same state. More is allowed where `cuts_quadrature_first` leaves the direct axis most of the circle, since the edge magnifies rounding there. In closed loop, the library's motor stays within 0.03 A of the model's, of a full scale of 20 A.
+- **That a good sine table passes the check,** at all 65,536 angles. The check runs in each cycle, and only sees whether sin² + cos² is near 1, so it catches an empty or badly scaled table, but not every wrong one.
+
+The runs were recorded from a simulated motor by hosts/c/record.c. Nothing has run on a real one, and the Arm build has only been compiled.
