@@ -55,7 +55,7 @@ Change the state only between cycles, so mask the interrupt while you do.
 **When the bus runs out,** the vector is scaled down with its angle kept. The quadrature integrator stops, and the direct one goes on, to win its voltage back. If your speed loop can ask for far more current than the bus can drive, or you weaken the field, set `state.cuts_quadrature_first`. The direct axis then gets its voltage at once, and the angle may turn. NOTES.md compares the two.
 
 ## What's proved
-For every state, input and sine table, even one that's corrupt:
+Whatever numbers are in the state, the inputs and the sine table:
 - The voltage that the three duty cycles apply is inside the bus circle, after all rounding.
 - Every duty cycle is between zero and the period.
 - Nothing overflows. A cycle always returns, and never allocates or frees.
@@ -64,7 +64,7 @@ For every state, input and sine table, even one that's corrupt:
 - The limiter passes a request that fits unchanged, and brings any other to within 3 counts of the edge. It keeps the direction to within one count or, with `cuts_quadrature_first`, gives the direct axis all that it asks for, up to the whole circle.
 - A cycle is refused exactly when a current or a target is beyond full scale, or the sine table fails its check. A refused cycle changes nothing, and any other changes only the integrals.
 
-The proofs are about the Stet source. The generated C wrapper is trusted, and it stops the program if the state overlaps another argument.
+The proofs are about the Stet source, and assume that the state's bool is 0 or 1. The generated C wrapper is trusted, and it stops the program if the state overlaps another argument.
 
 ## What's only tested
 - **That the numbers are right:** the sine lookup, the transforms, the regulators' arithmetic, and that the duty cycles apply the voltage that the limiter granted. On the runs in test/runs/, each cycle's duty cycles are within 3 ticks in 2100 of a floating-point model that starts from the same state. More is allowed where `cuts_quadrature_first` leaves the direct axis most of the circle, since the edge magnifies rounding there. In closed loop, the library's motor stays within 0.03 A of the model's, of a full scale of 20 A.
