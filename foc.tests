@@ -50,6 +50,21 @@ test "in saturation, the direct integrator goes on and the quadrature one waits"
   expect integrals(state) == (-1000, 0)
 }
 
+// One cycle from rest, in which the regulators ask for exactly this voltage.
+fn duties_for(d: i32, q: i32, cuts_quadrature_first: Bool) -> Duties {
+  axis = Regulator { proportional_gain: unit_gain, integral_gain: 0, clamp: 30_000 }
+  var state = State { d: axis, q: axis, period: 2000, cuts_quadrature_first }
+  step(edit state, Inputs { ..idle, target_d: d, target_q: q }, good_sines())
+}
+
+test "a positive direct voltage keeps its angle, whatever the setting" {
+  expect duties_for(24_000, 32_000, each(false, true)) == Duties { a: 1919, b: 1680, c: 81 }
+}
+
+test "with the setting on, a negative direct voltage is served first" {
+  expect duties_for(-24_000, 32_000, true) == Duties { a: 26, b: 1974, c: 613 }
+}
+
 test "a long saturation leaves nothing to unwind" {
   var state = fresh(each(false, true))
   sines = good_sines()

@@ -9,6 +9,7 @@ typedef struct {
   foc_State state;
   Model model;
   Motor motor, model_motor;
+  double peak_amps;
 } Pair;
 
 static foc_I16Array256 sines;
@@ -17,7 +18,7 @@ static Pair start(double speed, bool cuts_quadrature_first) {
   foc_State state = tuned_state();
   state.cuts_quadrature_first = cuts_quadrature_first;
   Motor motor = {.angle = 1, .speed = speed};
-  return (Pair){state, model_of(state), motor, motor};
+  return (Pair){state, model_of(state), motor, motor, 0};
 }
 
 // The sensor's own step is 0.01 A.
@@ -29,6 +30,7 @@ static void run(Pair *pair, int cycles, double amps_d, double amps_q) {
     foc_DutiesOrFault result = foc_step(&pair->state, &inputs, &sines);
     assert(result.kind == foc_DutiesOrFault_ok);
     motor_drive(&pair->motor, result.ok.a, result.ok.b, result.ok.c);
+    pair->peak_amps = fmax(pair->peak_amps, hypot(pair->motor.amps_d, pair->motor.amps_q));
 
     ModelOutput output = model_step(&pair->model, motor_sense(&pair->model_motor, amps_d, amps_q));
     motor_drive(&pair->model_motor, output.duties[0], output.duties[1], output.duties[2]);
@@ -63,6 +65,42 @@ static void test_saturation(double wanted_amps_q, bool cuts_quadrature_first) {
   expect_currents(&pair, 0, 2);
 }
 
+static void expect_roughly(const Pair *pair, double amps_d, double amps_q) {
+  assert(fabs(pair->motor.amps_d - amps_d) < 0.1 && fabs(pair->motor.amps_q - amps_q) < 0.1);
+}
+
+// With `cuts_quadrature_first`, asks for more than the bus can hold for 0.2 s, and then lets go for
+// 20 ms. Returns the largest current on the way.
+static double test_letting_go(double speed, double wanted_d, double wanted_q, double held_d,
+                              double held_q) {
+  Pair pair = start(speed, true);
+  run(&pair, 600, wanted_d, 0);
+  run(&pair, 4000, wanted_d, wanted_q);
+  expect_roughly(&pair, held_d, held_q);
+  run(&pair, 400, wanted_d, 0);
+  expect_roughly(&pair, wanted_d, 0);
+  return pair.peak_amps;
+}
+
+static void test_hard_braking(void) {
+  assert(test_letting_go(1600, 0, -12, -0.6, -12.6) <= 13);
+  assert(test_letting_go(-1600, 0, 12, -0.6, 12.6) <= 13);
+  test_letting_go(2200, -6, -14, -10.0, -13.5);
+}
+
+static void test_hard_driving(void) {
+  test_letting_go(1400, 0, 18, 0, 5.0);
+  test_letting_go(2200, -6, 10, -6.0, 4.2);
+}
+
+// At this speed, the magnets alone make more voltage than the bus has.
+static void test_too_fast_to_hold_no_current(void) {
+  Pair pair = start(1900, true);
+  run(&pair, 5000, 0, 0);
+  expect_roughly(&pair, -0.7, -6.8);
+  assert(pair.peak_amps <= 7);
+}
+
 int main(void) {
   fill_sine_table(&sines);
   for (int cuts_quadrature_first = 0; cuts_quadrature_first <= 1; cuts_quadrature_first++) {
@@ -72,5 +110,8 @@ int main(void) {
     test_saturation(8, cuts_quadrature_first);
     test_saturation(18, cuts_quadrature_first);
   }
+  test_hard_driving();
+  test_hard_braking();
+  test_too_fast_to_hold_no_current();
   puts("closed loop: passed");
 }
