@@ -16,6 +16,9 @@ compile record
 compile test_replay
 dist/test_replay test/runs/*.csv
 
+compile test_recovery
+dist/test_recovery
+
 compile test_closed_loop
 dist/test_closed_loop
 

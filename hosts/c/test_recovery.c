@@ -1,0 +1,104 @@
+// Drives and brakes the simulated motor at drawn speeds and currents, and checks that it returns
+// once it's asked for currents that the bus can hold. The motor's own equations say which those are,
+// so this shares no rule with the library or the model.
+//
+// The motor doesn't return to all of them (NOTES.md, question 1). The limits below say what's drawn.
+#include <stdio.h>
+#include <stdlib.h>
+
+#include "bench.h"
+
+#define DRAWS 1500
+#define TOP_SPEED 2200
+#define LOWEST_AMPS_D -12
+
+// How much of the bus circle a target may need: one with no torque, and any other.
+#define LETTING_GO_SHARE 0.995
+#define TORQUE_SHARE 0.8
+
+// The current can overshoot a larger target by enough to pass the sensor's full scale.
+#define SAFE_AMPS 17
+
+typedef struct {
+  double d, q;
+} Amps;
+
+typedef struct {
+  double speed;
+  Amps first;
+  int first_cycles;
+  Amps then;
+} Trial;
+
+static foc_I16Array256 sines;
+
+static double between(double low, double high) { return low + (high - low) * drand48(); }
+
+// How much of the bus circle it takes to hold these currents steady.
+static double bus_share(double speed, Amps amps) {
+  double volts_d = OHMS * amps.d - speed * HENRIES * amps.q;
+  double volts_q = OHMS * amps.q + speed * (HENRIES * amps.d + WEBERS);
+  return hypot(volts_d, volts_q) / (BUS_VOLTS / sqrt(3));
+}
+
+static Trial any_trial(bool lets_go) {
+  Trial trial = {.speed = between(-TOP_SPEED, TOP_SPEED), .first_cycles = (int)between(1, 2000)};
+  trial.first.d = between(-FULL_SCALE_AMPS, FULL_SCALE_AMPS);
+  trial.first.q = between(-FULL_SCALE_AMPS, FULL_SCALE_AMPS);
+  do {
+    trial.then.d = between(LOWEST_AMPS_D, SAFE_AMPS);
+    trial.then.q = lets_go ? 0 : between(-SAFE_AMPS, SAFE_AMPS);
+  } while (hypot(trial.then.d, trial.then.q) > SAFE_AMPS ||
+           bus_share(trial.speed, trial.then) > (lets_go ? LETTING_GO_SHARE : TORQUE_SHARE));
+  return trial;
+}
+
+// Returns false if a cycle is refused.
+static bool run(foc_State *state, Motor *motor, int cycles, Amps target) {
+  for (int cycle = 0; cycle < cycles; cycle++) {
+    foc_Inputs inputs = motor_sense(motor, target.d, target.q);
+    foc_DutiesOrFault result = foc_step(state, &inputs, &sines);
+    if (result.kind != foc_DutiesOrFault_ok) return false;
+    motor_drive(motor, result.ok.a, result.ok.b, result.ok.c);
+  }
+  return true;
+}
+
+static bool is_at(const Motor *motor, Amps amps) {
+  return hypot(motor->amps_d - amps.d, motor->amps_q - amps.q) < 0.1;
+}
+
+static void give_up(Trial trial, bool cuts_quadrature_first, const Motor *motor, const char *why) {
+  fprintf(stderr, "%s, %.0f rad/s, (%.1f, %.1f) A and then (%.1f, %.1f): %s at (%.1f, %.1f)\n",
+          cuts_quadrature_first ? "quadrature cut" : "angle kept", trial.speed, trial.first.d,
+          trial.first.q, trial.then.d, trial.then.q, why, motor->amps_d, motor->amps_q);
+  exit(1);
+}
+
+// The motor has 50 ms to return.
+static void test_returns(Trial trial, bool cuts_quadrature_first) {
+  foc_State state = tuned_state();
+  state.cuts_quadrature_first = cuts_quadrature_first;
+  Motor motor = {.angle = 1, .speed = trial.speed};
+  if (!run(&state, &motor, trial.first_cycles, trial.first)) {
+    if (hypot(trial.first.d, trial.first.q) > SAFE_AMPS) return;
+    give_up(trial, cuts_quadrature_first, &motor, "it ran away");
+  }
+
+  if (!run(&state, &motor, 1000, trial.then)) {
+    give_up(trial, cuts_quadrature_first, &motor, "it was refused on the way back");
+  }
+  if (!is_at(&motor, trial.then)) give_up(trial, cuts_quadrature_first, &motor, "it stuck");
+}
+
+int main(void) {
+  fill_sine_table(&sines);
+  for (int cuts_quadrature_first = 0; cuts_quadrature_first <= 1; cuts_quadrature_first++) {
+    srand48(1);
+    for (int draw = 0; draw < DRAWS; draw++) {
+      test_returns(any_trial(true), cuts_quadrature_first);
+      test_returns(any_trial(false), cuts_quadrature_first);
+    }
+  }
+  puts("recovery: passed");
+}
