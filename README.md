@@ -52,7 +52,9 @@ int main(void) {
 
 Change the state only between cycles, so mask the interrupt while you do.
 
-**When the bus runs out,** the vector is scaled down with its angle kept. The quadrature integrator stops, and the direct one goes on, to win its voltage back. If your speed loop can ask for far more current than the bus can drive, or you weaken the field, set `state.cuts_quadrature_first`. The direct axis then gets its voltage at once, and the angle may turn. NOTES.md compares the two.
+**When the bus runs out,** the vector is scaled down with its angle kept. The quadrature integrator stops, and the direct one goes on, to win its voltage back. If your speed loop can ask for far more current than the bus can drive, or you weaken the field, set `state.cuts_quadrature_first`. What happens then depends on the voltage that the direct regulator asks for, and is the same in either direction of turning:
+- **Negative or none, as when driving:** the direct axis comes first, and the quadrature axis gets what's left, so the angle may turn. Less quadrature voltage means less torque, which needs less direct voltage, so the loop settles with the direct current held. Asked for 18 A where the bus can drive 5, the simulated motor gets 5.0 A, against 4.0 A and 0.8 A of stray direct current by default.
+- **Positive, as when braking:** the cycle is exactly the default's. Here less quadrature voltage means harder braking, which needs more direct voltage still, so serving the direct axis first would make the current run away.
 
 ## What's proved
 Whatever numbers are in the state, the inputs and the sine table:
@@ -60,14 +62,14 @@ Whatever numbers are in the state, the inputs and the sine table:
 - Every duty cycle is between zero and the period.
 - Nothing overflows. A cycle always returns, and never allocates or frees.
 - After each cycle that isn't refused, both integrators are inside their clamps.
-- The quadrature integrator doesn't grow toward a voltage that it isn't getting. Nor does the direct one, if it asks for more than the whole circle or `cuts_quadrature_first` is set. Otherwise it may, up to its clamp.
-- The limiter passes a request that fits unchanged, and brings any other to within 3 counts of the edge. It keeps the direction to within one count or, with `cuts_quadrature_first`, gives the direct axis all that it asks for, up to the whole circle.
+- The quadrature integrator doesn't grow toward a voltage that it isn't getting. Nor does the direct one, if it asks for more than the whole circle or is being served first. Otherwise it may, up to its clamp.
+- The limiter passes a request that fits unchanged, and brings any other to within 3 counts of the edge. With `cuts_quadrature_first`, it gives a direct axis that asks for a negative voltage, or none, all that it asks for, up to the whole circle. Otherwise it keeps the direction to within one count.
 - A cycle is refused exactly when a current or a target is beyond full scale, or the sine table fails its check. A refused cycle changes nothing, and any other changes only the integrals.
 
 The proofs are about the Stet source, and assume that the state's bool is 0 or 1. The generated C wrapper is trusted, and it stops the program if the state overlaps another argument.
 
 ## What's only tested
-- **That the numbers are right:** the sine lookup, the transforms, the regulators' arithmetic, and that the duty cycles apply the voltage that the limiter granted. On the runs in test/runs/, each cycle's duty cycles are within 3 ticks in 2100 of a floating-point model that starts from the same state. More is allowed where `cuts_quadrature_first` leaves the direct axis most of the circle, since the edge magnifies rounding there. In closed loop, the library's motor stays within 0.03 A of the model's, of a full scale of 20 A.
+- **That the numbers are right:** the sine lookup, the transforms, the regulators' arithmetic, and that the duty cycles apply the voltage that the limiter granted. On the runs in test/runs/, each cycle's duty cycles are within 3 ticks in 2100 of a floating-point model that starts from the same state. More is allowed where `cuts_quadrature_first` leaves the direct axis most of the circle, since the edge magnifies rounding there. In closed loop, the library's motor stays within 0.03 A of the model's, of a full scale of 20 A, or within 0.1 A when it brakes harder than the bus allows.
 - **That a good sine table passes the check,** at all 65,536 angles. The check runs in each cycle, and only sees whether sin² + cos² is near 1, so it catches an empty or badly scaled table, but not every wrong one.
 
 The runs were recorded from a simulated motor by hosts/c/record.c. Nothing has run on a real one, and the Arm build has only been compiled.

@@ -30,7 +30,10 @@ pub data State {
   // The timer ticks in one PWM period.
   period: u32,
   // If this is false, a request outside the circle is scaled down with its angle kept. If it's
-  // true, the direct axis gets what it asks for, and the quadrature axis gets what's left.
+  // true, a direct axis that asks for a negative voltage, or none, gets it first, and the
+  // quadrature axis gets what's left. That holds the direct current while the motor drives. A
+  // positive direct voltage, as in braking, still keeps the angle, since cutting the quadrature
+  // voltage would then make the motor brake ever harder.
   cuts_quadrature_first: Bool = false,
 }
 
@@ -83,12 +86,13 @@ export fn step(edit state: State, inputs: Inputs, sines: SineTable) -> Duties fa
 // Runs both regulators, and returns as much of their request as the bus can give.
 fn State.regulate(edit self, error_d: regulator.Error, error_q: regulator.Error) -> Voltage {
   spec asked = Request { d: (old @d).demand(error_d), q: (old @q).demand(error_q) }
-  claim result == circle.limit(asked, @limiting())
+  spec is_direct_first = (old @cuts_quadrature_first) and asked.d <= 0
+  claim result == circle.limit(asked, if is_direct_first { :direct_first } else { :keep_angle })
 
   // An integrator doesn't grow toward a voltage that its axis isn't getting, except that the direct
   // one may still win voltage from the quadrature axis while the angle is kept.
   claim if result.q != asked.q { @q.has_not_wound_up(old @q, asked.q) }
-  claim if result.d != asked.d and (@cuts_quadrature_first or asked.d.abs() > max_voltage) {
+  claim if result.d != asked.d and (is_direct_first or asked.d.abs() > max_voltage) {
     @d.has_not_wound_up(old @d, asked.d)
   }
 

@@ -23,7 +23,8 @@ pub type Voltage { pub readonly d: AxisVoltage, pub readonly q: AxisVoltage }
 pub type Limiting =
   // Scale both axes by the same factor.
   | keep_angle
-  // Give the direct axis what it asks for, and the quadrature axis what's left.
+  // Unless the direct axis asks for a positive voltage, give it what it asks for, and the
+  // quadrature axis what's left. If it does, keep the angle.
   | direct_first
 
 pub fn Request.fits(self) -> Bool { @d * @d + @q * @q <= radius * radius }
@@ -50,15 +51,19 @@ pub fn limit(request: Request, limiting: Limiting) -> Voltage {
   // Neither axis is reversed, or given more than it asked for.
   claim min(d, 0) <= result.d <= max(d, 0) and min(q, 0) <= result.q <= max(q, 0)
 
-  claim if limiting is :keep_angle { result.points_along(request) }
+  claim if limiting is :keep_angle or d > 0 { result.points_along(request) }
 
   // What the direct axis gets doesn't depend on the quadrature axis.
-  claim if limiting is :direct_first { result.d == d.clamp(-radius, radius) }
+  claim if limiting is :direct_first and d <= 0 { result.d == max(d, -radius) }
 
   if request.fits() { return Voltage { d: request.d, q: request.q } }
-  match limiting {
-    :keep_angle => scale_down(request)
-    :direct_first => cut_quadrature(request)
+
+  // A motor that's braking needs a positive direct voltage, whichever way it turns. Cutting the
+  // quadrature voltage would then make it brake harder, and so need more direct voltage still.
+  if limiting is :direct_first and request.d <= 0 {
+    cut_quadrature(request)
+  } else {
+    scale_down(request)
   }
 }
 

@@ -20,7 +20,16 @@ expect limited(-30_000, 40_000, :keep_angle) == (-19_658, 26_211)
 expect limited(1 << 25, -(1 << 25), :keep_angle) == (23_167, -23_167)
 
 expect limited(-30_000, 40_000, :direct_first) == (-30_000, 13_171)
-expect limited(1 << 25, -(1 << 25), :direct_first) == (radius, 0)
+expect limited(-(1 << 25), -(1 << 25), :direct_first) == (-radius, 0)
+expect limited(0, -40_000, :direct_first) == (0, -radius)
+expect limited(30_000, 40_000, :direct_first) == (19_658, 26_211)
+expect limited(1 << 25, -(1 << 25), :direct_first) == (23_167, -23_167)
+
+test "the direct axis comes first up to zero, and no further" {
+  q = each(40_000, -40_000)
+  expect limited(-1, q, :direct_first).0 == -1
+  expect limited(1, q, :direct_first).0 == 0
+}
 
 test "scaling agrees with floating point" (request: Request) {
   (d, q) = (F64(request.d), F64(request.q))

@@ -63,7 +63,7 @@ static inline ModelOutput model_step(Model *model, foc_Inputs inputs) {
   if (length <= radius || error_q * q < 0) model->q.integral = integral_q;
 
   ModelOutput output = {.is_saturated = length > radius};
-  if (model->cuts_quadrature_first) {
+  if (model->cuts_quadrature_first && d <= 0) {
     double nearby_q = limited(q, room_beside(fabs(d) - 8 / 0x1p15));
     d = limited(d, radius);
     q = limited(q, room_beside(d));

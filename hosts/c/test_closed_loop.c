@@ -5,10 +5,15 @@
 
 #include "model.h"
 
+// The sensor's own step is 0.01 A.
+#define NEAR_AMPS 0.03
+#define ROUGH_AMPS 0.1
+
 typedef struct {
   foc_State state;
   Model model;
   Motor motor, model_motor;
+  double allowed_gap_amps;  // Between the two motors.
   double peak_amps;
 } Pair;
 
@@ -18,11 +23,18 @@ static Pair start(double speed, bool cuts_quadrature_first) {
   foc_State state = tuned_state();
   state.cuts_quadrature_first = cuts_quadrature_first;
   Motor motor = {.angle = 1, .speed = speed};
-  return (Pair){state, model_of(state), motor, motor, 0};
+  return (Pair){state, model_of(state), motor, motor, NEAR_AMPS, 0};
 }
 
-// The sensor's own step is 0.01 A.
-static bool is_near(double amps, double wanted) { return fabs(amps - wanted) < 0.03; }
+// Braking beyond the bus magnifies rounding. One step of the sensor moves where the direct
+// integrator stops, and whole ticks give a little less voltage than the model has.
+static Pair start_hard_braking(double speed) {
+  Pair pair = start(speed, true);
+  pair.allowed_gap_amps = ROUGH_AMPS;
+  return pair;
+}
+
+static bool is_near(double amps, double wanted) { return fabs(amps - wanted) < NEAR_AMPS; }
 
 static void run(Pair *pair, int cycles, double amps_d, double amps_q) {
   for (int cycle = 0; cycle < cycles; cycle++) {
@@ -35,8 +47,8 @@ static void run(Pair *pair, int cycles, double amps_d, double amps_q) {
     ModelOutput output = model_step(&pair->model, motor_sense(&pair->model_motor, amps_d, amps_q));
     motor_drive(&pair->model_motor, output.duties[0], output.duties[1], output.duties[2]);
 
-    assert(is_near(pair->motor.amps_d, pair->model_motor.amps_d));
-    assert(is_near(pair->motor.amps_q, pair->model_motor.amps_q));
+    assert(fabs(pair->motor.amps_d - pair->model_motor.amps_d) < pair->allowed_gap_amps);
+    assert(fabs(pair->motor.amps_q - pair->model_motor.amps_q) < pair->allowed_gap_amps);
   }
 }
 
@@ -66,14 +78,14 @@ static void test_saturation(double wanted_amps_q, bool cuts_quadrature_first) {
 }
 
 static void expect_roughly(const Pair *pair, double amps_d, double amps_q) {
-  assert(fabs(pair->motor.amps_d - amps_d) < 0.1 && fabs(pair->motor.amps_q - amps_q) < 0.1);
+  assert(fabs(pair->motor.amps_d - amps_d) < ROUGH_AMPS);
+  assert(fabs(pair->motor.amps_q - amps_q) < ROUGH_AMPS);
 }
 
-// With `cuts_quadrature_first`, asks for more than the bus can hold for 0.2 s, and then lets go for
-// 20 ms. Returns the largest current on the way.
-static double test_letting_go(double speed, double wanted_d, double wanted_q, double held_d,
+// Asks for more than the bus can hold for 0.2 s, and then lets go for 20 ms. Returns the largest
+// current on the way.
+static double test_letting_go(Pair pair, double wanted_d, double wanted_q, double held_d,
                               double held_q) {
-  Pair pair = start(speed, true);
   run(&pair, 600, wanted_d, 0);
   run(&pair, 4000, wanted_d, wanted_q);
   expect_roughly(&pair, held_d, held_q);
@@ -83,19 +95,19 @@ static double test_letting_go(double speed, double wanted_d, double wanted_q, do
 }
 
 static void test_hard_braking(void) {
-  assert(test_letting_go(1600, 0, -12, -0.6, -12.6) <= 13);
-  assert(test_letting_go(-1600, 0, 12, -0.6, 12.6) <= 13);
-  test_letting_go(2200, -6, -14, -10.0, -13.5);
+  assert(test_letting_go(start_hard_braking(1600), 0, -12, -0.6, -12.6) <= 13);
+  assert(test_letting_go(start_hard_braking(-1600), 0, 12, -0.6, 12.6) <= 13);
+  test_letting_go(start_hard_braking(2200), -6, -14, -10.0, -13.5);
 }
 
 static void test_hard_driving(void) {
-  test_letting_go(1400, 0, 18, 0, 5.0);
-  test_letting_go(2200, -6, 10, -6.0, 4.2);
+  test_letting_go(start(1400, true), 0, 18, 0, 5.0);
+  test_letting_go(start(2200, true), -6, 10, -6.0, 4.2);
 }
 
 // At this speed, the magnets alone make more voltage than the bus has.
 static void test_too_fast_to_hold_no_current(void) {
-  Pair pair = start(1900, true);
+  Pair pair = start_hard_braking(1900);
   run(&pair, 5000, 0, 0);
   expect_roughly(&pair, -0.7, -6.8);
   assert(pair.peak_amps <= 7);
