@@ -64,6 +64,7 @@ Whatever numbers are in the state, the inputs and the sine table:
 - After each cycle that isn't refused, both integrators are inside their clamps.
 - The quadrature integrator doesn't grow toward a voltage that it isn't getting. Nor does the direct one, if it asks for more than the whole circle or is being served first. Otherwise it may, up to its clamp.
 - The limiter passes a request that fits unchanged, and brings any other to within 3 counts of the edge. With `cuts_quadrature_first`, it gives a direct axis that asks for a negative voltage, or none, all that it asks for, up to the whole circle. Otherwise it keeps the direction to within one count.
+- `cuts_quadrature_first` never changes a cycle's integrals, and doesn't change its duty cycles if the direct regulator asks for a positive voltage.
 - A cycle is refused exactly when a current or a target is beyond full scale, or the sine table fails its check. A refused cycle changes nothing, and any other changes only the integrals.
 
 The proofs are about the Stet source, and assume that the state's bool is 0 or 1. The generated C wrapper is trusted, and it stops the program if the state overlaps another argument.

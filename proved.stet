@@ -1,0 +1,21 @@
+// Rules that compare two cycles. Nothing calls these, and a release proves them.
+
+import ./foc { Inputs, State, step }
+import ./src/currents { Sensed, clarke, park }
+import ./src/rotation { Rotation, SineTable }
+
+// `cuts_quadrature_first` never changes a cycle's integrals. If the direct regulator asks for a
+// positive voltage, it doesn't change the duty cycles either.
+pub fn setting_leaves_braking_alone(state: State, inputs: Inputs, sines: SineTable) -> Bool {
+  claim if succeeds { result }
+
+  var on = State { ..state, cuts_quadrature_first: true }
+  var off = State { ..state, cuts_quadrature_first: false }
+  duties_on = step(edit on, inputs, sines)
+  duties_off = step(edit off, inputs, sines)
+
+  rotor = Rotation.at(inputs.angle, sines) else return false
+  measured = park(clarke(inputs.current_a, inputs.current_b, inputs.current_c), rotor)
+  asked_d = state.d.demand(inputs.target_d - measured.d)
+  on.d == off.d and on.q == off.q and (asked_d <= 0 or duties_on == duties_off)
+}
