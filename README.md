@@ -56,6 +56,8 @@ Change the state only between cycles, so mask the interrupt while you do.
 - **Negative or none, as when driving:** the direct axis comes first, and the quadrature axis gets what's left, so the angle may turn. Less quadrature voltage means less torque, which needs less direct voltage, so the loop settles with the direct current held. Asked for 18 A where the bus can drive 5, the simulated motor gets 5.0 A, against 4.0 A and 0.8 A of stray direct current by default.
 - **Positive, as when braking:** the cycle is exactly the default's. Here less quadrature voltage means harder braking, which needs more direct voltage still, so serving the direct axis first would make the current run away.
 
+**After saturation, the motor can stick short of a target that the bus could hold,** with the setting on or off, and no fault is reported. On the simulated motor that takes a target near the bus's limit, or a direct target that reverses the magnets' field, where the setting makes it likelier. So have your firmware watch for a current that stays off its target. NOTES.md has examples.
+
 ## What's proved
 Whatever numbers are in the state, the inputs and the sine table:
 - The voltage that the three duty cycles apply is inside the bus circle, after all rounding.
@@ -71,6 +73,7 @@ The proofs are about the Stet source, and assume that the state's bool is 0 or 1
 
 ## What's only tested
 - **That the numbers are right:** the sine lookup, the transforms, the regulators' arithmetic, and that the duty cycles apply the voltage that the limiter granted. On the runs in test/runs/, each cycle's duty cycles are within 3 ticks in 2100 of a floating-point model that starts from the same state. More is allowed where `cuts_quadrature_first` leaves the direct axis most of the circle, since the edge magnifies rounding there. In closed loop, the library's motor stays within 0.03 A of the model's, of a full scale of 20 A, or within 0.1 A when it brakes harder than the bus allows.
+- **That the motor returns after hard driving or braking,** within limits. The test draws 3,000 trials, and runs each with the setting on and off, at up to 2200 rad/s either way. After any targets within full scale, the motor is within 0.1 A of new ones in 50 ms. Those are at most 17 A, with a direct part no lower than -12 A, and need at most 80% of the bus, or 99.5% if they ask for no torque. A target over 17 A can take the current past full scale, even as it's released, and the cycle is then refused.
 - **That a good sine table passes the check,** at all 65,536 angles. The check runs in each cycle, and only sees whether sin² + cos² is near 1, so it catches an empty or badly scaled table, but not every wrong one.
 
 The runs were recorded from a simulated motor by hosts/c/record.c. Nothing has run on a real one, and the Arm build has only been compiled.
