@@ -2,7 +2,7 @@
 
 ## Open questions about the spec
 1. **May the answers in saturation change, so that the motor always returns (rule 7)?** TICKET.md asks for rule 7, and also fixes every answer, with the setting on or off. With those answers the simulated motor can stick, with no fault, in two ways. Currents are (direct, quadrature).
-   - **Both integrators stop, with the setting on or off.** The direct one has grown until its regulator asks for the whole circle, and the quadrature one waits for the request to fit. At 1600 rad/s, after targets of (0, -12), targets of (0, -10) need 94% of the bus, but the motor goes on braking at -12.6 A. It takes less at higher speeds: about 83% at 2200 rad/s, and 75% at 3000. At 3000 rad/s, after (-14, -10), even (-6, 0) leaves it braking at -6.7 A.
+   - **Both integrators stop, with the setting on or off.** The direct one has grown until its regulator asks for the whole circle, and the quadrature one waits for the request to fit. At 1600 rad/s, after targets of (0, -12), targets of (0, -10) need 94% of the bus, but the motor goes on braking at -12.6 A. It takes less at higher speeds: about 83% at 2200 rad/s, and 76% at 3000. At 3000 rad/s, after (-14, -10), even (-6, 0) leaves it braking at -6.7 A.
    - **A negative direct voltage takes the whole circle, with the setting on.** This was only seen with a direct target below -13.3 A, which reverses the magnets' field. At 2200 rad/s, after (-15, 10), targets of (-15, 0) need 46% of the bus, but the motor goes on driving at 6 A. With the setting off, it lets go.
 
    The answers are kept as the ticket gives them. A cycle knows neither the speed nor the motor, so it can't tell these stalls from ordinary saturation, and no cure could change them alone. In the floating-point model, having each integrator track the voltage that its axis really got (back-calculation) cured the first kind. That changes the default's answers, and the currents in the ticket's cases 1 to 3. The second kind also needs a limit on serving the direct axis first.

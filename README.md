@@ -56,7 +56,7 @@ Change the state only between cycles, so mask the interrupt while you do.
 - **Negative or none, as when driving:** the direct axis comes first, and the quadrature axis gets what's left, so the angle may turn. Less quadrature voltage means less torque, which needs less direct voltage, so the loop settles with the direct current held. Asked for 18 A where the bus can drive 5, the simulated motor gets 5.0 A, against 4.0 A and 0.8 A of stray direct current by default.
 - **Positive, as when braking:** the cycle is exactly the default's. Here less quadrature voltage means harder braking, which needs more direct voltage still, so serving the direct axis first would make the current run away.
 
-**After saturation, the motor can stick short of a target that the bus could hold,** with the setting on or off, and no fault is reported. On the simulated motor that takes a target near the bus's limit, or a direct target that reverses the magnets' field, where the setting makes it likelier. So have your firmware watch for a current that stays off its target. NOTES.md has examples.
+**After saturation, the motor can stick short of a target that the bus could hold,** with the setting on or off, and no fault is reported. On the simulated motor that takes a target that needs most of the bus (from about 83% at 2200 rad/s, and less when faster), or a direct target that reverses the magnets' field, where the setting makes it likelier. So have your firmware watch for a current that stays off its target. NOTES.md has examples.
 
 ## What's proved
 Whatever numbers are in the state, the inputs and the sine table:

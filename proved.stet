@@ -1,7 +1,7 @@
 // Rules that compare two cycles. Nothing calls these, and a release proves them.
 
 import ./foc { Inputs, State, step }
-import ./src/currents { Sensed, clarke, park }
+import ./src/currents { clarke, park }
 import ./src/rotation { Rotation, SineTable }
 
 // `cuts_quadrature_first` never changes a cycle's integrals. If the direct regulator asks for a
