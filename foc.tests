@@ -65,6 +65,20 @@ test "with the setting on, a negative direct voltage is served first" {
   expect duties_for(-24_000, 32_000, true) == Duties { a: 26, b: 1974, c: 613 }
 }
 
+test "with no integral gain, saturation moves neither integral" {
+  axis = Regulator {
+    proportional_gain: unit_gain,
+    integral_gain: 0,
+    clamp: max_voltage,
+    integral: 1000 * unit_gain,
+  }
+
+  var state = State { d: axis, q: axis, period: 2000, cuts_quadrature_first: each(false, true) }
+  duties = step(edit state, Inputs { ..idle, target_d: 23_000, target_q: 31_000 }, good_sines())
+  expect duties == Duties { a: 1919, b: 1680, c: 81 }
+  expect state.d == axis and state.q == axis
+}
+
 test "a long saturation leaves nothing to unwind" {
   var state = fresh(each(false, true))
   sines = good_sines()

@@ -113,6 +113,39 @@ static void test_too_fast_to_hold_no_current(void) {
   assert(pair.peak_amps <= 7);
 }
 
+// Holds one pair of targets for 0.2 s, and then gives the motor 50 ms to reach another.
+static void test_follows(Pair pair, double first_d, double first_q, double then_d, double then_q) {
+  run(&pair, 4000, first_d, first_q);
+  run(&pair, 1000, then_d, then_q);
+  expect_currents(&pair, then_d, then_q);
+}
+
+static void test_leaving_saturation(bool cuts_quadrature_first) {
+  test_follows(start(1600, cuts_quadrature_first), 0, -12, 0, -10);
+  test_follows(start(-1600, cuts_quadrature_first), 0, 12, 0, 10);
+  test_follows(start(3000, cuts_quadrature_first), -14, -10, -6, 0);
+  test_follows(start(1900, cuts_quadrature_first), -3.5, 2, -10, 6.6);
+
+  // A direct target that reverses the magnets' field can stall the motor, but only until it's raised.
+  test_follows(start(2200, cuts_quadrature_first), -15, 10, -6, 0);
+}
+
+static void test_direct_axis_wins_while_driving(bool cuts_quadrature_first) {
+  Pair pair = start(1400, cuts_quadrature_first);
+  run(&pair, 4000, 0, 12);
+  expect_currents(&pair, 0, 5);
+  run(&pair, 1000, 0, 4.5);
+  expect_currents(&pair, 0, 4.5);
+}
+
+static void test_weakening_the_field_ends_braking(bool cuts_quadrature_first) {
+  Pair pair = start(1900, cuts_quadrature_first);
+  run(&pair, 4000, 0, 0);
+  run(&pair, 1000, -2, 0);
+  expect_currents(&pair, -2, 0);
+  assert(pair.peak_amps <= 7);
+}
+
 int main(void) {
   fill_sine_table(&sines);
   for (int cuts_quadrature_first = 0; cuts_quadrature_first <= 1; cuts_quadrature_first++) {
@@ -121,6 +154,9 @@ int main(void) {
     test_steps_settle(-900, cuts_quadrature_first);
     test_saturation(8, cuts_quadrature_first);
     test_saturation(18, cuts_quadrature_first);
+    test_leaving_saturation(cuts_quadrature_first);
+    test_direct_axis_wins_while_driving(cuts_quadrature_first);
+    test_weakening_the_field_ends_braking(cuts_quadrature_first);
   }
   test_hard_driving();
   test_hard_braking();

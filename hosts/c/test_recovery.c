@@ -92,31 +92,18 @@ static void test_returns(Trial trial, bool cuts_quadrature_first) {
   if (!is_at(&motor, trial.then)) give_up(trial, cuts_quadrature_first, &motor, "it stuck");
 }
 
-// These break the rule. They keep the figures in NOTES.md true, and once the rule is kept, they
-// belong in `test_returns`.
-static void test_known_stall(Trial trial, bool cuts_quadrature_first, Amps stuck_at) {
+// The owner accepts this stall, and README.md gives its figures.
+static void test_reversed_field(void) {
+  Trial trial = {2200, {-15, 10}, 4000, {-15, 0}};
+  test_returns(trial, false);
+
   foc_State state = tuned_state();
-  state.cuts_quadrature_first = cuts_quadrature_first;
+  state.cuts_quadrature_first = true;
   Motor motor = {.angle = 1, .speed = trial.speed};
   assert(bus_share(trial.speed, trial.then) < 1);
   assert(run(&state, &motor, trial.first_cycles, trial.first));
   assert(run(&state, &motor, 20000, trial.then));
-  if (!is_at(&motor, stuck_at)) {
-    give_up(trial, cuts_quadrature_first, &motor, "a known stall moved, and is now");
-  }
-}
-
-static void test_known_stalls(void) {
-  for (int cuts_quadrature_first = 0; cuts_quadrature_first <= 1; cuts_quadrature_first++) {
-    test_known_stall((Trial){1600, {0, -12}, 4000, {0, -10}}, cuts_quadrature_first,
-                     (Amps){-0.65, -12.65});
-    test_known_stall((Trial){3000, {-14, -10}, 2000, {-6, 0}}, cuts_quadrature_first,
-                     (Amps){-6.29, -6.74});
-  }
-
-  Trial reversed_field = {2200, {-15, 10}, 4000, {-15, 0}};
-  test_known_stall(reversed_field, true, (Amps){-14.64, 6.05});
-  test_returns(reversed_field, false);
+  assert(is_at(&motor, (Amps){-14.64, 6.05}));
 }
 
 int main(void) {
@@ -128,6 +115,6 @@ int main(void) {
       test_returns(any_trial(false), cuts_quadrature_first);
     }
   }
-  test_known_stalls();
+  test_reversed_field();
   puts("recovery: passed");
 }
