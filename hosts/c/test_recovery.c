@@ -1,8 +1,6 @@
 // Drives and brakes the simulated motor at drawn speeds and currents, and checks that it returns
 // once it's asked for currents that the bus can hold. The motor's own equations say which those are,
 // so this shares no rule with the library or the model.
-//
-// The motor doesn't return to all of them (NOTES.md, question 1). The limits below say what's drawn.
 #include <assert.h>
 #include <stdio.h>
 #include <stdlib.h>
@@ -10,6 +8,14 @@
 #include "bench.h"
 
 #define DRAWS 1500
+
+// The limits of NOTES.md's rule 7.
+#define RULE_SPEED 3000
+#define RULE_AMPS 17
+#define RULE_AMPS_D -13
+#define RULE_SHARE 0.98
+
+// Within these limits, a trial also fails if it's refused on the way back.
 #define TOP_SPEED 2200
 #define LOWEST_AMPS_D -12
 
@@ -92,6 +98,49 @@ static void test_returns(Trial trial, bool cuts_quadrature_first) {
   if (!is_at(&motor, trial.then)) give_up(trial, cuts_quadrature_first, &motor, "it stuck");
 }
 
+// Draws a speed, and a target that the rule covers and that needs at least `least_share` of the bus.
+static Amps any_covered_target(double least_share, double *speed) {
+  for (;;) {
+    *speed = between(-RULE_SPEED, RULE_SPEED);
+    Amps target = {between(RULE_AMPS_D, RULE_AMPS), between(-RULE_AMPS, RULE_AMPS)};
+    double share = bus_share(*speed, target);
+    bool is_covered = hypot(target.d, target.q) <= RULE_AMPS && share <= RULE_SHARE;
+    if (is_covered && share >= least_share) return target;
+  }
+}
+
+// Asks for up to three targets of any size, for 1 to 2,000 cycles each, and then for one that the
+// rule covers. Returns false if a cycle is refused, which the rule allows.
+static bool test_returns_from_anywhere(double least_share, bool cuts_quadrature_first) {
+  Trial trial;
+  trial.then = any_covered_target(least_share, &trial.speed);
+  foc_State state = tuned_state();
+  state.cuts_quadrature_first = cuts_quadrature_first;
+  Motor motor = {.angle = between(0, TAU), .speed = trial.speed};
+
+  int targets = (int)between(1, 4);
+  do {
+    trial.first.d = between(-FULL_SCALE_AMPS, FULL_SCALE_AMPS);
+    trial.first.q = between(-FULL_SCALE_AMPS, FULL_SCALE_AMPS);
+    trial.first_cycles = (int)pow(2000, between(0, 1));
+    if (!run(&state, &motor, trial.first_cycles, trial.first)) return false;
+  } while (--targets > 0);
+
+  if (!run(&state, &motor, 1000, trial.then)) return false;
+  if (!is_at(&motor, trial.then)) give_up(trial, cuts_quadrature_first, &motor, "it stuck");
+  return true;
+}
+
+static void test_whole_rule(double least_share, bool cuts_quadrature_first) {
+  int finished = 0;
+  for (int draw = 0; draw < DRAWS; draw++) {
+    finished += test_returns_from_anywhere(least_share, cuts_quadrature_first);
+  }
+
+  // Refusing is no way to pass. Only the largest targets should overshoot full scale.
+  assert(finished > DRAWS * 3 / 4);
+}
+
 // The owner accepts this stall, and README.md gives its figures.
 static void test_reversed_field(void) {
   Trial trial = {2200, {-15, 10}, 4000, {-15, 0}};
@@ -114,6 +163,10 @@ int main(void) {
       test_returns(any_trial(true), cuts_quadrature_first);
       test_returns(any_trial(false), cuts_quadrature_first);
     }
+
+    // Stalls gather at the edge of the circle, so half of the targets are drawn there.
+    test_whole_rule(0, cuts_quadrature_first);
+    test_whole_rule(0.95, cuts_quadrature_first);
   }
   test_reversed_field();
   puts("recovery: passed");
