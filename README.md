@@ -52,11 +52,13 @@ int main(void) {
 
 Change the state only between cycles, so mask the interrupt while you do.
 
-**When the bus runs out,** the vector is scaled down with its angle kept. The quadrature integrator stops, and the direct one goes on, to win its voltage back. If your speed loop can ask for far more current than the bus can drive, or you weaken the field, set `state.cuts_quadrature_first`. What happens then depends on the voltage that the direct regulator asks for, and is the same in either direction of turning:
-- **Negative or none, as when driving:** the direct axis comes first, and the quadrature axis gets what's left, so the angle may turn. Less quadrature voltage means less torque, which needs less direct voltage, so the loop settles with the direct current held. Asked for 18 A where the bus can drive 5, the simulated motor gets 5.0 A, against 4.0 A and 0.8 A of stray direct current by default.
+**When the bus runs out,** the vector is scaled down with its angle kept. Each integrator moves toward the voltage that its axis really gets, so the loop is ready for the next target. But while the direct regulator asks for a negative voltage, or none, of no more than the whole circle, its integrator goes on as usual, to win its voltage back. If your speed loop can ask for far more current than the bus can drive, or you weaken the field, set `state.cuts_quadrature_first`. What happens then depends on the voltage that the direct regulator asks for, and is the same in either direction of turning:
+- **Negative or none, as when driving:** the direct axis comes first, and the quadrature axis gets what's left, so the angle may turn. Less quadrature voltage means less torque, which needs less direct voltage, so the loop settles with the direct current held. Asked for 18 A where the bus can drive 5, the simulated motor gets 5.0 A, against 3.9 A and 1.0 A of stray direct current by default.
 - **Positive, as when braking:** the cycle is exactly the default's. Here less quadrature voltage means harder braking, which needs more direct voltage still, so serving the direct axis first would make the current run away.
 
-**After saturation, the motor can stick short of a target that the bus could hold,** with the setting on or off, and no fault is reported. On the simulated motor that takes a target that needs most of the bus (from about 83% at 2200 rad/s, and less when faster), or a direct target that reverses the magnets' field, where the setting makes it likelier. So have your firmware watch for a current that stays off its target. NOTES.md has examples.
+**With the setting on, keep the direct target above -ψ / L,** where ψ is the magnets' flux linkage in webers, and L is one phase's direct-axis inductance in henries. A lower target reverses the magnets' field. The direct axis can then take the whole circle, and the motor sticks, with no fault, until you raise that target.
+- From a data sheet, L is half of the line-to-line inductance, and ψ is 5.51 / (Kv × pole pairs), with Kv in rpm for each peak line-to-line volt.
+- The simulated motor's limit is -0.008 / 0.0006, or -13.3 A. At 2200 rad/s, after (direct, quadrature) targets of (-15, 10) A, asking for (-15, 0) leaves it driving at 6 A.
 
 ## What's proved
 Whatever numbers are in the state, the inputs and the sine table:
@@ -64,16 +66,16 @@ Whatever numbers are in the state, the inputs and the sine table:
 - Every duty cycle is between zero and the period.
 - Nothing overflows. A cycle always returns, and never allocates or frees.
 - After each cycle that isn't refused, both integrators are inside their clamps.
-- The quadrature integrator doesn't grow toward a voltage that it isn't getting. Nor does the direct one, if it asks for more than the whole circle or is being served first. Otherwise it may, up to its clamp.
+- When the request is outside the circle, each integrator ends between where it was and the voltage that the limiter grants its axis. The direct one is excused while it asks for a negative voltage, or none, of no more than the whole circle.
 - The limiter passes a request that fits unchanged, and brings any other to within 3 counts of the edge. With `cuts_quadrature_first`, it gives a direct axis that asks for a negative voltage, or none, all that it asks for, up to the whole circle. Otherwise it keeps the direction to within one count.
-- `cuts_quadrature_first` never changes a cycle's integrals, and doesn't change its duty cycles if the direct regulator asks for a positive voltage.
+- If the direct regulator asks for a positive voltage, `cuts_quadrature_first` changes neither a cycle's integrals nor its duty cycles.
 - A cycle is refused exactly when a current or a target is beyond full scale, or the sine table fails its check. A refused cycle changes nothing, and any other changes only the integrals.
 
 The proofs are about the Stet source, and assume that the state's bool is 0 or 1. The generated C wrapper is trusted, and it stops the program if the state overlaps another argument.
 
 ## What's only tested
-- **That the numbers are right:** the sine lookup, the transforms, the regulators' arithmetic, and that the duty cycles apply the voltage that the limiter granted. On the runs in test/runs/, each cycle's duty cycles are within 3 ticks in 2100 of a floating-point model that starts from the same state. More is allowed where `cuts_quadrature_first` leaves the direct axis most of the circle, since the edge magnifies rounding there. In closed loop, the library's motor stays within 0.03 A of the model's, of a full scale of 20 A, or within 0.1 A when it brakes harder than the bus allows.
-- **That the motor returns after hard driving or braking,** within limits. The test draws 3,000 trials, and runs each with the setting on and off, at up to 2200 rad/s either way. After any targets within full scale, the motor is within 0.1 A of new ones in 50 ms. Those are at most 17 A, with a direct part no lower than -12 A, and need at most 80% of the bus, or 99.5% if they ask for no torque. A target over 17 A can take the current past full scale, even as it's released, and the cycle is then refused.
+- **That the numbers are right:** the sine lookup, the transforms, the regulators' arithmetic, and that the duty cycles apply the voltage that the limiter granted. On the runs in test/runs/, each cycle's duty cycles are within 3 ticks in 2100 of a floating-point model that starts from the same state. More is allowed where `cuts_quadrature_first` leaves the direct axis most of the circle, since the edge magnifies rounding there. In closed loop, the library's motor stays within 0.03 A of the model's, of a full scale of 20 A, or within 0.1 A in the one run where the direct axis takes the whole circle.
+- **That the motor returns after hard driving or braking.** At up to 3000 rad/s either way, after any targets within full scale, it's within 0.1 A of new ones in 50 ms, unless a cycle is refused. Those are at most 17 A, with a direct part of -13 A or more, and need at most 98% of the bus. Up to 2200 rad/s, a target with no torque and a direct part of -12 A or more may need 99.5%. The test draws 6,000 trials, and runs them with the setting on and off.
 - **That a good sine table passes the check,** at all 65,536 angles. The check runs in each cycle, and only sees whether sin² + cos² is near 1, so it catches an empty or badly scaled table, but not every wrong one.
 
 The runs were recorded from a simulated motor by hosts/c/record.c. Nothing has run on a real one, and the Arm build has only been compiled.

@@ -89,19 +89,21 @@ fn State.regulate(edit self, error_d: regulator.Error, error_q: regulator.Error)
   spec is_direct_first = (old @cuts_quadrature_first) and asked.d <= 0
   claim result == circle.limit(asked, if is_direct_first { :direct_first } else { :keep_angle })
 
-  // An integrator doesn't grow toward a voltage that its axis isn't getting, except that the direct
-  // one may still win voltage from the quadrature axis while the angle is kept.
-  claim if result.q != asked.q { @q.has_not_wound_up(old @q, asked.q) }
-  claim if result.d != asked.d and (is_direct_first or asked.d.abs() > max_voltage) {
-    @d.has_not_wound_up(old @d, asked.d)
-  }
+  // In saturation, an integrator only moves toward the voltage that its axis gets. The direct one
+  // is excused while it asks for a negative voltage, or none, that's within the whole circle.
+  spec is_direct_excused = -max_voltage <= asked.d <= 0
+  claim if not asked.fits() { @q.has_only_neared(old @q, result.q) }
+  claim if not asked.fits() and not is_direct_excused { @d.has_only_neared(old @d, result.d) }
 
   request = Request { d: @d.demand(error_d), q: @q.demand(error_q) }
+  voltage = circle.limit(request, @limiting())
 
-  // The direct axis is served first, so only its own demand can saturate it.
-  @d.integrate(error_d, request.d, is_saturated: request.d.abs() > max_voltage)
-  @q.integrate(error_q, request.q, is_saturated: not request.fits())
-  circle.limit(request, @limiting())
+  // While the motor drives, the direct integrator goes on, to win its voltage from the quadrature
+  // axis. While it brakes, that would make it brake harder, and hold the loop in saturation.
+  is_direct_free = request.fits() or -max_voltage <= request.d <= 0
+  if is_direct_free { @d.integrate(error_d) } else { @d.track(voltage.d) }
+  if request.fits() { @q.integrate(error_q) } else { @q.track(voltage.q) }
+  voltage
 }
 
 // State holds a Bool in place of this, since a bad tag from C would stop the processor.

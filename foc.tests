@@ -41,13 +41,15 @@ test "a current that's on target leaves the integrators alone" {
   expect state == fresh()
 }
 
-test "in saturation, the direct integrator goes on and the quadrature one waits" {
+test "in saturation, a negative direct integrator goes on, and the other follows its voltage" {
   var state = fresh(each(false, true))
   for _ in 0..10 {
     _ = step(edit state, Inputs { ..idle, target_d: -800, target_q: 30_000 }, good_sines())
   }
 
-  expect integrals(state) == (-1000, 0)
+  // Each cycle closes 1/17 of the gap to about 32,700, which makes 45.5% in ten.
+  expect integrals(state).0 == -1000
+  expect 14_850 <= integrals(state).1 <= 14_900
 }
 
 // One cycle from rest, in which the regulators ask for exactly this voltage.
@@ -79,14 +81,23 @@ test "with no integral gain, saturation moves neither integral" {
   expect state.d == axis and state.q == axis
 }
 
-test "a long saturation leaves nothing to unwind" {
-  var state = fresh(each(false, true))
+test "a long saturation leaves the integrators with just the voltage that was applied" {
+  (cuts_quadrature_first, target_d, applied) = each(
+    (false, 18_000, (19_658, -26_211)),
+    (true, 18_000, (19_658, -26_211)),
+    (false, -18_000, (-19_658, -26_211)),
+    (true, -18_000, (-30_000, 0)),  // The direct axis has the whole circle, beyond its clamp.
+  )
+
+  var state = fresh(cuts_quadrature_first)
   sines = good_sines()
   for _ in 0..10_000 {
-    _ = step(edit state, Inputs { ..idle, target_d: 30_000, target_q: -30_000 }, sines)
+    _ = step(edit state, Inputs { ..idle, target_d: i32(target_d), target_q: -24_000 }, sines)
   }
 
-  expect step(edit state, idle, sines) == Duties { a: 1000, b: 1000, c: 1000 }
+  // They stop within one count of error, which asks for 2.125 counts of voltage.
+  (d, q) = integrals(state)
+  expect (d - applied.0).abs() <= 3 and (q - applied.1).abs() <= 3
 }
 
 test "a fault says what's wrong, and changes nothing" {

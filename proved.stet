@@ -4,8 +4,8 @@ import ./foc { Inputs, State, step }
 import ./src/currents { clarke, park }
 import ./src/rotation { Rotation, SineTable }
 
-// `cuts_quadrature_first` never changes a cycle's integrals. If the direct regulator asks for a
-// positive voltage, it doesn't change the duty cycles either.
+// If the direct regulator asks for a positive voltage, `cuts_quadrature_first` changes neither a
+// cycle's integrals nor its duty cycles.
 pub fn setting_leaves_braking_alone(state: State, inputs: Inputs, sines: SineTable) -> Bool {
   claim if succeeds { result }
 
@@ -17,5 +17,5 @@ pub fn setting_leaves_braking_alone(state: State, inputs: Inputs, sines: SineTab
   rotor = Rotation.at(inputs.angle, sines) else return false
   measured = park(clarke(inputs.current_a, inputs.current_b, inputs.current_c), rotor)
   asked_d = state.d.demand(inputs.target_d - measured.d)
-  on.d == off.d and on.q == off.q and (asked_d <= 0 or duties_on == duties_off)
+  asked_d <= 0 or (on.d == off.d and on.q == off.q and duties_on == duties_off)
 }

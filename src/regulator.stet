@@ -1,6 +1,6 @@
 // A PI regulator with anti-windup, for one axis.
 
-import ./circle { Demand }
+import ./circle { AxisVoltage, Demand }
 
 // Gains and integrals have this many fraction bits.
 const fraction_bits = 24
@@ -23,11 +23,15 @@ pub data Regulator {
 
 pub spec fn Regulator.is_inside_clamp(self) -> Bool { @integral.abs() <= @clamp * unit_gain }
 
-// Whether this holds no more toward `demand` than `before` did, once that's inside its clamp.
-pub spec fn Regulator.has_not_wound_up(self, before: Regulator, demand: Int) -> Bool {
-  bound = before.clamp * unit_gain
-  start = max(-bound, min(before.integral, bound))
-  if demand > 0 { @integral <= start } else if demand < 0 { @integral >= start } else { true }
+// The integral, once it's inside its clamp.
+spec fn Regulator.start(self) -> Int {
+  max(-@clamp * unit_gain, min(@integral, @clamp * unit_gain))
+}
+
+// Whether the integral lies between where `before` had it and `voltage`.
+pub spec fn Regulator.has_only_neared(self, before: Regulator, voltage: Int) -> Bool {
+  goal = voltage * unit_gain
+  min(before.start(), goal) <= @integral <= max(before.start(), goal)
 }
 
 // Returns the voltage that the regulator asks for, which counts this cycle's error in its integral.
@@ -35,22 +39,37 @@ pub fn Regulator.demand(self, error: Error) -> Demand {
   (Int(@proportional_gain) * error + @integral_after(error) + unit_gain / 2) >> fraction_bits
 }
 
-// Ends the cycle. If the demand couldn't be met, the integrator may only back away from it.
-pub fn Regulator.integrate(edit self, error: Error, demand: Demand, is_saturated: Bool) {
+// Ends a cycle by adding up its error.
+pub fn Regulator.integrate(edit self, error: Error) {
   claim @is_inside_clamp()
-  claim if is_saturated { @has_not_wound_up(old self, demand) }
   claim self == Regulator { ..old self, integral: @integral }
 
-  is_winding_up = is_saturated and error.sign() == demand.sign()
-  @integral = @integral_after(if is_winding_up { 0 } else { error })
+  @integral = @integral_after(error)
+}
+
+// Ends a saturated cycle by adding up the error that would have asked for just what was granted.
+// That takes the integral toward the voltage that the axis really got, and never past it.
+pub fn Regulator.track(edit self, granted: AxisVoltage) {
+  claim @is_inside_clamp()
+  claim @has_only_neared(old self, granted)
+  claim self == Regulator { ..old self, integral: @integral }
+
+  gain = Int(@proportional_gain) + Int(@integral_gain)
+  error = if gain == 0 { 0 } else { (granted * unit_gain - @held()) / gain }
+  @integral = @clamped(@held() + Int(@integral_gain) * error)
 }
 
 type Integral = Int where -65_535 * unit_gain <= it <= 65_535 * unit_gain
 
 fn Regulator.integral_after(self, error: Error) -> Integral {
-  bound = Int(@clamp) * unit_gain
+  @clamped(@held() + Int(@integral_gain) * error)
+}
 
-  // The caller may have lowered the clamp, or preset the integral, since the last cycle.
-  start = @integral.clamp(-bound, bound)
-  (start + Int(@integral_gain) * error).clamp(-bound, bound)
+// The integral that a cycle starts from. The caller may have lowered the clamp, or preset the
+// integral, since the last one.
+fn Regulator.held(self) -> Integral { @clamped(@integral) }
+
+fn Regulator.clamped(self, integral: Int) -> Integral {
+  bound = Int(@clamp) * unit_gain
+  integral.clamp(-bound, bound)
 }

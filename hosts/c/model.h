@@ -21,6 +21,8 @@ typedef struct {
   // When the quadrature axis is cut, how far 8 counts of rounding on the direct axis would move it,
   // in ticks. That's under one tick until the direct axis has 90% of the circle, and then grows fast.
   double uncertain_ticks;
+  // How far the same rounding would move the quadrature integrator, which follows that voltage.
+  double uncertain_counts;
 } ModelOutput;
 
 static inline ModelAxis model_axis(foc_Regulator regulator) {
@@ -42,6 +44,12 @@ static const double radius = 32764 / 0x1p15;
 
 static inline double room_beside(double d) { return sqrt(fmax(0, radius * radius - d * d)); }
 
+// A saturated integrator closes a fixed share of the gap to the voltage that its axis got.
+static inline double moved_toward(ModelAxis axis, double voltage) {
+  double share = axis.integral_gain / (axis.proportional_gain + axis.integral_gain);
+  return limited(axis.integral + share * (voltage - axis.integral), axis.clamp);
+}
+
 static inline ModelOutput model_step(Model *model, foc_Inputs inputs) {
   double currents[3] = {inputs.current_a, inputs.current_b, inputs.current_c};
   double angles[3];
@@ -59,8 +67,7 @@ static inline ModelOutput model_step(Model *model, foc_Inputs inputs) {
   double d = model->d.proportional_gain * error_d + integral_d;
   double q = model->q.proportional_gain * error_q + integral_q;
   double length = hypot(d, q);
-  if (fabs(d) <= radius || error_d * d < 0) model->d.integral = integral_d;
-  if (length <= radius || error_q * q < 0) model->q.integral = integral_q;
+  bool is_direct_excused = -radius <= d && d <= 0;
 
   ModelOutput output = {.is_saturated = length > radius};
   if (model->cuts_quadrature_first && d <= 0) {
@@ -68,10 +75,14 @@ static inline ModelOutput model_step(Model *model, foc_Inputs inputs) {
     d = limited(d, radius);
     q = limited(q, room_beside(d));
     output.uncertain_ticks = fabs(nearby_q - q) * model->period * sqrt(3) / 2;
+    output.uncertain_counts = fabs(moved_toward(model->q, nearby_q) - moved_toward(model->q, q)) * 0x1p15;
   } else if (length > radius) {
     d *= radius / length;
     q *= radius / length;
   }
+
+  model->d.integral = output.is_saturated && !is_direct_excused ? moved_toward(model->d, d) : integral_d;
+  model->q.integral = output.is_saturated ? moved_toward(model->q, q) : integral_q;
 
   // These are fractions of the bus voltage. The highest and lowest are centered in the period.
   double volts[3], high = -1, low = 1;

@@ -26,14 +26,6 @@ static Pair start(double speed, bool cuts_quadrature_first) {
   return (Pair){state, model_of(state), motor, motor, NEAR_AMPS, 0};
 }
 
-// Braking beyond the bus magnifies rounding. One step of the sensor moves where the direct
-// integrator stops, and whole ticks give a little less voltage than the model has.
-static Pair start_hard_braking(double speed) {
-  Pair pair = start(speed, true);
-  pair.allowed_gap_amps = ROUGH_AMPS;
-  return pair;
-}
-
 static bool is_near(double amps, double wanted) { return fabs(amps - wanted) < NEAR_AMPS; }
 
 static void run(Pair *pair, int cycles, double amps_d, double amps_q) {
@@ -95,9 +87,9 @@ static double test_letting_go(Pair pair, double wanted_d, double wanted_q, doubl
 }
 
 static void test_hard_braking(void) {
-  assert(test_letting_go(start_hard_braking(1600), 0, -12, -0.6, -12.6) <= 13);
-  assert(test_letting_go(start_hard_braking(-1600), 0, 12, -0.6, 12.6) <= 13);
-  test_letting_go(start_hard_braking(2200), -6, -14, -10.0, -13.5);
+  assert(test_letting_go(start(1600, true), 0, -12, -0.4, -12.3) <= 13);
+  assert(test_letting_go(start(-1600, true), 0, 12, -0.4, 12.3) <= 13);
+  test_letting_go(start(2200, true), -6, -14, -10.6, -13.6);
 }
 
 static void test_hard_driving(void) {
@@ -107,9 +99,9 @@ static void test_hard_driving(void) {
 
 // At this speed, the magnets alone make more voltage than the bus has.
 static void test_too_fast_to_hold_no_current(void) {
-  Pair pair = start_hard_braking(1900);
+  Pair pair = start(1900, true);
   run(&pair, 5000, 0, 0);
-  expect_roughly(&pair, -0.7, -6.8);
+  expect_roughly(&pair, -0.5, -2.8);
   assert(pair.peak_amps <= 7);
 }
 
@@ -127,7 +119,11 @@ static void test_leaving_saturation(bool cuts_quadrature_first) {
   test_follows(start(1900, cuts_quadrature_first), -3.5, 2, -10, 6.6);
 
   // A direct target that reverses the magnets' field can stall the motor, but only until it's raised.
-  test_follows(start(2200, cuts_quadrature_first), -15, 10, -6, 0);
+  // On the way, serving the direct axis first gives it nearly the whole circle, where the edge
+  // magnifies rounding.
+  Pair reversed = start(2200, cuts_quadrature_first);
+  if (cuts_quadrature_first) reversed.allowed_gap_amps = ROUGH_AMPS;
+  test_follows(reversed, -15, 10, -6, 0);
 }
 
 static void test_direct_axis_wins_while_driving(bool cuts_quadrature_first) {

@@ -23,7 +23,7 @@
 #define LETTING_GO_SHARE 0.995
 #define TORQUE_SHARE 0.8
 
-// The current can overshoot a larger target by enough to pass the sensor's full scale.
+// A trial that starts with a larger target may overshoot the sensor's full scale, and be refused.
 #define SAFE_AMPS 17
 
 typedef struct {

@@ -53,9 +53,12 @@ static void replay(const char *path, bool cuts_quadrature_first) {
     }
 
     Model actual = model_of(state);
-    worst_counts = fmax(worst_counts, fabs(actual.d.integral - model.d.integral) * 32768);
-    worst_counts = fmax(worst_counts, fabs(actual.q.integral - model.q.integral) * 32768);
-    if (worst_counts > TOLERANCE_COUNTS) give_up(path, cycles, "the integrals differ");
+    double counts_d = fabs(actual.d.integral - model.d.integral) * 32768;
+    double counts_q = fabs(actual.q.integral - model.q.integral) * 32768;
+    if (counts_d > TOLERANCE_COUNTS || counts_q > TOLERANCE_COUNTS + expected.uncertain_counts) {
+      give_up(path, cycles, "the integrals differ");
+    }
+    worst_counts = fmax(worst_counts, fmax(counts_d, counts_q));
   }
 
   fclose(run);
