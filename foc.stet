@@ -68,6 +68,10 @@ export fn step(edit state: State, inputs: Inputs, sines: SineTable) -> Duties fa
   }
 
   claim if succeeds { state.d.is_inside_clamp() and state.q.is_inside_clamp() }
+  claim if succeeds {
+    not state.d.has_drifted(old state.d) and not state.q.has_drifted(old state.q)
+  }
+
   claim state.has_settings_of(old state)
   claim if fails { state == old state }
 
@@ -89,11 +93,17 @@ fn State.regulate(edit self, error_d: regulator.Error, error_q: regulator.Error)
   spec is_direct_first = (old @cuts_quadrature_first) and asked.d <= 0
   claim result == circle.limit(asked, if is_direct_first { :direct_first } else { :keep_angle })
 
-  // In saturation, an integrator only moves toward the voltage that its axis gets. The direct one
-  // is excused while it asks for a negative voltage, or none, that's within the whole circle.
+  // In saturation, an integrator moves toward the voltage that its axis gets, and never past it.
+  // The direct one is excused while it asks for a negative voltage, or none, that's within the
+  // whole circle.
   spec is_direct_excused = -max_voltage <= asked.d <= 0
-  claim if not asked.fits() { @q.has_only_neared(old @q, result.q) }
-  claim if not asked.fits() and not is_direct_excused { @d.has_only_neared(old @d, result.d) }
+  claim if not asked.fits() {
+    @q.has_only_neared(old @q, result.q) and not @q.has_stuck(old @q, result.q)
+  }
+
+  claim if not asked.fits() and not is_direct_excused {
+    @d.has_only_neared(old @d, result.d) and not @d.has_stuck(old @d, result.d)
+  }
 
   request = Request { d: @d.demand(error_d), q: @q.demand(error_q) }
   voltage = circle.limit(request, @limiting())

@@ -34,6 +34,20 @@ pub spec fn Regulator.has_only_neared(self, before: Regulator, voltage: Int) -> 
   min(before.start(), goal) <= @integral <= max(before.start(), goal)
 }
 
+// Whether the integral stayed put although it could have neared `voltage`. That takes an integral
+// gain, room inside the clamp, and a gap that at least one count of error would ask for.
+pub spec fn Regulator.has_stuck(self, before: Regulator, voltage: Int) -> Bool {
+  gap = voltage * unit_gain - before.start()
+  has_room = if gap > 0 { @integral < @clamp * unit_gain } else { @integral > -@clamp * unit_gain }
+  can_move = @integral_gain > 0 and has_room and gap.abs() >= @proportional_gain + @integral_gain
+  can_move and @integral == before.start()
+}
+
+// Whether the integral moved although it has no gain.
+pub spec fn Regulator.has_drifted(self, before: Regulator) -> Bool {
+  @integral_gain == 0 and @integral != before.start()
+}
+
 // Returns the voltage that the regulator asks for, which counts this cycle's error in its integral.
 pub fn Regulator.demand(self, error: Error) -> Demand {
   (Int(@proportional_gain) * error + @integral_after(error) + unit_gain / 2) >> fraction_bits
