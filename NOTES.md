@@ -1,5 +1,12 @@
 # Notes
 
+## Open questions about the spec
+1. **May rule 8 ask that each target is held for 3 ms? If not, may the duty cycles change?** The rule was kept in every run that held its targets for that long, where the worst current that a search found was 19.8 A. Quicker changes can still pass full scale, and be refused. Currents are (direct, quadrature).
+   - **With the setting on, up to about 22.4 A.** From rest at 2200 rad/s, ask for (5, -15) for 13 cycles, and then for (-16, 0). The direct axis takes the whole circle while the motor is still braking, and the cycle is refused if the peak lines up with a phase. No rule for the integrals can prevent all such runs, since some stay inside the circle until the last step, and pass 20 A three cycles later. It would take a limit on serving the direct axis first, which changes the duty cycles.
+   - **With the setting off, up to about 20.3 A,** which was only seen with steps less than 1 ms apart.
+
+   The duty cycles are kept as TICKET.md asks, and README.md gives the 3 ms.
+
 ## What must always hold
 1. The voltage that the three duty cycles put on the motor never leaves the bus circle.
 2. When the regulators ask for too much, I get the whole circle. By default the angle is kept, and the direct axis comes first only between the integrators. With `cuts_quadrature_first`, a direct voltage that's negative or zero is served first, and a positive one gets exactly the default's cycle. When they don't ask for too much, I get what they ask for.
@@ -8,6 +15,7 @@
 5. Every duty cycle lies between zero and the timer period.
 6. My interrupt always returns, and never allocates or frees.
 7. On the simulated motor, up to 3000 rad/s either way, with `cuts_quadrature_first` on or off, and whatever I asked before, the currents come within 0.1 A of a new target in 50 ms, unless a cycle is refused. That covers targets of at most 17 A, with a direct part of -13 A or more, that need at most 98% of the bus.
+8. On the simulated motor, up to 2200 rad/s, targets of at most 16 A never get a cycle refused. **This doesn't yet hold for targets that change within 3 ms** (question 1).
 
 ## Other rules
 - If the caller lowers a clamp, or presets an integral outside it, the next cycle starts from the clamp.

@@ -2,7 +2,7 @@
 
 The current loop of a field-oriented motor drive, in fixed point, for C to call from a timer interrupt. `foc_step` takes three phase currents and the rotor's angle, runs the Clarke and Park transforms and two PI regulators, limits the voltage to the bus circle, and returns three space-vector duty cycles.
 
-It uses no heap, floating point or C library. It's about 4 KB of code with under 200 bytes of stack frames, and a cycle took 36 ns on an x86-64 server, or 96 ns when saturated. **It only builds for 64-bit processors,** so not for a Cortex-M.
+It uses no heap, floating point or C library. It's about 4 KB of code with under 200 bytes of stack frames, and a cycle took about 30 ns on an x86-64 server, or 100 ns when saturated. **It only builds for 64-bit processors,** so not for a Cortex-M.
 
 ## Try it
 This builds the library, and runs a small caller that spins up a simulated fan:
@@ -60,6 +60,8 @@ Change the state only between cycles, so mask the interrupt while you do.
 - From a data sheet, L is half of the line-to-line inductance, and ψ is 5.51 / (Kv × pole pairs), with Kv in rpm for each peak line-to-line volt.
 - The simulated motor's limit is -0.008 / 0.0006, or -13.3 A. At 2200 rad/s, after (direct, quadrature) targets of (-15, 10) A, asking for (-15, 0) leaves it driving at 6 A.
 
+**Leave room for overshoot,** since a current that passes full scale is refused. The simulated motor's full scale is 20 A. Up to 2200 rad/s, it stays within that if its targets are at most 16 A, and each is held for 3 ms. Large steps in quicker succession can pass it, mostly with the setting on. NOTES.md has an example.
+
 ## What's proved
 Whatever numbers are in the state, the inputs and the sine table:
 - The voltage that the three duty cycles apply is inside the bus circle, after all rounding.
@@ -77,6 +79,7 @@ The proofs are about the Stet source, and assume that the state's bool is 0 or 1
 ## What's only tested
 - **That the numbers are right:** the sine lookup, the transforms, the regulators' arithmetic, and that the duty cycles apply the voltage that the limiter granted. On the runs in test/runs/, each cycle's duty cycles are within 3 ticks in 2100 of a floating-point model that starts from the same state. More is allowed where `cuts_quadrature_first` leaves the direct axis most of the circle, since the edge magnifies rounding there. In closed loop, the library's motor stays within 0.03 A of the model's, of a full scale of 20 A, or within 0.1 A in the one run where the direct axis takes the whole circle.
 - **That the motor returns after hard driving or braking.** At up to 3000 rad/s either way, after any targets within full scale, it's within 0.1 A of new ones in 50 ms, unless a cycle is refused. Those are at most 17 A, with a direct part of -13 A or more, and need at most 98% of the bus. Up to 2200 rad/s, a target with no torque and a direct part of -12 A or more may need 99.5%. The test draws 6,000 trials, and runs them with the setting on and off.
+- **That overshoot isn't refused,** within the limits above, on 1,500 drawn runs of five targets, with the setting on and off.
 - **That a good sine table passes the check,** at all 65,536 angles. The check runs in each cycle, and only sees whether sin² + cos² is near 1, so it catches an empty or badly scaled table, but not every wrong one.
 
 The runs were recorded from a simulated motor by hosts/c/record.c. Nothing has run on a real one, and the Arm build has only been compiled.

@@ -15,6 +15,11 @@
 #define RULE_AMPS_D -13
 #define RULE_SHARE 0.98
 
+// The limits of rule 8, which is kept if each target is held for 3 ms.
+#define UNREFUSED_SPEED 2200
+#define UNREFUSED_AMPS 16
+#define LEAST_HOLD_CYCLES 60
+
 // Within these limits, a trial also fails if it's refused on the way back.
 #define TOP_SPEED 2200
 #define LOWEST_AMPS_D -12
@@ -141,6 +146,34 @@ static void test_whole_rule(double least_share, bool cuts_quadrature_first) {
   assert(finished > DRAWS * 3 / 4);
 }
 
+// Steps between targets that the bus may or may not hold. Half are as large as the rule allows, and
+// half of the runs are at its top speed.
+static void test_is_never_refused(bool cuts_quadrature_first) {
+  Trial trial = {.speed = between(-2 * UNREFUSED_SPEED, 2 * UNREFUSED_SPEED)};
+  trial.speed = copysign(fmin(fabs(trial.speed), UNREFUSED_SPEED), trial.speed);
+  foc_State state = tuned_state();
+  state.cuts_quadrature_first = cuts_quadrature_first;
+  Motor motor = {.angle = between(0, TAU), .speed = trial.speed};
+
+  for (int step = 0; step < 5; step++) {
+    double amps = fmin(between(0, 2 * UNREFUSED_AMPS), UNREFUSED_AMPS), angle = between(0, TAU);
+    trial.first = trial.then;
+    trial.then = (Amps){amps * cos(angle), amps * sin(angle)};
+    if (!run(&state, &motor, (int)(LEAST_HOLD_CYCLES * pow(10, between(0, 1))), trial.then)) {
+      give_up(trial, cuts_quadrature_first, &motor, "it was refused");
+    }
+  }
+}
+
+// This breaks rule 8, and keeps the example in NOTES.md's question true.
+static void test_known_overshoot(void) {
+  foc_State state = tuned_state();
+  state.cuts_quadrature_first = true;
+  Motor motor = {.angle = 0.5, .speed = 2200};  // From here, the peak lines up with a phase.
+  assert(run(&state, &motor, 13, (Amps){5, -15}));
+  assert(!run(&state, &motor, 10, (Amps){-16, 0}));
+}
+
 // The owner accepts this stall, and README.md gives its figures.
 static void test_reversed_field(void) {
   Trial trial = {2200, {-15, 10}, 4000, {-15, 0}};
@@ -167,7 +200,9 @@ int main(void) {
     // Stalls gather at the edge of the circle, so half of the targets are drawn there.
     test_whole_rule(0, cuts_quadrature_first);
     test_whole_rule(0.95, cuts_quadrature_first);
+    for (int draw = 0; draw < DRAWS; draw++) test_is_never_refused(cuts_quadrature_first);
   }
+  test_known_overshoot();
   test_reversed_field();
   puts("recovery: passed");
 }
