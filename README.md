@@ -68,7 +68,7 @@ Whatever numbers are in the state, the inputs and the sine table:
 - Every duty cycle is between zero and the period.
 - Nothing overflows. A cycle always returns, and never allocates or frees.
 - After each cycle that isn't refused, both integrators are inside their clamps.
-- When the request is outside the circle, each integrator ends between where it was and the voltage that the limiter grants its axis. It does move, unless it has no integral gain, is at its clamp, or is nearer than one count of error would ask for. The direct one is excused while it asks for a negative voltage, or none, of no more than the whole circle.
+- When the request is outside the circle, each integrator ends between where it started, inside its clamp, and the voltage that the limiter grants its axis. It does move, unless it has no integral gain, is at its clamp, or is nearer than one count of error would ask for. The direct one is excused while it asks for a negative voltage, or none, of no more than the whole circle.
 - With an integral gain of 0, an integral that's inside its clamp never moves.
 - The limiter passes a request that fits unchanged, and brings any other to within 3 counts of the edge. With `cuts_quadrature_first`, it gives a direct axis that asks for a negative voltage, or none, all that it asks for, up to the whole circle. Otherwise it keeps the direction to within one count.
 - If the request fits, or the direct regulator asks for a positive voltage, `cuts_quadrature_first` changes neither a cycle's integrals nor its duty cycles.
