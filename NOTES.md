@@ -22,6 +22,7 @@
 - In each saturated cycle, an integrator closes integral gain / (proportional gain + integral gain) of the gap to its axis's voltage, and stops once that's less than one count of error would ask for. So an integral gain of 0 moves nothing.
 - The highest and lowest duty cycles are centered in the period, so no voltage is half the period on every phase. Line-to-line voltages are rounded toward zero.
 - An offset that all three current sensors share is ignored.
-- A sine table is refused at an angle where the length of (cos, sin) is over 32772, or more than 1% under 32768.
+- A sine table is refused at every angle unless entries 0, 1 and 128 are within 32 of 0, 804 and 0, and entries 64 and 192 are within 1% of the two peaks. So an encoder's offset goes in the angle, and not in the table.
+- A sine table is also refused at an angle where the length of (cos, sin) is over 32772, or more than 1% under 32768.
 - If several faults apply, a current is reported before a target, and a target before the table. A fault isn't latched.
 - There's no bus-voltage input, dead-time compensation, minimum pulse width or feed-forward between the axes. Duty cycles can reach 0 and the whole period.

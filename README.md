@@ -80,6 +80,6 @@ The proofs are about the Stet source, and assume that the state's bool is 0 or 1
 - **That the numbers are right:** the sine lookup, the transforms, the regulators' arithmetic, and that the duty cycles apply the voltage that the limiter granted. On the runs in test/runs/, each cycle's duty cycles are within 3 ticks in 2100 of a floating-point model that starts from the same state. More is allowed where `cuts_quadrature_first` leaves the direct axis most of the circle, since the edge magnifies rounding there. In closed loop, the library's motor stays within 0.03 A of the model's, of a full scale of 20 A, or within 0.1 A in the one run where the direct axis takes the whole circle.
 - **That the motor returns after hard driving or braking.** At up to 3000 rad/s either way, after any targets within full scale, it's within 0.1 A of new ones in 50 ms, unless a cycle is refused. Those are at most 17 A, with a direct part of -13 A or more, and need at most 98% of the bus. Up to 2200 rad/s, a target with no torque and a direct part of -12 A or more may need 99.5%. The test draws 6,000 trials, and runs them with the setting on and off.
 - **That overshoot isn't refused,** within the limits above, on 1,500 drawn runs of five targets, with the setting on and off.
-- **That a good sine table passes the check,** at all 65,536 angles. The check runs in each cycle, and only sees whether sin² + cos² is near 1, so it catches an empty or badly scaled table, but not every wrong one.
+- **That a good sine table passes the check,** at all 65,536 angles. The check runs in each cycle. It reads five fixed entries, so a cosine table, a negated one or one built over 255 steps is refused at every angle. It also sees whether sin² + cos² is near 1 at the rotor's angle. It doesn't read the other entries, so it can't catch every wrong table.
 
 The runs were recorded from a simulated motor by hosts/c/record.c. Nothing has run on a real one, and the Arm build has only been compiled.

@@ -15,19 +15,38 @@ pub const one = 32_768
 pub const longest = one + 4
 const shortest = 32_440
 
+// A good table's second entry, and how far that and its zeros may be off, which is 0.06 degrees.
+const first_step = 804
+const slack = 32
+
 pub type Sine = Int where -one <= it < one
 
 pub type Rotation { pub readonly sine: Sine, pub readonly cosine: Sine }
   claim @sine * @sine + @cosine * @cosine <= longest * longest
 
-// Returns none if the table doesn't hold a sine wave at this angle, as when it was never filled.
+// Returns none if the table isn't one turn of a sine wave, as far as its landmarks and its entries
+// for this angle show.
 pub fn Rotation.at(angle: u16, sines: SineTable) -> Rotation? {
+  if not has_landmarks(sines) { return none }
+
   sine = interpolate(sines, angle)
   cosine = interpolate(sines, angle +% quarter_turn)
   length_squared = sine * sine + cosine * cosine
   if not (shortest * shortest <= length_squared <= longest * longest) { return none }
   Rotation { sine, cosine }
 }
+
+// Any shifted wave has the right length at every angle, though a cosine would turn the torque into
+// flux, and a negated sine would reverse it. These entries fix the wave's phase and its frequency.
+fn has_landmarks(sines: SineTable) -> Bool {
+  is_near(sines[0], 0)
+    and is_near(sines[1], first_step)
+    and is_near(sines[128], 0)
+    and sines[64] >= shortest
+    and sines[192] <= -shortest
+}
+
+fn is_near(entry: i16, wanted: i16) -> Bool { -slack <= Int(entry) - wanted <= slack }
 
 // The angle's high byte picks an entry, and its low byte says how far to go toward the next one.
 fn interpolate(sines: SineTable, angle: u16) -> Sine {

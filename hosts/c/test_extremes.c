@@ -74,6 +74,17 @@ static void test_faults_reach_c(void) {
   expect_fault((foc_Inputs){0}, &empty, foc_Fault_bad_sine_table);
 }
 
+// Fills a table with a wave that starts at `phase`, and has `steps` entries in a turn.
+static void test_wrong_wave_is_refused(double phase, int steps) {
+  foc_I16Array256 table;
+  for (int i = 0; i < foc_sine_table_size; i++) {
+    table.data[i] = (int16_t)lround(32767 * sin(phase + TAU * i / steps));
+  }
+  for (int angle = 0; angle < 65536; angle++) {
+    expect_fault((foc_Inputs){.angle = (uint16_t)angle}, &table, foc_Fault_bad_sine_table);
+  }
+}
+
 static void time_cycles(const char *name, int32_t target_q) {
   foc_State state = tuned_state();
   clock_t began = clock();
@@ -88,6 +99,9 @@ int main(void) {
   fill_sine_table(&sines);
   test_rules_hold();
   test_faults_reach_c();
+  test_wrong_wave_is_refused(TAU / 4, 256);
+  test_wrong_wave_is_refused(TAU / 2, 256);
+  test_wrong_wave_is_refused(0, 255);
   time_cycles("inside the circle", 0);
   time_cycles("saturated", foc_full_scale);
 }
