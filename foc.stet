@@ -62,7 +62,15 @@ export fn step(edit state: State, inputs: Inputs, sines: SineTable) -> Duties fa
   claim never panics
   claim terminates
 
-  claim succeeds == (inputs.are_in_range() and Rotation.at(inputs.angle, sines) is not none)
+  claim succeeds == (inputs.are_in_range() and rotation.passes_check(sines, inputs.angle))
+  claim if not inputs.has_currents_in_range() {
+    fails :current_out_of_range
+  } else if not inputs.are_in_range() {
+    fails :target_out_of_range
+  } else if fails {
+    fails :bad_sine_table
+  }
+
   claim if succeeds {
     result.are_within(state.period) and result.are_in_bus_circle(state.period)
   }
@@ -122,9 +130,11 @@ fn State.limiting(self) -> Limiting {
 }
 
 spec fn Inputs.are_in_range(self) -> Bool {
-  every current in [@current_a, @current_b, @current_c, @target_d, @target_q] {
-    -full_scale <= current <= full_scale
-  }
+  @has_currents_in_range() and @target_d.abs() <= full_scale and @target_q.abs() <= full_scale
+}
+
+spec fn Inputs.has_currents_in_range(self) -> Bool {
+  every current in [@current_a, @current_b, @current_c] { -full_scale <= current <= full_scale }
 }
 
 // Whether only the integrals differ.

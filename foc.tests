@@ -114,6 +114,14 @@ test "a fault says what's wrong, and changes nothing" {
   expect state == fresh()
 }
 
+test "a current is reported before a target, and a target before the table" {
+  var state = fresh()
+  empty = [i16(0); sine_table_size]
+  inputs = Inputs { ..idle, target_d: 40_000 }
+  expect step(edit state, Inputs { ..inputs, current_c: 40_000 }, empty) fails :current_out_of_range
+  expect step(edit state, inputs, empty) fails :target_out_of_range
+}
+
 test "the largest gains and errors use the whole bus" {
   most = u32.max_value()
   axis = Regulator { proportional_gain: most, integral_gain: most, clamp: u16.max_value() }
