@@ -1,5 +1,11 @@
 // Facts about the lengths of vectors, for the proofs in this folder.
 
+// Claims have no fractions, so they use the square root of 3 in billionths.
+pub const billion = 1_000_000_000
+pub const root_3 = 1_732_050_808
+
+claim (root_3 - 1) * (root_3 - 1) < 3 * billion * billion < root_3 * root_3
+
 // Dividing both axes, and rounding them toward zero, shortens a vector by at least that factor.
 pub proof fn division_shortens(x: Int, y: Int, divisor: Int, length: Int) {
   require divisor > 0, length >= 0
@@ -44,4 +50,12 @@ pub proof fn scaling_keeps_angle(x: Int, y: Int, numerator: Int, divisor: Int) {
   rest_y = y * numerator % divisor
   prove cross * divisor == rest_y * x - rest_x * y
   product_grows(rest_x.abs(), y.abs(), divisor, larger)
+}
+
+pub proof fn product_is_bounded(x: Int, y: Int, most_x: Int, most_y: Int) {
+  require x.abs() <= most_x, y.abs() <= most_y
+
+  claim (x * y).abs() <= most_x * most_y
+
+  product_grows(x.abs(), y.abs(), most_x, most_y)
 }
