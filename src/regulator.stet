@@ -28,6 +28,26 @@ spec fn Regulator.start(self) -> Int {
   max(-@clamp * unit_gain, min(@integral, @clamp * unit_gain))
 }
 
+// The integral once it has added up one cycle's error, as far as its clamp allows.
+pub spec fn Regulator.sum_with(self, error: Int) -> Int {
+  max(-@clamp * unit_gain, min(@start() + @integral_gain * error, @clamp * unit_gain))
+}
+
+// Whether `voltage` is the proportional part plus that sum, to the nearest count.
+pub spec fn Regulator.asks_for(self, voltage: Int, error: Int) -> Bool {
+  (voltage * unit_gain - (@proportional_gain * error + @sum_with(error))).abs() <= unit_gain / 2
+}
+
+// Whether the integral closed its gain's share of the gap to `voltage`. It may fall short by less
+// than one count of error adds, or stop at its clamp.
+pub spec fn Regulator.has_closed_share(self, before: Regulator, voltage: Int) -> Bool {
+  gains = @proportional_gain + @integral_gain
+  gap = voltage * unit_gain - before.start()
+  is_clamped = @integral == gap.sign() * @clamp * unit_gain
+  shortfall = gap.abs() * @integral_gain - (@integral - before.start()).abs() * gains
+  shortfall >= 0 and (is_clamped or shortfall <= (gains - 1) * @integral_gain)
+}
+
 // Whether the integral lies between where `before` had it and `voltage`.
 pub spec fn Regulator.has_only_neared(self, before: Regulator, voltage: Int) -> Bool {
   goal = voltage * unit_gain
@@ -50,12 +70,15 @@ pub spec fn Regulator.has_drifted(self, before: Regulator) -> Bool {
 
 // Returns the voltage that the regulator asks for, which counts this cycle's error in its integral.
 pub fn Regulator.demand(self, error: Error) -> Demand {
+  claim @asks_for(result, error)
+
   (Int(@proportional_gain) * error + @integral_after(error) + unit_gain / 2) >> fraction_bits
 }
 
 // Ends a cycle by adding up its error.
 pub fn Regulator.integrate(edit self, error: Error) {
   claim @is_inside_clamp()
+  claim @integral == (old self).sum_with(error)
   claim self == Regulator { ..old self, integral: @integral }
 
   @integral = @integral_after(error)
@@ -66,11 +89,25 @@ pub fn Regulator.integrate(edit self, error: Error) {
 pub fn Regulator.track(edit self, granted: AxisVoltage) {
   claim @is_inside_clamp()
   claim @has_only_neared(old self, granted)
+  claim @has_closed_share(old self, granted) and not @has_stuck(old self, granted)
   claim self == Regulator { ..old self, integral: @integral }
 
   gain = Int(@proportional_gain) + Int(@integral_gain)
   error = if gain == 0 { 0 } else { (granted * unit_gain - @held()) / gain }
+
+  // The division's remainder is what the integral falls short by. Finding that takes a long search.
+  spec gap = granted * unit_gain - @start()
+  prove if gain > 0 { 0 <= gap.abs() - error.abs() * gain <= gain - 1 }
+  proof product_grows(gap.abs() - error.abs() * gain, @integral_gain, gain - 1, @integral_gain)
+
   @integral = @clamped(@held() + Int(@integral_gain) * error)
+}
+
+// The feedback never has the wrong sign, whatever the gains, the clamp and the rounding.
+pub proof fn more_error_never_asks_for_less(regulator: Regulator, error: Error, larger: Error) {
+  require error <= larger
+
+  claim regulator.demand(error) <= regulator.demand(larger)
 }
 
 type Integral = Int where -65_535 * unit_gain <= it <= 65_535 * unit_gain
