@@ -4,7 +4,7 @@
 // clamp, however short the timer's period is.
 
 import ./circle { Voltage }
-import ./lemmas
+import ./lemmas { billion, root_3 }
 import ./rotation { Rotation, one }
 
 // How many timer ticks of each period a phase's high-side switch is on.
@@ -20,6 +20,33 @@ pub spec fn Duties.are_in_bus_circle(self, period: Int) -> Bool {
   2 * spread(@a, @b, @c) <= 3 * period * period
 }
 
+// Whether all three switches are off for as long as they're all on, or for one tick more.
+pub spec fn Duties.are_centered(self, period: Int) -> Bool {
+  0 <= period - max(@a, max(@b, @c)) - min(@a, min(@b, @c)) <= 1
+}
+
+// Whether each line-to-line voltage is within 2 ticks and 3 counts of what exact arithmetic makes
+// of `voltage`, at the rotor's angle.
+pub spec fn Duties.apply(self, voltage: Voltage, rotor: Rotation, period: Int) -> Bool {
+  alpha = voltage.d * rotor.cosine - voltage.q * rotor.sine
+  beta = voltage.d * rotor.sine + voltage.q * rotor.cosine
+  @apply_on_stator(alpha, beta, period, 3)
+}
+
+// The same on the stator's axes. Here `alpha` and `beta` have 15 fraction bits.
+spec fn Duties.apply_on_stator(self, alpha: Int, beta: Int, period: Int, counts: Int) -> Bool {
+  is_near(@a - @b, root_3 * alpha - billion * beta, period, counts)
+    and is_near(@b - @c, 2 * billion * beta, period, counts)
+    and is_near(@c - @a, -root_3 * alpha - billion * beta, period, counts)
+}
+
+// A whole period is `one` count of line-to-line voltage, and `line` has this many parts in each.
+const parts = 2 * billion * one
+
+spec fn is_near(ticks: Int, line: Int, period: Int, counts: Int) -> Bool {
+  (ticks * one * parts - line * period).abs() <= (2 * one + counts * period) * parts
+}
+
 // The sum of the squares of the three line-to-line voltages.
 spec fn spread(a: Int, b: Int, c: Int) -> Int {
   (a - b) * (a - b) + (b - c) * (b - c) + (c - a) * (c - a)
@@ -32,6 +59,9 @@ pub type StatorVoltage { alpha: StatorAxis, beta: StatorAxis }
   claim @alpha * @alpha + @beta * @beta <= one * one
 
 pub fn inverse_park(voltage: Voltage, rotor: Rotation) -> StatorVoltage {
+  claim (result.alpha * one - (voltage.d * rotor.cosine - voltage.q * rotor.sine)).abs() < one
+  claim (result.beta * one - (voltage.d * rotor.sine + voltage.q * rotor.cosine)).abs() < one
+
   alpha = voltage.d * rotor.cosine - voltage.q * rotor.sine
   beta = voltage.d * rotor.sine + voltage.q * rotor.cosine
 
@@ -58,10 +88,24 @@ type PhaseVoltage = Int where -850_000_000 <= it <= 850_000_000
 pub fn modulate(voltage: StatorVoltage, period: u32) -> Duties {
   claim result.are_within(period)
   claim result.are_in_bus_circle(period)
+  claim result.are_centered(period)
+  claim result.apply_on_stator(voltage.alpha * one, voltage.beta * one, period, 1)
 
+  proof lemmas.product_is_bounded(voltage.alpha, period, one, period)
   common = voltage.alpha * alpha_weight
   opposed = voltage.beta * beta_weight
   center(-2 * common, common + opposed, common - opposed, period)
+}
+
+pub proof fn duties_apply_voltage(voltage: Voltage, rotor: Rotation, period: u32) {
+  claim modulate(inverse_park(voltage, rotor), period).apply(voltage, rotor, period)
+
+  // Each axis lost less than a count in `inverse_park`.
+  stator = inverse_park(voltage, rotor)
+  lost_alpha = stator.alpha * one - (voltage.d * rotor.cosine - voltage.q * rotor.sine)
+  lost_beta = stator.beta * one - (voltage.d * rotor.sine + voltage.q * rotor.cosine)
+  lemmas.product_is_bounded(lost_alpha, period, one, period)
+  lemmas.product_is_bounded(lost_beta, period, one, period)
 }
 
 // Measures each phase from the middle one, and centers the three in the period.
@@ -70,6 +114,10 @@ fn center(a: PhaseVoltage, b: PhaseVoltage, c: PhaseVoltage, period: u32) -> Dut
 
   claim result.are_within(period)
   claim result.are_in_bus_circle(period)
+  claim result.are_centered(period)
+  claim ((result.a - result.b) * bus - (a - b) * period).abs() < 2 * bus
+  claim ((result.b - result.c) * bus - (b - c) * period).abs() < 2 * bus
+  claim ((result.c - result.a) * bus - (c - a) * period).abs() < 2 * bus
 
   high = max(a, max(b, c))
   low = min(a, min(b, c))
