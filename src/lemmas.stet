@@ -1,4 +1,4 @@
-// Facts about the lengths of vectors, for the proofs in this folder.
+// Facts about rounding and the lengths of vectors, for the proofs in this folder.
 
 // Claims have no fractions, so they use the square root of 3 in billionths.
 pub const billion = 1_000_000_000
@@ -58,4 +58,16 @@ pub proof fn product_is_bounded(x: Int, y: Int, most_x: Int, most_y: Int) {
   claim (x * y).abs() <= most_x * most_y
 
   product_grows(x.abs(), y.abs(), most_x, most_y)
+}
+
+// Dividing first and multiplying afterward loses the remainder's share, and never overshoots.
+pub proof fn share_falls_short_by_little(gap: Int, part: Int, whole: Int) {
+  require 0 <= part <= whole, whole > 0
+
+  spec share = part * (gap / whole)
+  claim min(gap, 0) <= share <= max(gap, 0)
+  claim 0 <= gap.abs() * part - share.abs() * whole <= (whole - 1) * part
+
+  mul_monotonic(part, whole, (gap / whole).abs())
+  product_grows((gap % whole).abs(), part, whole - 1, part)
 }

@@ -1,6 +1,7 @@
 // A PI regulator with anti-windup, for one axis.
 
 import ./circle { AxisVoltage, Demand }
+import ./lemmas
 
 // Gains and integrals have this many fraction bits.
 const fraction_bits = 24
@@ -95,12 +96,16 @@ pub fn Regulator.track(edit self, granted: AxisVoltage) {
   gain = Int(@proportional_gain) + Int(@integral_gain)
   error = if gain == 0 { 0 } else { (granted * unit_gain - @held()) / gain }
 
-  // The division's remainder is what the integral falls short by. Finding that takes a long search.
-  spec gap = granted * unit_gain - @start()
-  prove if gain > 0 { 0 <= gap.abs() - error.abs() * gain <= gain - 1 }
-  proof product_grows(gap.abs() - error.abs() * gain, @integral_gain, gain - 1, @integral_gain)
+  proof if gain > 0 {
+    lemmas.share_falls_short_by_little(granted * unit_gain - @start(), @integral_gain, gain)
+  }
 
   @integral = @clamped(@held() + Int(@integral_gain) * error)
+
+  // The clamp can only shorten the move. Without these steps, the proof takes a long search.
+  spec moved = (@integral - (old self).start()).abs()
+  prove moved <= (@integral_gain * error).abs()
+  proof mul_monotonic(moved, (@integral_gain * error).abs(), gain)
 }
 
 // The feedback never has the wrong sign, whatever the gains, the clamp and the rounding.
