@@ -5,7 +5,7 @@ must not panic
 
 import ./src/bridge { Duties, inverse_park, modulate }
 import ./src/circle { Limiting, Request, Voltage }
-import ./src/currents { Sensed, clarke, park }
+import ./src/currents { RotorCurrents, Sensed, clarke, park }
 import ./src/regulator { Regulator }
 import ./src/rotation { Rotation, SineTable }
 
@@ -20,6 +20,12 @@ export const max_voltage = circle.radius
 
 // A gain of 1, which asks for one count of voltage for each count of error.
 export const unit_gain = regulator.unit_gain
+
+// The claims share these with the code, so this holds them to the units that README.md gives.
+claim full_scale == 32_768
+  and max_voltage == 32_764
+  and unit_gain == 1 << 24
+  and rotation.one == 32_768
 
 // All that the loop keeps for one motor. The caller may change any field between cycles.
 pub data State {
@@ -83,6 +89,32 @@ export fn step(edit state: State, inputs: Inputs, sines: SineTable) -> Duties fa
   claim state.has_settings_of(old state)
   claim if fails { state == old state }
 
+  // The duty cycles apply the voltage that was granted. `State.stages` says what that is.
+  spec stages = (old state).stages(inputs, sines)
+  claim succeeds == (stages is not none)
+  claim if succeeds and stages is some(cycle) {
+    result.apply(cycle.granted, cycle.rotor, state.period) and result.are_centered(state.period)
+  }
+
+  // An integrator adds up its error if the request fits, and otherwise follows the voltage that its
+  // axis gets. The direct one also adds while it asks for a negative voltage, or none, that's
+  // within the whole circle.
+  claim if stages is some(cycle) {
+    if cycle.is_granted_in_full() {
+      state.q.integral == (old state).q.sum_with(inputs.target_q - cycle.measured.q)
+    } else {
+      state.q.has_followed(old state.q, cycle.granted.q)
+    }
+  }
+
+  claim if stages is some(cycle) {
+    if cycle.is_granted_in_full() or -max_voltage <= cycle.asked.d <= 0 {
+      state.d.integral == (old state).d.sum_with(inputs.target_d - cycle.measured.d)
+    } else {
+      state.d.has_followed(old state.d, cycle.granted.d)
+    }
+  }
+
   a = Sensed.of(inputs.current_a) else fail Fault.current_out_of_range
   b = Sensed.of(inputs.current_b) else fail Fault.current_out_of_range
   c = Sensed.of(inputs.current_c) else fail Fault.current_out_of_range
@@ -92,6 +124,7 @@ export fn step(edit state: State, inputs: Inputs, sines: SineTable) -> Duties fa
 
   measured = park(clarke(a, b, c), rotor)
   voltage = state.regulate(target_d - measured.d, target_q - measured.q)
+  proof bridge.duties_apply_voltage(voltage, rotor, state.period)
   modulate(inverse_park(voltage, rotor), state.period)
 }
 
@@ -101,16 +134,20 @@ fn State.regulate(edit self, error_d: regulator.Error, error_q: regulator.Error)
   spec is_direct_first = (old @cuts_quadrature_first) and asked.d <= 0
   claim result == circle.limit(asked, if is_direct_first { :direct_first } else { :keep_angle })
 
-  // In saturation, an integrator moves toward the voltage that its axis gets, and never past it.
-  // The direct one is excused while it asks for a negative voltage, or none, that's within the
-  // whole circle.
+  // `step` makes the same claims of its own inputs.
   spec is_direct_excused = -max_voltage <= asked.d <= 0
-  claim if not asked.fits() {
-    @q.has_only_neared(old @q, result.q) and not @q.has_stuck(old @q, result.q)
+  claim @d.is_inside_clamp() and @q.is_inside_clamp()
+  claim not @d.has_drifted(old @d) and not @q.has_drifted(old @q)
+  claim if asked.fits() {
+    @q.integral == (old @q).sum_with(error_q)
+  } else {
+    @q.has_followed(old @q, result.q)
   }
 
-  claim if not asked.fits() and not is_direct_excused {
-    @d.has_only_neared(old @d, result.d) and not @d.has_stuck(old @d, result.d)
+  claim if asked.fits() or is_direct_excused {
+    @d.integral == (old @d).sum_with(error_d)
+  } else {
+    @d.has_followed(old @d, result.d)
   }
 
   request = Request { d: @d.demand(error_d), q: @q.demand(error_q) }
@@ -127,6 +164,45 @@ fn State.regulate(edit self, error_d: regulator.Error, error_q: regulator.Error)
 // State holds a Bool in place of this, since a bad tag from C would stop the processor.
 fn State.limiting(self) -> Limiting {
   if @cuts_quadrature_first { :direct_first } else { :keep_angle }
+}
+
+// The values that pass between a cycle's stages, which C never sees.
+spec data Stages { rotor: Rotation, measured: RotorCurrents, asked: Request, granted: Voltage }
+
+spec fn Stages.is_granted_in_full(self) -> Bool {
+  @granted.d == @asked.d and @granted.q == @asked.q
+}
+
+// Follows a cycle from its inputs to the voltage that's granted, or returns none if it's refused.
+// It calls the real stages, so its claims hold each to a rule that shares no code with it.
+spec fn State.stages(self, inputs: Inputs, sines: SineTable) -> Stages? {
+  claim if result is some(cycle) { cycle.rotor.is_read_from(sines, inputs.angle) }
+  claim if result is some(cycle) {
+    cycle.measured.are_from(inputs.current_a, inputs.current_b, inputs.current_c, cycle.rotor)
+  }
+
+  claim if result is some(cycle) {
+    @d.asks_for(cycle.asked.d, inputs.target_d - cycle.measured.d)
+  }
+
+  claim if result is some(cycle) {
+    @q.asks_for(cycle.asked.q, inputs.target_q - cycle.measured.q)
+  }
+
+  claim if result is some(cycle) { cycle.granted.answers(cycle.asked, @cuts_quadrature_first) }
+
+  if not inputs.are_in_range() { return none }
+
+  rotor = try Rotation.at(inputs.angle, sines)
+  (a, b, c) = (inputs.current_a, inputs.current_b, inputs.current_c)
+  proof currents.transforms_are_accurate(a, b, c, rotor)
+  measured = park(clarke(a, b, c), rotor)
+  asked = Request {
+    d: @d.demand(inputs.target_d - measured.d),
+    q: @q.demand(inputs.target_q - measured.q),
+  }
+
+  Stages { rotor, measured, asked, granted: circle.limit(asked, @limiting()) }
 }
 
 spec fn Inputs.are_in_range(self) -> Bool {

@@ -26,6 +26,27 @@ test "torque is asked of the phases a quarter turn ahead of the rotor" {
   expect integrals(state) == (0, 1000)
 }
 
+test "each axis uses its own regulator, and adds up its own error" {
+  var state = State {
+    d: Regulator { proportional_gain: unit_gain, integral_gain: unit_gain / 2, clamp: 30_000 },
+    q: Regulator { proportional_gain: 3 * unit_gain, integral_gain: unit_gain / 4, clamp: 700 },
+    period: 2000,
+  }
+
+  // The errors are (3000, 4000), so the request is (3000 + 1500, 12,000 + 700).
+  inputs = Inputs {
+    ..idle,
+    current_a: 1000,
+    current_b: -500,
+    current_c: -500,
+    target_d: 4000,
+    target_q: 4000,
+  }
+
+  expect step(edit state, inputs, good_sines()) == duties_for(4500, 12_700, false)
+  expect integrals(state) == (1500, 700)
+}
+
 test "a current that's on target leaves the integrators alone" {
   var state = fresh()
   inputs = Inputs {

@@ -28,6 +28,7 @@ pub spec fn Duties.are_centered(self, period: Int) -> Bool {
 // Whether each line-to-line voltage is within 2 ticks and 3 counts of what exact arithmetic makes
 // of `voltage`, at the rotor's angle.
 pub spec fn Duties.apply(self, voltage: Voltage, rotor: Rotation, period: Int) -> Bool {
+  opaque
   alpha = voltage.d * rotor.cosine - voltage.q * rotor.sine
   beta = voltage.d * rotor.sine + voltage.q * rotor.cosine
   @apply_on_stator(alpha, beta, period, 3)

@@ -37,6 +37,21 @@ spec fn Voltage.points_along(self, request: Request) -> Bool {
   (@d * request.q - @q * request.d).abs() <= max(request.d.abs(), request.q.abs())
 }
 
+// Whether this is all that the bus can give of `request`. It gathers the claims of `limit`.
+pub spec fn Voltage.answers(self, request: Request, cuts_quadrature_first: Bool) -> Bool {
+  Request { d, q } = request
+  if d * d + q * q <= radius * radius { return @d == d and @q == q }
+
+  is_between = min(d, 0) <= @d <= max(d, 0) and min(q, 0) <= @q <= max(q, 0)
+  is_aimed = if cuts_quadrature_first and d <= 0 {
+    @d == max(d, -radius)
+  } else {
+    @points_along(request)
+  }
+
+  @fills_circle() and is_between and is_aimed
+}
+
 pub fn limit(request: Request, limiting: Limiting) -> Voltage {
   spec d = request.d
   spec q = request.q

@@ -51,6 +51,7 @@ pub fn park(current: StatorCurrents, rotor: Rotation) -> RotorCurrents {
 
 // Whether both currents are within 1.5 counts of the exact transforms of the three phases.
 pub spec fn RotorCurrents.are_from(self, a: Int, b: Int, c: Int, rotor: Rotation) -> Bool {
+  opaque
   count = 3 * billion * one
   (alpha, beta) = ((2 * a - b - c) * billion, (b - c) * root_3)
   miss_d = @d * count - (alpha * rotor.cosine + beta * rotor.sine)

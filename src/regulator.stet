@@ -39,9 +39,17 @@ pub spec fn Regulator.asks_for(self, voltage: Int, error: Int) -> Bool {
   (voltage * unit_gain - (@proportional_gain * error + @sum_with(error))).abs() <= unit_gain / 2
 }
 
+// Whether the integral ended a saturated cycle as it should, when its axis got `voltage`.
+pub spec fn Regulator.has_followed(self, before: Regulator, voltage: Int) -> Bool {
+  opaque
+  @has_only_neared(before, voltage)
+    and @has_closed_share(before, voltage)
+    and not @has_stuck(before, voltage)
+}
+
 // Whether the integral closed its gain's share of the gap to `voltage`. It may fall short by less
 // than one count of error adds, or stop at its clamp.
-pub spec fn Regulator.has_closed_share(self, before: Regulator, voltage: Int) -> Bool {
+spec fn Regulator.has_closed_share(self, before: Regulator, voltage: Int) -> Bool {
   gains = @proportional_gain + @integral_gain
   gap = voltage * unit_gain - before.start()
   is_clamped = @integral == gap.sign() * @clamp * unit_gain
@@ -50,14 +58,14 @@ pub spec fn Regulator.has_closed_share(self, before: Regulator, voltage: Int) ->
 }
 
 // Whether the integral lies between where `before` had it and `voltage`.
-pub spec fn Regulator.has_only_neared(self, before: Regulator, voltage: Int) -> Bool {
+spec fn Regulator.has_only_neared(self, before: Regulator, voltage: Int) -> Bool {
   goal = voltage * unit_gain
   min(before.start(), goal) <= @integral <= max(before.start(), goal)
 }
 
 // Whether the integral stayed put although it could have neared `voltage`. That takes an integral
 // gain, room inside the clamp, and a gap that at least one count of error would ask for.
-pub spec fn Regulator.has_stuck(self, before: Regulator, voltage: Int) -> Bool {
+spec fn Regulator.has_stuck(self, before: Regulator, voltage: Int) -> Bool {
   gap = voltage * unit_gain - before.start()
   has_room = if gap > 0 { @integral < @clamp * unit_gain } else { @integral > -@clamp * unit_gain }
   can_move = @integral_gain > 0 and has_room and gap.abs() >= @proportional_gain + @integral_gain
@@ -78,7 +86,7 @@ pub fn Regulator.demand(self, error: Error) -> Demand {
 
 // Ends a cycle by adding up its error.
 pub fn Regulator.integrate(edit self, error: Error) {
-  claim @is_inside_clamp()
+  claim @is_inside_clamp() and not @has_drifted(old self)
   claim @integral == (old self).sum_with(error)
   claim self == Regulator { ..old self, integral: @integral }
 
@@ -88,9 +96,8 @@ pub fn Regulator.integrate(edit self, error: Error) {
 // Ends a saturated cycle by adding up the error that would have asked for just what was granted.
 // That takes the integral toward the voltage that the axis really got, and never past it.
 pub fn Regulator.track(edit self, granted: AxisVoltage) {
-  claim @is_inside_clamp()
-  claim @has_only_neared(old self, granted)
-  claim @has_closed_share(old self, granted) and not @has_stuck(old self, granted)
+  claim @is_inside_clamp() and not @has_drifted(old self)
+  claim @has_followed(old self, granted)
   claim self == Regulator { ..old self, integral: @integral }
 
   gain = Int(@proportional_gain) + Int(@integral_gain)
