@@ -96,6 +96,11 @@ export fn step(edit state: State, inputs: Inputs, sines: SineTable) -> Duties fa
     result.apply(cycle.granted, cycle.rotor, state.period) and result.are_centered(state.period)
   }
 
+  // When the regulators ask for too much, the motor itself gets nearly the whole bus.
+  claim if succeeds and stages is some(cycle) and not cycle.is_granted_in_full() {
+    state.period < 1000 or result.reach(98, state.period)
+  }
+
   // An integrator adds up its error if the request fits, and otherwise follows the voltage that its
   // axis gets. The direct one also adds while it asks for a negative voltage, or none, that's
   // within the whole circle.

@@ -3,6 +3,8 @@
 // Every rounding here shortens the vector, so the duty cycles stay inside the bus circle with no
 // clamp, however short the timer's period is.
 
+part bridge_lemmas
+
 import ./circle { Voltage }
 import ./lemmas { billion, root_3 }
 import ./rotation { Rotation, one }
@@ -18,6 +20,11 @@ pub spec fn Duties.are_within(self, period: Int) -> Bool {
 // is the bus voltage divided by sqrt(3). A duty cycle of `period` is the whole bus voltage.
 pub spec fn Duties.are_in_bus_circle(self, period: Int) -> Bool {
   2 * spread(@a, @b, @c) <= 3 * period * period
+}
+
+// Whether the applied vector's length is at least `percent` of the bus circle's radius.
+pub spec fn Duties.reach(self, percent: Int, period: Int) -> Bool {
+  2 * spread(@a, @b, @c) * 100 * 100 >= 3 * period * period * percent * percent
 }
 
 // Whether all three switches are off for as long as they're all on, or for one tick more.
@@ -99,7 +106,9 @@ pub fn modulate(voltage: StatorVoltage, period: u32) -> Duties {
 }
 
 pub proof fn duties_apply_voltage(voltage: Voltage, rotor: Rotation, period: u32) {
-  claim modulate(inverse_park(voltage, rotor), period).apply(voltage, rotor, period)
+  spec duties = modulate(inverse_park(voltage, rotor), period)
+  claim duties.apply(voltage, rotor, period)
+  claim if voltage.fills_circle() and period >= 1000 { duties.reach(98, period) }
 
   // Each axis lost less than a count in `inverse_park`.
   stator = inverse_park(voltage, rotor)
@@ -107,6 +116,11 @@ pub proof fn duties_apply_voltage(voltage: Voltage, rotor: Rotation, period: u32
   lost_beta = stator.beta * one - (voltage.d * rotor.sine + voltage.q * rotor.cosine)
   lemmas.product_is_bounded(lost_alpha, period, one, period)
   lemmas.product_is_bounded(lost_beta, period, one, period)
+
+  if voltage.fills_circle() and period >= 1000 {
+    full_voltage_stays_long(voltage, rotor)
+    long_voltage_reaches_bus(duties, stator, period)
+  }
 }
 
 // Measures each phase from the middle one, and centers the three in the period.

@@ -30,7 +30,7 @@ pub type Limiting =
 pub fn Request.fits(self) -> Bool { @d * @d + @q * @q <= radius * radius }
 
 // Whether the voltage is within 3 counts of the edge.
-spec fn Voltage.fills_circle(self) -> Bool { @d * @d + @q * @q >= (radius - 3) * (radius - 3) }
+pub spec fn Voltage.fills_circle(self) -> Bool { @d * @d + @q * @q >= (radius - 3) * (radius - 3) }
 
 // Whether the voltage is within one count of the line that the request lies on.
 spec fn Voltage.points_along(self, request: Request) -> Bool {

@@ -71,3 +71,14 @@ pub proof fn share_falls_short_by_little(gap: Int, part: Int, whole: Int) {
   mul_monotonic(part, whole, (gap / whole).abs())
   product_grows((gap % whole).abs(), part, whole - 1, part)
 }
+
+// A number that's near another has nearly as large a square.
+pub proof fn square_loses_little(near: Int, exact: Int, most: Int) {
+  require (near - exact).abs() <= most
+
+  claim 300 * near * near >= 299 * exact * exact - 300 * 300 * most * most
+
+  miss = near - exact
+  product_grows(miss.abs(), miss.abs(), most, most)
+  prove (exact + 300 * miss) * (exact + 300 * miss) >= 0
+}

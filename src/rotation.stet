@@ -22,7 +22,7 @@ const slack = 32
 pub type Sine = Int where -one <= it < one
 
 pub type Rotation { pub readonly sine: Sine, pub readonly cosine: Sine }
-  claim @sine * @sine + @cosine * @cosine <= longest * longest
+  claim shortest * shortest <= @sine * @sine + @cosine * @cosine <= longest * longest
 
 // The straight line between the two entries around `angle`, to the nearest count.
 spec fn reading(sines: SineTable, angle: Int) -> Int {
