@@ -18,11 +18,6 @@ typedef struct {
 typedef struct {
   double duties[3];
   bool is_saturated;
-  // When the quadrature axis is cut, how far 8 counts of rounding on the direct axis would move it,
-  // in ticks. That's under one tick until the direct axis has 90% of the circle, and then grows fast.
-  double uncertain_ticks;
-  // How far the same rounding would move the quadrature integrator, which follows that voltage.
-  double uncertain_counts;
 } ModelOutput;
 
 static inline ModelAxis model_axis(foc_Regulator regulator) {
@@ -71,11 +66,8 @@ static inline ModelOutput model_step(Model *model, foc_Inputs inputs) {
 
   ModelOutput output = {.is_saturated = length > radius};
   if (model->cuts_quadrature_first && d <= 0) {
-    double nearby_q = limited(q, room_beside(fabs(d) - 8 / 0x1p15));
     d = limited(d, radius);
     q = limited(q, room_beside(d));
-    output.uncertain_ticks = fabs(nearby_q - q) * model->period * sqrt(3) / 2;
-    output.uncertain_counts = fabs(moved_toward(model->q, nearby_q) - moved_toward(model->q, q)) * 0x1p15;
   } else if (length > radius) {
     d *= radius / length;
     q *= radius / length;

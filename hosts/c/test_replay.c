@@ -4,7 +4,7 @@
 //
 // A recording doesn't respond to the output, so nothing would correct two integrators that drifted
 // apart. The model therefore starts each cycle from the library's state, and both the duty cycles
-// and the new integrals are compared.
+// and the new integrals are compared. The tolerances are fixed, so the model can't excuse itself.
 #include <stdio.h>
 #include <stdlib.h>
 
@@ -13,7 +13,18 @@
 #define TOLERANCE_TICKS 3.0
 #define TOLERANCE_COUNTS 1.0
 
+// When the direct axis is served first and has over 90% of the circle, each count of rounding in it
+// moves the quadrature voltage by two or more. The quadrature integrator follows that voltage.
+#define EDGE_SHARE 0.9
+#define EDGE_TOLERANCE_COUNTS 1.5
+
 static foc_I16Array256 sines;
+
+// How much of the bus circle the duty cycles put on the direct axis, with its sign.
+static double direct_share(foc_Duties duties, uint16_t angle, uint32_t period) {
+  double alpha = (2.0 * duties.a - duties.b - duties.c) / sqrt(3), beta = (double)duties.b - duties.c;
+  return (alpha * cos(angle * TAU / 65536) + beta * sin(angle * TAU / 65536)) / period;
+}
 
 static void give_up(const char *path, int cycle, const char *why) {
   fprintf(stderr, "%s, cycle %d: %s\n", path, cycle, why);
@@ -46,16 +57,17 @@ static void replay(const char *path, bool cuts_quadrature_first) {
     double duties[3] = {result.ok.a, result.ok.b, result.ok.c};
     for (int phase = 0; phase < 3; phase++) {
       double ticks = fabs(duties[phase] - expected.duties[phase]);
-      if (ticks > TOLERANCE_TICKS + expected.uncertain_ticks) {
-        give_up(path, cycles, "the duty cycles differ");
-      }
+      if (!(ticks <= TOLERANCE_TICKS)) give_up(path, cycles, "the duty cycles differ");
       worst_ticks = fmax(worst_ticks, ticks);
     }
 
     Model actual = model_of(state);
     double counts_d = fabs(actual.d.integral - model.d.integral) * 32768;
     double counts_q = fabs(actual.q.integral - model.q.integral) * 32768;
-    if (counts_d > TOLERANCE_COUNTS || counts_q > TOLERANCE_COUNTS + expected.uncertain_counts) {
+    bool is_at_edge =
+        cuts_quadrature_first && direct_share(result.ok, inputs.angle, state.period) < -EDGE_SHARE;
+    double allowed_q = is_at_edge ? EDGE_TOLERANCE_COUNTS : TOLERANCE_COUNTS;
+    if (!(counts_d <= TOLERANCE_COUNTS && counts_q <= allowed_q)) {
       give_up(path, cycles, "the integrals differ");
     }
     worst_counts = fmax(worst_counts, fmax(counts_d, counts_q));
