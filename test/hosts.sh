@@ -5,14 +5,25 @@ set -eu
 stet release foc.stet --lib c --freestanding -o dist/c
 cc -O2 -ffreestanding -c dist/c/foc_rt.c -o dist/foc_rt.o
 
+# Fusing multiplies with adds would make the recorded runs depend on the processor.
 compile() {
-  cc -O2 -Wall -Wextra -Werror -iquote dist/c "hosts/c/$1.c" dist/foc_rt.o dist/c/libfoc.a -lm -o "dist/$1"
+  cc -O2 -ffp-contract=off -Wall -Wextra -Werror -iquote dist/c "hosts/c/$1.c" \
+    dist/foc_rt.o dist/c/libfoc.a -lm -o "dist/$1"
 }
 
 compile fan
 dist/fan
 
+# A run's first line has the arguments that recorded it.
 compile record
+for run in test/runs/*.csv; do
+  command="dist/record $(sed -n '1s/^# record //p' "$run")"
+  if ! $command | cmp -s - "$run"; then
+    echo "$run is out of date. If the model or the motor was meant to change, run: $command > $run" >&2
+    exit 1
+  fi
+done
+
 compile test_replay
 dist/test_replay test/runs/*.csv
 

@@ -106,197 +106,197 @@ current_a,current_b,current_c,angle,target_d,target_q
 -3744,1440,2304,20097,0,29491
 -3936,1408,2544,20828,0,29491
 -4112,1328,2784,21558,0,29491
--4240,1216,3040,22288,0,29491
--4352,1072,3296,23018,0,29491
--4432,896,3552,23748,0,29491
+-4240,1216,3024,22288,0,29491
+-4352,1072,3280,23018,0,29491
+-4432,896,3536,23748,0,29491
 -4480,688,3792,24478,0,29491
 -4496,448,4048,25208,0,29491
--4480,192,4288,25938,0,29491
--4416,-80,4512,26669,0,29491
--4320,-384,4704,27399,0,29491
+-4480,192,4272,25938,0,29491
+-4416,-80,4496,26669,0,29491
+-4336,-368,4704,27399,0,29491
 -4208,-688,4896,28129,0,29491
--4048,-1024,5072,28859,0,29491
--3856,-1344,5216,29589,0,29491
--3648,-1680,5328,30319,0,29491
--3408,-2016,5424,31049,0,29491
--3136,-2352,5488,31779,0,29491
--2832,-2672,5520,32510,0,29491
--2528,-2992,5520,33240,0,29491
--2192,-3296,5488,33970,0,29491
--1840,-3600,5440,34700,0,29491
--1472,-3872,5344,35430,0,29491
--1088,-4144,5232,36160,0,29491
--704,-4384,5088,36890,0,29491
--320,-4592,4912,37620,0,29491
-80,-4784,4704,38351,0,29491
-480,-4960,4480,39081,0,29491
-880,-5104,4224,39811,0,29491
-1280,-5216,3936,40541,0,29491
-1664,-5296,3632,41271,0,29491
-2048,-5360,3312,42001,0,29491
-2416,-5392,2976,42731,0,29491
-2768,-5376,2624,43461,0,29491
-3104,-5344,2240,44192,0,29491
-3424,-5296,1856,44922,0,29491
-3728,-5200,1472,45652,0,29491
-4016,-5072,1056,46382,0,29491
-4272,-4928,656,47112,0,29491
-4512,-4736,240,47842,0,29491
-4720,-4528,-192,48572,0,29491
-4896,-4304,-608,49302,0,29491
-5056,-4048,-1008,50033,0,29491
-5184,-3760,-1424,50763,0,29491
-5280,-3456,-1824,51493,0,29491
-5344,-3136,-2208,52223,0,29491
-5392,-2800,-2592,52953,0,29491
-5392,-2432,-2960,53683,0,29491
-5376,-2048,-3312,54413,0,29491
-5312,-1664,-3648,55143,0,29491
-5232,-1264,-3968,55874,0,29491
-5104,-864,-4256,56604,0,29491
-4960,-432,-4528,57334,0,29491
-4784,-16,-4768,58064,0,29491
-4576,400,-4992,58794,0,29491
-4352,832,-5184,59524,0,29491
-4096,1248,-5344,60254,0,29491
-3808,1664,-5472,60984,0,29491
-3504,2080,-5584,61715,0,29491
-3168,2480,-5648,62445,0,29491
-2816,2864,-5696,63175,0,29491
-2448,3248,-5696,63905,0,29491
-2064,3600,-5680,64635,0,29491
-1664,3952,-5616,65365,0,29491
-1264,4272,-5536,559,0,29491
-832,4576,-5408,1290,0,29491
-416,4848,-5264,2020,0,29491
--32,5104,-5072,2750,0,29491
--464,5328,-4864,3480,0,29491
--896,5536,-4624,4210,0,29491
--1328,5696,-4368,4940,0,29491
--1760,5840,-4064,5670,0,29491
--2192,5952,-3744,6400,0,29491
--2608,6016,-3408,7131,0,29491
--3008,6064,-3056,7861,0,29491
--3408,6080,-2672,8591,0,29491
--3776,6048,-2272,9321,0,29491
--4144,6000,-1856,10051,0,29491
--4480,5904,-1424,10781,0,29491
--4800,5776,-992,11511,0,29491
--5088,5632,-544,12241,0,29491
--5344,5440,-96,12972,0,29491
--5584,5232,368,13702,0,29491
--5808,4992,816,14432,0,29491
--5984,4720,1264,15162,0,29491
--6128,4416,1712,15892,0,29491
--6256,4096,2144,16622,0,29491
--6336,3760,2576,17352,0,29491
--6400,3392,2992,18082,0,29491
--6416,3008,3408,18813,0,29491
--6400,2608,3792,19543,0,29491
--6368,2192,4160,20273,0,29491
--6288,1776,4512,21003,0,29491
--6176,1328,4848,21733,0,29491
--6032,896,5152,22463,0,29491
--5872,432,5424,23193,0,29491
--5664,-16,5680,23923,0,29491
--5440,-480,5920,24654,0,29491
--5184,-928,6112,25384,0,3277
--3200,-2208,5408,26114,0,3277
--1584,-3280,4864,26844,0,3277
--320,-4048,4384,27574,0,3277
-672,-4592,3904,28304,0,3277
-1472,-4944,3456,29034,0,3277
-2128,-5152,3024,29764,0,3277
-2640,-5264,2624,30495,0,3277
-3072,-5280,2208,31225,0,3277
-3408,-5232,1824,31955,0,3277
-3696,-5136,1440,32685,0,3277
-3936,-5008,1072,33415,0,3277
-4112,-4832,720,34145,0,3277
-4272,-4640,384,34875,0,3277
-4384,-4432,48,35605,0,3277
-4464,-4208,-256,36336,0,3277
-4528,-3968,-560,37066,0,3277
-4560,-3712,-848,37796,0,3277
-4576,-3456,-1120,38526,0,3277
-4576,-3200,-1376,39256,0,3277
-4560,-2944,-1616,39986,0,3277
-4512,-2672,-1840,40716,0,3277
-4464,-2416,-2048,41446,0,3277
-4384,-2144,-2240,42177,0,3277
-4304,-1888,-2416,42907,0,3277
-4208,-1616,-2592,43637,0,3277
-4112,-1360,-2736,44367,0,3277
-4000,-1120,-2880,45097,0,3277
-3872,-864,-3008,45827,0,3277
-3728,-624,-3104,46557,0,3277
-3584,-384,-3216,47287,0,3277
-3440,-144,-3296,48018,0,3277
-3296,80,-3360,48748,0,3277
-3120,304,-3424,49478,0,3277
-2960,512,-3472,50208,0,3277
-2784,720,-3504,50938,0,3277
-2608,912,-3536,51668,0,3277
-2432,1104,-3536,52398,0,3277
-2240,1296,-3552,53128,0,3277
-2064,1472,-3536,53859,0,3277
-1872,1648,-3520,54589,0,3277
-1664,1808,-3488,55319,0,3277
-1472,1968,-3440,56049,0,3277
-1280,2112,-3392,56779,0,3277
-1088,2240,-3328,57509,0,3277
-880,2368,-3264,58239,0,3277
-688,2496,-3184,58969,0,3277
-496,2608,-3104,59700,0,3277
-288,2704,-2992,60430,0,3277
-96,2800,-2896,61160,0,3277
--96,2880,-2784,61890,0,3277
--288,2944,-2656,62620,0,3277
--480,3008,-2528,63350,0,3277
--672,3056,-2400,64080,0,3277
--848,3104,-2256,64811,0,3277
--1040,3136,-2096,5,0,3277
--1200,3152,-1952,735,0,3277
--1376,3168,-1776,1465,0,3277
--1552,3152,-1616,2195,0,3277
--1712,3152,-1440,2925,0,3277
--1856,3120,-1264,3655,0,3277
--2000,3088,-1088,4385,0,3277
--2144,3040,-896,5116,0,3277
--2272,2992,-704,5846,0,3277
--2400,2912,-512,6576,0,3277
--2512,2848,-320,7306,0,3277
--2624,2752,-128,8036,0,3277
--2720,2656,64,8766,0,3277
--2800,2544,256,9496,0,3277
--2880,2432,448,10226,0,3277
--2944,2304,640,10957,0,3277
--2992,2160,832,11687,0,3277
--3024,2016,1008,12417,0,3277
--3056,1856,1200,13147,0,3277
--3072,1712,1376,13877,0,3277
--3088,1536,1552,14607,0,3277
--3072,1360,1712,15337,0,3277
--3056,1184,1872,16067,0,3277
--3024,992,2032,16798,0,3277
--2976,800,2176,17528,0,3277
--2912,608,2320,18258,0,3277
--2848,416,2448,18988,0,3277
--2768,208,2560,19718,0,3277
--2672,0,2672,20448,0,3277
--2576,-192,2768,21178,0,3277
--2448,-400,2848,21908,0,3277
--2320,-592,2912,22639,0,3277
--2192,-784,2976,23369,0,3277
--2048,-992,3040,24099,0,3277
--1888,-1184,3072,24829,0,3277
--1712,-1376,3088,25559,0,3277
--1552,-1552,3088,26289,0,3277
--1360,-1728,3088,27019,0,3277
--1184,-1888,3072,27749,0,3277
--992,-2048,3040,28480,0,3277
--784,-2208,2992,29210,0,3277
--592,-2352,2944,29940,0,3277
--384,-2480,2864,30670,0,3277
--176,-2608,2784,31400,0,3277
-48,-2720,2672,32130,0,3277
+-4064,-1008,5072,28859,0,29491
+-3872,-1328,5216,29589,0,29491
+-3664,-1664,5328,30319,0,29491
+-3424,-2000,5424,31049,0,29491
+-3152,-2336,5488,31779,0,29491
+-2864,-2656,5520,32510,0,29491
+-2544,-2976,5520,33240,0,29491
+-2208,-3280,5504,33970,0,29491
+-1856,-3584,5440,34700,0,29491
+-1488,-3856,5360,35430,0,29491
+-1120,-4128,5248,36160,0,29491
+-736,-4368,5088,36890,0,29491
+-336,-4576,4928,37620,0,29491
+64,-4784,4720,38351,0,29491
+448,-4944,4496,39081,0,29491
+848,-5088,4240,39811,0,29491
+1248,-5200,3952,40541,0,29491
+1632,-5296,3664,41271,0,29491
+2016,-5344,3344,42001,0,29491
+2384,-5376,2992,42731,0,29491
+2736,-5376,2640,43461,0,29491
+3072,-5344,2272,44192,0,29491
+3392,-5280,1888,44922,0,29491
+3696,-5200,1488,45652,0,29491
+3984,-5072,1088,46382,0,29491
+4240,-4928,672,47112,0,29491
+4480,-4752,256,47842,0,29491
+4688,-4544,-160,48572,0,29491
+4880,-4304,-576,49302,0,29491
+5040,-4048,-976,50033,0,29491
+5168,-3776,-1392,50763,0,29491
+5264,-3472,-1792,51493,0,29491
+5328,-3152,-2176,52223,0,29491
+5376,-2816,-2560,52953,0,29491
+5376,-2448,-2928,53683,0,29491
+5360,-2080,-3280,54413,0,29491
+5296,-1680,-3616,55143,0,29491
+5216,-1296,-3936,55874,0,29491
+5104,-880,-4224,56604,0,29491
+4960,-464,-4496,57334,0,29491
+4784,-48,-4736,58064,0,29491
+4576,384,-4960,58794,0,29491
+4352,800,-5152,59524,0,29491
+4096,1216,-5312,60254,0,29491
+3808,1632,-5456,60984,0,29491
+3504,2048,-5552,61715,0,29491
+3184,2448,-5632,62445,0,29491
+2832,2832,-5664,63175,0,29491
+2464,3216,-5680,63905,0,29491
+2080,3568,-5664,64635,0,29491
+1696,3920,-5600,65365,0,29491
+1280,4240,-5520,559,0,29491
+864,4544,-5408,1290,0,29491
+432,4816,-5248,2020,0,29491
+0,5072,-5072,2750,0,29491
+-432,5296,-4864,3480,0,29491
+-880,5504,-4624,4210,0,29491
+-1312,5680,-4368,4940,0,29491
+-1744,5808,-4080,5670,0,29491
+-2160,5920,-3760,6400,0,29491
+-2576,6000,-3424,7131,0,29491
+-2992,6048,-3056,7861,0,29491
+-3376,6048,-2688,8591,0,29491
+-3744,6032,-2288,9321,0,29491
+-4112,5984,-1872,10051,0,29491
+-4448,5888,-1440,10781,0,29491
+-4768,5776,-1008,11511,0,29491
+-5056,5616,-560,12241,0,29491
+-5312,5440,-128,12972,0,29491
+-5552,5248,320,13702,0,29491
+-5776,5008,768,14432,0,29491
+-5952,4736,1216,15162,0,29491
+-6112,4464,1648,15892,0,29491
+-6224,4144,2080,16622,0,29491
+-6320,3808,2512,17352,0,29491
+-6368,3456,2928,18082,0,29491
+-6400,3072,3328,18813,0,29491
+-6400,2688,3712,19543,0,29491
+-6352,2288,4080,20273,0,29491
+-6288,1856,4432,21003,0,29491
+-6192,1440,4752,21733,0,29491
+-6064,992,5056,22463,0,29491
+-5888,560,5344,23193,0,29491
+-5696,96,5600,23923,0,29491
+-5488,-352,5824,24654,0,29491
+-5232,-800,6032,25384,0,3277
+-3440,-2064,5504,26114,0,3277
+-1968,-3152,5104,26844,0,3277
+-736,-4032,4784,27574,0,3277
+240,-4672,4432,28304,0,3277
+1040,-5120,4064,29034,0,3277
+1712,-5408,3696,29764,0,3277
+2256,-5568,3312,30495,0,3277
+2720,-5648,2928,31225,0,3277
+3120,-5648,2528,31955,0,3277
+3456,-5600,2144,32685,0,3277
+3744,-5488,1760,33415,0,3277
+3984,-5360,1376,34145,0,3277
+4176,-5184,1008,34875,0,3277
+4352,-4992,640,35605,0,3277
+4480,-4768,288,36336,0,3277
+4592,-4544,-48,37066,0,3277
+4672,-4288,-384,37796,0,3277
+4736,-4048,-688,38526,0,3277
+4768,-3776,-992,39256,0,3277
+4768,-3504,-1280,39986,0,3277
+4768,-3216,-1552,40716,0,3277
+4736,-2944,-1792,41446,0,3277
+4704,-2656,-2032,42177,0,3277
+4640,-2368,-2256,42907,0,3277
+4560,-2096,-2464,43637,0,3277
+4464,-1808,-2656,44367,0,3277
+4368,-1536,-2832,45097,0,3277
+4256,-1248,-3008,45827,0,3277
+4128,-976,-3136,46557,0,3277
+3984,-704,-3280,47287,0,3277
+3824,-448,-3376,48018,0,3277
+3680,-192,-3488,48748,0,3277
+3504,64,-3568,49478,0,3277
+3328,304,-3632,50208,0,3277
+3152,544,-3696,50938,0,3277
+2960,784,-3728,51668,0,3277
+2768,992,-3760,52398,0,3277
+2560,1216,-3776,53128,0,3277
+2352,1424,-3776,53859,0,3277
+2160,1616,-3760,54589,0,3277
+1936,1808,-3744,55319,0,3277
+1728,1968,-3696,56049,0,3277
+1504,2144,-3648,56779,0,3277
+1296,2304,-3600,57509,0,3277
+1072,2448,-3520,58239,0,3277
+848,2592,-3440,58969,0,3277
+640,2720,-3344,59700,0,3277
+416,2832,-3248,60430,0,3277
+208,2928,-3136,61160,0,3277
+-16,3024,-3008,61890,0,3277
+-224,3104,-2880,62620,0,3277
+-432,3168,-2736,63350,0,3277
+-640,3232,-2592,64080,0,3277
+-848,3280,-2432,64811,0,3277
+-1040,3312,-2272,5,0,3277
+-1232,3328,-2096,735,0,3277
+-1408,3328,-1920,1465,0,3277
+-1600,3328,-1744,2195,0,3277
+-1760,3328,-1552,2925,0,3277
+-1936,3296,-1360,3655,0,3277
+-2080,3248,-1168,4385,0,3277
+-2240,3200,-976,5116,0,3277
+-2368,3136,-768,5846,0,3277
+-2512,3072,-560,6576,0,3277
+-2624,2976,-352,7306,0,3277
+-2736,2880,-160,8036,0,3277
+-2832,2784,48,8766,0,3277
+-2912,2656,256,9496,0,3277
+-2992,2528,464,10226,0,3277
+-3056,2400,656,10957,0,3277
+-3104,2256,864,11687,0,3277
+-3152,2096,1056,12417,0,3277
+-3184,1936,1248,13147,0,3277
+-3184,1760,1424,13877,0,3277
+-3200,1584,1600,14607,0,3277
+-3184,1392,1776,15337,0,3277
+-3152,1216,1952,16067,0,3277
+-3120,1008,2096,16798,0,3277
+-3072,816,2256,17528,0,3277
+-3008,608,2384,18258,0,3277
+-2928,416,2512,18988,0,3277
+-2848,208,2640,19718,0,3277
+-2736,0,2752,20448,0,3277
+-2624,-208,2848,21178,0,3277
+-2512,-416,2928,21908,0,3277
+-2368,-624,3008,22639,0,3277
+-2224,-832,3056,23369,0,3277
+-2080,-1024,3104,24099,0,3277
+-1920,-1232,3136,24829,0,3277
+-1744,-1408,3152,25559,0,3277
+-1568,-1600,3168,26289,0,3277
+-1376,-1776,3152,27019,0,3277
+-1184,-1952,3136,27749,0,3277
+-992,-2112,3088,28480,0,3277
+-784,-2256,3040,29210,0,3277
+-576,-2400,2976,29940,0,3277
+-368,-2544,2912,30670,0,3277
+-160,-2656,2816,31400,0,3277
+64,-2768,2704,32130,0,3277
