@@ -8,23 +8,33 @@
 
 #define TAU 6.283185307179586
 
-#define BUS_VOLTS 24.0
-#define FULL_SCALE_AMPS 20.0
-#define CYCLE_SECONDS 50e-6
-#define PERIOD_TICKS 2100
+// A motor's data, with that of the bridge and the sensors that it's wired to.
+typedef struct {
+  const char *name;
+  double ohms, henries_d, henries_q, webers;
+  double bus_volts, full_scale_amps;
+  double cycle_seconds;
+  uint32_t period_ticks;
+  double bandwidth_hertz;  // What the regulators are tuned for.
+} Drive;
 
-#define OHMS 0.4
-#define HENRIES 0.6e-3
-#define WEBERS 0.008
+// This is the simulated motor that README.md and NOTES.md speak of.
+static const Drive fan = {
+    .name = "fan",
+    .ohms = 0.4, .henries_d = 0.6e-3, .henries_q = 0.6e-3, .webers = 0.008,
+    .bus_volts = 24, .full_scale_amps = 20,
+    .cycle_seconds = 50e-6, .period_ticks = 2100, .bandwidth_hertz = 800,
+};
 
 typedef struct {
+  const Drive *drive;
   double amps_d, amps_q;
   double angle;  // Electrical radians.
   double speed;  // Electrical radians a second.
 } Motor;
 
-static inline int32_t amps_to_counts(double amps) {
-  return (int32_t)lround(amps / FULL_SCALE_AMPS * foc_full_scale);
+static inline int32_t amps_to_counts(const Drive *drive, double amps) {
+  return (int32_t)lround(amps / drive->full_scale_amps * foc_full_scale);
 }
 
 static inline void fill_sine_table(foc_I16Array256 *sines) {
@@ -33,21 +43,30 @@ static inline void fill_sine_table(foc_I16Array256 *sines) {
   }
 }
 
-// Tunes both regulators for a bandwidth of 800 Hz, by canceling the winding's pole.
-static inline foc_State tuned_state(void) {
-  double gain_per_ohm = TAU * 800 * FULL_SCALE_AMPS / (BUS_VOLTS / sqrt(3)) * foc_unit_gain;
-  foc_Regulator axis = {
-      .proportional_gain = (uint32_t)(HENRIES * gain_per_ohm),
-      .integral_gain = (uint32_t)(OHMS * CYCLE_SECONDS * gain_per_ohm),
+// Tunes one axis for the drive's bandwidth, by canceling the winding's pole.
+static inline foc_Regulator tuned_axis(const Drive *drive, double henries) {
+  double gain_per_ohm = TAU * drive->bandwidth_hertz * drive->full_scale_amps /
+                        (drive->bus_volts / sqrt(3)) * foc_unit_gain;
+  return (foc_Regulator){
+      .proportional_gain = (uint32_t)(henries * gain_per_ohm),
+      .integral_gain = (uint32_t)(drive->ohms * drive->cycle_seconds * gain_per_ohm),
       .clamp = foc_max_voltage,
   };
-  return (foc_State){.d = axis, .q = axis, .period = PERIOD_TICKS};
+}
+
+static inline foc_State tuned_state(const Drive *drive) {
+  return (foc_State){
+      .d = tuned_axis(drive, drive->henries_d),
+      .q = tuned_axis(drive, drive->henries_q),
+      .period = drive->period_ticks,
+  };
 }
 
 // Reads the current in phase 0, 1 or 2, as a 12-bit converter would.
 static inline int32_t motor_current(const Motor *motor, int phase) {
   double angle = motor->angle - phase * TAU / 3;
-  return 16 * amps_to_counts((motor->amps_d * cos(angle) - motor->amps_q * sin(angle)) / 16);
+  double amps = motor->amps_d * cos(angle) - motor->amps_q * sin(angle);
+  return 16 * amps_to_counts(motor->drive, amps / 16);
 }
 
 static inline foc_Inputs motor_sense(const Motor *motor, double wanted_amps_d, double wanted_amps_q) {
@@ -56,24 +75,39 @@ static inline foc_Inputs motor_sense(const Motor *motor, double wanted_amps_d, d
       .current_b = motor_current(motor, 1),
       .current_c = motor_current(motor, 2),
       .angle = (uint16_t)lround(motor->angle / TAU * 65536),
-      .target_d = amps_to_counts(wanted_amps_d),
-      .target_q = amps_to_counts(wanted_amps_q),
+      .target_d = amps_to_counts(motor->drive, wanted_amps_d),
+      .target_q = amps_to_counts(motor->drive, wanted_amps_q),
   };
 }
 
 // Applies three duty cycles, in ticks, for one cycle. The speed is the caller's to change.
 static inline void motor_drive(Motor *motor, double a, double b, double c) {
-  double alpha = (2 * a - b - c) / 3 * BUS_VOLTS / PERIOD_TICKS;
-  double beta = (b - c) / sqrt(3) * BUS_VOLTS / PERIOD_TICKS;
-  double seconds = CYCLE_SECONDS / 10;
+  const Drive *drive = motor->drive;
+  double alpha = (2 * a - b - c) / 3 * drive->bus_volts / drive->period_ticks;
+  double beta = (b - c) / sqrt(3) * drive->bus_volts / drive->period_ticks;
+  double seconds = drive->cycle_seconds / 10;
   for (int i = 0; i < 10; i++) {
     double volts_d = alpha * cos(motor->angle) + beta * sin(motor->angle);
     double volts_q = beta * cos(motor->angle) - alpha * sin(motor->angle);
-    double flux_d = HENRIES * motor->amps_d + WEBERS, flux_q = HENRIES * motor->amps_q;
-    motor->amps_d += (volts_d - OHMS * motor->amps_d + motor->speed * flux_q) / HENRIES * seconds;
-    motor->amps_q += (volts_q - OHMS * motor->amps_q - motor->speed * flux_d) / HENRIES * seconds;
+    double flux_d = drive->henries_d * motor->amps_d + drive->webers;
+    double flux_q = drive->henries_q * motor->amps_q;
+    double spare_d = volts_d - drive->ohms * motor->amps_d + motor->speed * flux_q;
+    double spare_q = volts_q - drive->ohms * motor->amps_q - motor->speed * flux_d;
+    motor->amps_d += spare_d / drive->henries_d * seconds;
+    motor->amps_q += spare_q / drive->henries_q * seconds;
     motor->angle = fmod(motor->angle + motor->speed * seconds, TAU);
   }
+}
+
+typedef struct {
+  double d, q;
+} Amps;
+
+// How much of the bus circle it takes to hold these currents steady.
+static inline double bus_share(const Drive *drive, double speed, Amps amps) {
+  double volts_d = drive->ohms * amps.d - speed * drive->henries_q * amps.q;
+  double volts_q = drive->ohms * amps.q + speed * (drive->henries_d * amps.d + drive->webers);
+  return hypot(volts_d, volts_q) / (drive->bus_volts / sqrt(3));
 }
 
 #endif

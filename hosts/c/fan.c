@@ -9,7 +9,7 @@ static foc_State state;
 static foc_I16Array256 sines;
 
 // These stand for the hardware's registers, and for a speed loop's output.
-static Motor motor;
+static Motor motor = {.drive = &fan};
 static foc_Duties compare_registers;
 static bool is_bridge_on = true;
 static double wanted_amps;
@@ -27,12 +27,12 @@ static void timer_interrupt(void) {
 // Lets one cycle pass. The torque speeds the fan up, and the air slows it down.
 static void turn_fan(void) {
   motor_drive(&motor, compare_registers.a, compare_registers.b, compare_registers.c);
-  motor.speed += (3000 * motor.amps_q - 0.004 * motor.speed * fabs(motor.speed)) * CYCLE_SECONDS;
+  motor.speed += (3000 * motor.amps_q - 0.004 * motor.speed * fabs(motor.speed)) * fan.cycle_seconds;
 }
 
 int main(void) {
   fill_sine_table(&sines);
-  state = tuned_state();
+  state = tuned_state(&fan);
 
   puts(" ms  wanted q  amps q  amps d  rad/s  duty cycles");
   for (int cycle = 1; cycle <= 3200; cycle++) {
@@ -45,7 +45,7 @@ int main(void) {
 
     turn_fan();
     if (cycle % 400 == 0) {
-      printf("%3.0f  %8.1f  %6.1f  %6.1f  %5.0f  %4u %4u %4u\n", cycle * CYCLE_SECONDS * 1000,
+      printf("%3.0f  %8.1f  %6.1f  %6.1f  %5.0f  %4u %4u %4u\n", cycle * fan.cycle_seconds * 1000,
              wanted_amps, motor.amps_q, motor.amps_d, motor.speed, compare_registers.a,
              compare_registers.b, compare_registers.c);
     }

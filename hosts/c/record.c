@@ -18,8 +18,8 @@ int main(int argc, char **argv) {
   for (int i = 1; i < argc; i++) printf(" %s", argv[i]);
   puts("\ncurrent_a,current_b,current_c,angle,target_d,target_q");
 
-  Motor motor = {.angle = 1, .speed = atof(argv[1])};
-  Model model = model_of(tuned_state());
+  Motor motor = {.drive = &fan, .angle = 1, .speed = atof(argv[1])};
+  Model model = model_of(tuned_state(&fan));
   for (int pair = 2; pair < argc; pair += 2) {
     for (int cycle = 0; cycle < 100; cycle++) {
       foc_Inputs inputs = motor_sense(&motor, atof(argv[pair]), atof(argv[pair + 1]));

@@ -20,9 +20,9 @@ typedef struct {
 static foc_I16Array256 sines;
 
 static Pair start(double speed, bool cuts_quadrature_first) {
-  foc_State state = tuned_state();
+  foc_State state = tuned_state(&fan);
   state.cuts_quadrature_first = cuts_quadrature_first;
-  Motor motor = {.angle = 1, .speed = speed};
+  Motor motor = {.drive = &fan, .angle = 1, .speed = speed};
   return (Pair){state, model_of(state), motor, motor, NEAR_AMPS, 0};
 }
 

@@ -62,7 +62,7 @@ static void test_rules_hold(void) {
 }
 
 static void expect_fault(foc_Inputs inputs, const foc_I16Array256 *table, foc_Fault fault) {
-  foc_State state = tuned_state();
+  foc_State state = tuned_state(&fan);
   foc_DutiesOrFault result = foc_step(&state, &inputs, table);
   assert(result.kind == foc_DutiesOrFault_failed && result.failed == fault);
 }
@@ -86,7 +86,7 @@ static void test_wrong_wave_is_refused(double phase, int steps) {
 }
 
 static void time_cycles(const char *name, int32_t target_q) {
-  foc_State state = tuned_state();
+  foc_State state = tuned_state(&fan);
   clock_t began = clock();
   for (int cycle = 0; cycle < CYCLES; cycle++) {
     foc_Inputs inputs = {.current_a = cycle % 999, .angle = (uint16_t)(cycle * 331), .target_q = target_q};

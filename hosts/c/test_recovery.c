@@ -32,10 +32,6 @@
 #define SAFE_AMPS 17
 
 typedef struct {
-  double d, q;
-} Amps;
-
-typedef struct {
   double speed;
   Amps first;
   int first_cycles;
@@ -46,22 +42,15 @@ static foc_I16Array256 sines;
 
 static double between(double low, double high) { return low + (high - low) * drand48(); }
 
-// How much of the bus circle it takes to hold these currents steady.
-static double bus_share(double speed, Amps amps) {
-  double volts_d = OHMS * amps.d - speed * HENRIES * amps.q;
-  double volts_q = OHMS * amps.q + speed * (HENRIES * amps.d + WEBERS);
-  return hypot(volts_d, volts_q) / (BUS_VOLTS / sqrt(3));
-}
-
 static Trial any_trial(bool lets_go) {
   Trial trial = {.speed = between(-TOP_SPEED, TOP_SPEED), .first_cycles = (int)between(1, 2000)};
-  trial.first.d = between(-FULL_SCALE_AMPS, FULL_SCALE_AMPS);
-  trial.first.q = between(-FULL_SCALE_AMPS, FULL_SCALE_AMPS);
+  trial.first.d = between(-fan.full_scale_amps, fan.full_scale_amps);
+  trial.first.q = between(-fan.full_scale_amps, fan.full_scale_amps);
   do {
     trial.then.d = between(LOWEST_AMPS_D, SAFE_AMPS);
     trial.then.q = lets_go ? 0 : between(-SAFE_AMPS, SAFE_AMPS);
   } while (hypot(trial.then.d, trial.then.q) > SAFE_AMPS ||
-           bus_share(trial.speed, trial.then) > (lets_go ? LETTING_GO_SHARE : TORQUE_SHARE));
+           bus_share(&fan, trial.speed, trial.then) > (lets_go ? LETTING_GO_SHARE : TORQUE_SHARE));
   return trial;
 }
 
@@ -89,9 +78,9 @@ static void give_up(Trial trial, bool cuts_quadrature_first, const Motor *motor,
 
 // The motor has 50 ms to return.
 static void test_returns(Trial trial, bool cuts_quadrature_first) {
-  foc_State state = tuned_state();
+  foc_State state = tuned_state(&fan);
   state.cuts_quadrature_first = cuts_quadrature_first;
-  Motor motor = {.angle = 1, .speed = trial.speed};
+  Motor motor = {.drive = &fan, .angle = 1, .speed = trial.speed};
   if (!run(&state, &motor, trial.first_cycles, trial.first)) {
     if (hypot(trial.first.d, trial.first.q) > SAFE_AMPS) return;
     give_up(trial, cuts_quadrature_first, &motor, "it ran away");
@@ -108,7 +97,7 @@ static Amps any_covered_target(double least_share, double *speed) {
   for (;;) {
     *speed = between(-RULE_SPEED, RULE_SPEED);
     Amps target = {between(RULE_AMPS_D, RULE_AMPS), between(-RULE_AMPS, RULE_AMPS)};
-    double share = bus_share(*speed, target);
+    double share = bus_share(&fan, *speed, target);
     bool is_covered = hypot(target.d, target.q) <= RULE_AMPS && share <= RULE_SHARE;
     if (is_covered && share >= least_share) return target;
   }
@@ -119,14 +108,14 @@ static Amps any_covered_target(double least_share, double *speed) {
 static bool test_returns_from_anywhere(double least_share, bool cuts_quadrature_first) {
   Trial trial;
   trial.then = any_covered_target(least_share, &trial.speed);
-  foc_State state = tuned_state();
+  foc_State state = tuned_state(&fan);
   state.cuts_quadrature_first = cuts_quadrature_first;
-  Motor motor = {.angle = between(0, TAU), .speed = trial.speed};
+  Motor motor = {.drive = &fan, .angle = between(0, TAU), .speed = trial.speed};
 
   int targets = (int)between(1, 4);
   do {
-    trial.first.d = between(-FULL_SCALE_AMPS, FULL_SCALE_AMPS);
-    trial.first.q = between(-FULL_SCALE_AMPS, FULL_SCALE_AMPS);
+    trial.first.d = between(-fan.full_scale_amps, fan.full_scale_amps);
+    trial.first.q = between(-fan.full_scale_amps, fan.full_scale_amps);
     trial.first_cycles = (int)pow(2000, between(0, 1));
     if (!run(&state, &motor, trial.first_cycles, trial.first)) return false;
   } while (--targets > 0);
@@ -151,9 +140,9 @@ static void test_whole_rule(double least_share, bool cuts_quadrature_first) {
 static void test_is_never_refused(bool cuts_quadrature_first) {
   Trial trial = {.speed = between(-2 * UNREFUSED_SPEED, 2 * UNREFUSED_SPEED)};
   trial.speed = copysign(fmin(fabs(trial.speed), UNREFUSED_SPEED), trial.speed);
-  foc_State state = tuned_state();
+  foc_State state = tuned_state(&fan);
   state.cuts_quadrature_first = cuts_quadrature_first;
-  Motor motor = {.angle = between(0, TAU), .speed = trial.speed};
+  Motor motor = {.drive = &fan, .angle = between(0, TAU), .speed = trial.speed};
 
   for (int step = 0; step < 5; step++) {
     double amps = fmin(between(0, 2 * UNREFUSED_AMPS), UNREFUSED_AMPS), angle = between(0, TAU);
@@ -167,9 +156,10 @@ static void test_is_never_refused(bool cuts_quadrature_first) {
 
 // This breaks rule 8, and keeps the example in NOTES.md's question true.
 static void test_known_overshoot(void) {
-  foc_State state = tuned_state();
+  foc_State state = tuned_state(&fan);
   state.cuts_quadrature_first = true;
-  Motor motor = {.angle = 0.5, .speed = 2200};  // From here, the peak lines up with a phase.
+  // From this angle, the peak lines up with a phase.
+  Motor motor = {.drive = &fan, .angle = 0.5, .speed = 2200};
   assert(run(&state, &motor, 13, (Amps){5, -15}));
   assert(!run(&state, &motor, 10, (Amps){-16, 0}));
 }
@@ -179,10 +169,10 @@ static void test_reversed_field(void) {
   Trial trial = {2200, {-15, 10}, 4000, {-15, 0}};
   test_returns(trial, false);
 
-  foc_State state = tuned_state();
+  foc_State state = tuned_state(&fan);
   state.cuts_quadrature_first = true;
-  Motor motor = {.angle = 1, .speed = trial.speed};
-  assert(bus_share(trial.speed, trial.then) < 1);
+  Motor motor = {.drive = &fan, .angle = 1, .speed = trial.speed};
+  assert(bus_share(&fan, trial.speed, trial.then) < 1);
   assert(run(&state, &motor, trial.first_cycles, trial.first));
   assert(run(&state, &motor, 20000, trial.then));
   assert(is_at(&motor, (Amps){-14.64, 6.05}));

@@ -35,7 +35,7 @@ static void replay(const char *path, bool cuts_quadrature_first) {
   FILE *run = fopen(path, "r");
   if (!run) give_up(path, 0, "can't open it");
 
-  foc_State state = tuned_state();
+  foc_State state = tuned_state(&fan);
   state.cuts_quadrature_first = cuts_quadrature_first;
   int cycles = 0, saturated = 0;
   double worst_ticks = 0, worst_counts = 0;
