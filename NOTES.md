@@ -5,7 +5,13 @@
    - **With the setting on, up to about 22.4 A.** From rest at 2200 rad/s, ask for (5, -15) for 13 cycles, and then for (-16, 0). The direct axis takes the whole circle while the motor is still braking, and the cycle is refused if the peak lines up with a phase. No rule for the integrals can prevent all such runs, since some stay inside the circle until the last step, and pass 20 A three cycles later. It would take a limit on serving the direct axis first, which changes the duty cycles.
    - **With the setting off, up to about 20.3 A,** which was only seen with steps less than 1 ms apart.
 
-   The duty cycles are kept as TICKET.md asks, and README.md gives the 3 ms.
+   The duty cycles are kept as the owner asked, and README.md gives the 3 ms.
+
+2. **Should rules 7 and 8 hold when the timer applies duty cycles a cycle late, as a real one does?** They were written for a simulated motor whose timer applies them at once. With a late one, they only held within narrower limits, which README.md gives.
+   - **Rule 7, with the setting on, needs a direct target of -12 A or more,** and not -13 A. The rotor turns while the voltage waits, so the reversed-field stall starts sooner. At 3000 rad/s, (-15, 10) and then (-13, 2) stick at (-12.7, 4.7), with no fault.
+   - **Rule 8 needs targets of at most 15 A,** and not 16 A. From rest at 2200 rad/s, one step to (0, -16) is refused.
+
+   The usual remedy is to turn the output ahead by the angle that the rotor will have moved. That takes the speed as a new input, and changes the duty cycles, so it hasn't been tried.
 
 ## What must always hold
 1. The voltage that the three duty cycles put on the motor never leaves the bus circle.
@@ -14,8 +20,8 @@
 4. Each integrator stays inside its clamp. While the output is saturated, it only moves toward the voltage that its axis really gets, and never past it. The direct one is excused while it asks for no more than the whole circle.
 5. Every duty cycle lies between zero and the timer period.
 6. My interrupt always returns, and never allocates or frees.
-7. On the simulated motor, up to 3000 rad/s either way, with `cuts_quadrature_first` on or off, and whatever I asked before, the currents come within 0.1 A of a new target in 50 ms, unless a cycle is refused. That covers targets of at most 17 A, with a direct part of -13 A or more, that need at most 98% of the bus.
-8. On the simulated motor, up to 2200 rad/s, targets of at most 16 A never get a cycle refused. **This doesn't yet hold for targets that change within 3 ms** (question 1).
+7. On the simulated motor, up to 3000 rad/s either way, with `cuts_quadrature_first` on or off, and whatever I asked before, the currents come within 0.1 A of a new target in 50 ms, unless a cycle is refused. That covers targets of at most 17 A, with a direct part of -13 A or more, that need at most 98% of the bus. **With a late timer and the setting on, this only holds from -12 A** (question 2).
+8. On the simulated motor, up to 2200 rad/s, targets of at most 16 A never get a cycle refused. **This doesn't yet hold for targets that change within 3 ms** (question 1), **or above 15 A with a late timer** (question 2).
 
 ## Other rules
 - If the caller lowers a clamp, or presets an integral outside it, the next cycle starts from the clamp.

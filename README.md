@@ -62,6 +62,8 @@ Change the state only between cycles, so mask the interrupt while you do.
 
 **Leave room for overshoot,** since a current that passes full scale is refused. The simulated motor's full scale is 20 A. Up to 2200 rad/s, it stays within that if its targets are at most 16 A, and each is held for 3 ms. Large steps in quicker succession can pass it, mostly with the setting on. NOTES.md has an example.
 
+**Most timers apply new duty cycles a cycle late, and then both limits are tighter.** The figures above are for one that applies them at once. With a late one, keep the simulated motor's targets within 15 A, and with the setting on, keep its direct target at -12 A or more, which is 90% of -ψ / L.
+
 ## What's proved
 Whatever numbers are in the state, the inputs and the sine table:
 - The voltage that the three duty cycles apply is inside the bus circle, after all rounding.

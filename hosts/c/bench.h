@@ -31,6 +31,9 @@ typedef struct {
   double amps_d, amps_q;
   double angle;  // Electrical radians.
   double speed;  // Electrical radians a second.
+  // A real timer loads new duty cycles when its next period begins, so they apply a cycle late.
+  bool is_late;
+  double waiting[3];
 } Motor;
 
 static inline int32_t amps_to_counts(const Drive *drive, double amps) {
@@ -81,7 +84,7 @@ static inline foc_Inputs motor_sense(const Motor *motor, double wanted_amps_d, d
 }
 
 // Applies three duty cycles, in ticks, for one cycle. The speed is the caller's to change.
-static inline void motor_drive(Motor *motor, double a, double b, double c) {
+static inline void motor_apply(Motor *motor, double a, double b, double c) {
   const Drive *drive = motor->drive;
   double alpha = (2 * a - b - c) / 3 * drive->bus_volts / drive->period_ticks;
   double beta = (b - c) / sqrt(3) * drive->bus_volts / drive->period_ticks;
@@ -97,6 +100,14 @@ static inline void motor_drive(Motor *motor, double a, double b, double c) {
     motor->amps_q += spare_q / drive->henries_q * seconds;
     motor->angle = fmod(motor->angle + motor->speed * seconds, TAU);
   }
+}
+
+// Gives the timer new duty cycles, and lets one cycle pass.
+static inline void motor_drive(Motor *motor, double a, double b, double c) {
+  double *waiting = motor->waiting;
+  if (motor->is_late) motor_apply(motor, waiting[0], waiting[1], waiting[2]);
+  waiting[0] = a, waiting[1] = b, waiting[2] = c;
+  if (!motor->is_late) motor_apply(motor, a, b, c);
 }
 
 typedef struct {

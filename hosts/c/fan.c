@@ -9,7 +9,7 @@ static foc_State state;
 static foc_I16Array256 sines;
 
 // These stand for the hardware's registers, and for a speed loop's output.
-static Motor motor = {.drive = &fan};
+static Motor motor = {.drive = &fan, .is_late = true};
 static foc_Duties compare_registers;
 static bool is_bridge_on = true;
 static double wanted_amps;

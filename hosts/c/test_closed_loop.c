@@ -9,6 +9,9 @@
 #define NEAR_AMPS 0.03
 #define ROUGH_AMPS 0.1
 
+// The model doesn't round its duty cycles to ticks, and a late timer damps that difference less.
+#define LATE_GAP_AMPS 0.05
+
 typedef struct {
   foc_State state;
   Model model;
@@ -17,13 +20,20 @@ typedef struct {
   double peak_amps;
 } Pair;
 
+typedef struct {
+  const Drive *drive;
+  bool is_late, cuts_quadrature_first;
+} Setup;
+
+static const Setup setting_on = {.drive = &fan, .cuts_quadrature_first = true};
+
 static foc_I16Array256 sines;
 
-static Pair start(double speed, bool cuts_quadrature_first) {
-  foc_State state = tuned_state(&fan);
-  state.cuts_quadrature_first = cuts_quadrature_first;
-  Motor motor = {.drive = &fan, .angle = 1, .speed = speed};
-  return (Pair){state, model_of(state), motor, motor, NEAR_AMPS, 0};
+static Pair start(double speed, Setup setup) {
+  foc_State state = tuned_state(setup.drive);
+  state.cuts_quadrature_first = setup.cuts_quadrature_first;
+  Motor motor = {.drive = setup.drive, .angle = 1, .speed = speed, .is_late = setup.is_late};
+  return (Pair){state, model_of(state), motor, motor, setup.is_late ? LATE_GAP_AMPS : NEAR_AMPS, 0};
 }
 
 static bool is_near(double amps, double wanted) { return fabs(amps - wanted) < NEAR_AMPS; }
@@ -48,8 +58,8 @@ static void expect_currents(const Pair *pair, double amps_d, double amps_q) {
   assert(is_near(pair->motor.amps_d, amps_d) && is_near(pair->motor.amps_q, amps_q));
 }
 
-static void test_steps_settle(double speed, bool cuts_quadrature_first) {
-  Pair pair = start(speed, cuts_quadrature_first);
+static void test_steps_settle(double speed, Setup setup) {
+  Pair pair = start(speed, setup);
   run(&pair, 300, 0, 5);
   expect_currents(&pair, 0, 5);
   run(&pair, 300, -4, -3);
@@ -57,12 +67,12 @@ static void test_steps_settle(double speed, bool cuts_quadrature_first) {
 }
 
 // At this speed, the bus can drive 5 A of quadrature current.
-static void test_saturation(double wanted_amps_q, bool cuts_quadrature_first) {
-  Pair pair = start(1400, cuts_quadrature_first);
+static void test_saturation(double wanted_amps_q, Setup setup) {
+  Pair pair = start(1400, setup);
   run(&pair, 20000, 0, wanted_amps_q);
 
   // With the angle kept, the direct axis only holds its current if the excess is moderate.
-  if (cuts_quadrature_first || wanted_amps_q <= 8) expect_currents(&pair, 0, 5);
+  if (setup.cuts_quadrature_first || wanted_amps_q <= 8) expect_currents(&pair, 0, 5);
 
   // After a second of that, it's back on target in 10 ms.
   run(&pair, 200, 0, 2);
@@ -87,19 +97,19 @@ static double test_letting_go(Pair pair, double wanted_d, double wanted_q, doubl
 }
 
 static void test_hard_braking(void) {
-  assert(test_letting_go(start(1600, true), 0, -12, -0.4, -12.3) <= 13);
-  assert(test_letting_go(start(-1600, true), 0, 12, -0.4, 12.3) <= 13);
-  test_letting_go(start(2200, true), -6, -14, -10.6, -13.6);
+  assert(test_letting_go(start(1600, setting_on), 0, -12, -0.4, -12.3) <= 13);
+  assert(test_letting_go(start(-1600, setting_on), 0, 12, -0.4, 12.3) <= 13);
+  test_letting_go(start(2200, setting_on), -6, -14, -10.6, -13.6);
 }
 
 static void test_hard_driving(void) {
-  test_letting_go(start(1400, true), 0, 18, 0, 5.0);
-  test_letting_go(start(2200, true), -6, 10, -6.0, 4.2);
+  test_letting_go(start(1400, setting_on), 0, 18, 0, 5.0);
+  test_letting_go(start(2200, setting_on), -6, 10, -6.0, 4.2);
 }
 
 // At this speed, the magnets alone make more voltage than the bus has.
 static void test_too_fast_to_hold_no_current(void) {
-  Pair pair = start(1900, true);
+  Pair pair = start(1900, setting_on);
   run(&pair, 5000, 0, 0);
   expect_roughly(&pair, -0.5, -2.8);
   assert(pair.peak_amps <= 7);
@@ -112,47 +122,61 @@ static void test_follows(Pair pair, double first_d, double first_q, double then_
   expect_currents(&pair, then_d, then_q);
 }
 
-static void test_leaving_saturation(bool cuts_quadrature_first) {
-  test_follows(start(1600, cuts_quadrature_first), 0, -12, 0, -10);
-  test_follows(start(-1600, cuts_quadrature_first), 0, 12, 0, 10);
-  test_follows(start(3000, cuts_quadrature_first), -14, -10, -6, 0);
-  test_follows(start(1900, cuts_quadrature_first), -3.5, 2, -10, 6.6);
+static void test_leaving_saturation(Setup setup) {
+  test_follows(start(1600, setup), 0, -12, 0, -10);
+  test_follows(start(-1600, setup), 0, 12, 0, 10);
+  test_follows(start(3000, setup), -14, -10, -6, 0);
+  test_follows(start(1900, setup), -3.5, 2, -10, 6.6);
 
   // A direct target that reverses the magnets' field can stall the motor, but only until it's raised.
   // On the way, serving the direct axis first gives it nearly the whole circle, where the edge
   // magnifies rounding.
-  Pair reversed = start(2200, cuts_quadrature_first);
-  if (cuts_quadrature_first) reversed.allowed_gap_amps = ROUGH_AMPS;
+  Pair reversed = start(2200, setup);
+  if (setup.cuts_quadrature_first) reversed.allowed_gap_amps = ROUGH_AMPS;
   test_follows(reversed, -15, 10, -6, 0);
 }
 
-static void test_direct_axis_wins_while_driving(bool cuts_quadrature_first) {
-  Pair pair = start(1400, cuts_quadrature_first);
+static void test_direct_axis_wins_while_driving(Setup setup) {
+  Pair pair = start(1400, setup);
   run(&pair, 4000, 0, 12);
-  expect_currents(&pair, 0, 5);
+
+  // A late timer takes more direct voltage. With the angle kept, winning it here would take a request
+  // beyond the whole circle, where the direct integrator stops.
+  if (setup.is_late && !setup.cuts_quadrature_first) {
+    expect_currents(&pair, 0.48, 4.45);
+  } else {
+    expect_currents(&pair, 0, 5);
+  }
+
   run(&pair, 1000, 0, 4.5);
   expect_currents(&pair, 0, 4.5);
 }
 
-static void test_weakening_the_field_ends_braking(bool cuts_quadrature_first) {
-  Pair pair = start(1900, cuts_quadrature_first);
+static void test_weakening_the_field_ends_braking(Setup setup) {
+  Pair pair = start(1900, setup);
   run(&pair, 4000, 0, 0);
   run(&pair, 1000, -2, 0);
   expect_currents(&pair, -2, 0);
   assert(pair.peak_amps <= 7);
 }
 
+static void test_fan(Setup setup) {
+  test_steps_settle(0, setup);
+  test_steps_settle(900, setup);
+  test_steps_settle(-900, setup);
+  test_saturation(8, setup);
+  test_saturation(18, setup);
+  test_leaving_saturation(setup);
+  test_direct_axis_wins_while_driving(setup);
+  test_weakening_the_field_ends_braking(setup);
+}
+
 int main(void) {
   fill_sine_table(&sines);
-  for (int cuts_quadrature_first = 0; cuts_quadrature_first <= 1; cuts_quadrature_first++) {
-    test_steps_settle(0, cuts_quadrature_first);
-    test_steps_settle(900, cuts_quadrature_first);
-    test_steps_settle(-900, cuts_quadrature_first);
-    test_saturation(8, cuts_quadrature_first);
-    test_saturation(18, cuts_quadrature_first);
-    test_leaving_saturation(cuts_quadrature_first);
-    test_direct_axis_wins_while_driving(cuts_quadrature_first);
-    test_weakening_the_field_ends_braking(cuts_quadrature_first);
+  for (int is_late = 0; is_late <= 1; is_late++) {
+    for (int cuts_quadrature_first = 0; cuts_quadrature_first <= 1; cuts_quadrature_first++) {
+      test_fan((Setup){&fan, is_late, cuts_quadrature_first});
+    }
   }
   test_hard_driving();
   test_hard_braking();

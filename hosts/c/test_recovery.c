@@ -9,15 +9,22 @@
 
 #define DRAWS 1500
 
-// The limits of NOTES.md's rule 7.
-#define RULE_SPEED 3000
-#define RULE_AMPS 17
-#define RULE_AMPS_D -13
+// A motor and its timer, with the limits within which NOTES.md's rules 7 and 8 are tested on them.
+typedef struct {
+  const Drive *drive;
+  bool is_late;
+  // Rule 7. The lowest direct target is given with the setting off, and then on.
+  double rule_speed, rule_amps, rule_amps_d[2];
+  // Rule 8.
+  double unrefused_speed, unrefused_amps;
+} Rig;
+
+static const Rig prompt_fan = {&fan, false, 3000, 17, {-13, -13}, 2200, 16};
+static const Rig late_fan = {&fan, true, 3000, 17, {-13, -12}, 2200, 15};
+
 #define RULE_SHARE 0.98
 
-// The limits of rule 8, which is kept if each target is held for 3 ms.
-#define UNREFUSED_SPEED 2200
-#define UNREFUSED_AMPS 16
+// Rule 8 is kept if each target is held for this long, which is 3 ms on the fan.
 #define LEAST_HOLD_CYCLES 60
 
 // Within these limits, a trial also fails if it's refused on the way back.
@@ -70,6 +77,7 @@ static bool is_at(const Motor *motor, Amps amps) {
 }
 
 static void give_up(Trial trial, bool cuts_quadrature_first, const Motor *motor, const char *why) {
+  fprintf(stderr, "%s, %s timer, ", motor->drive->name, motor->is_late ? "late" : "prompt");
   fprintf(stderr, "%s, %.0f rad/s, (%.1f, %.1f) A and then (%.1f, %.1f): %s at (%.1f, %.1f)\n",
           cuts_quadrature_first ? "quadrature cut" : "angle kept", trial.speed, trial.first.d,
           trial.first.q, trial.then.d, trial.then.q, why, motor->amps_d, motor->amps_q);
@@ -92,30 +100,35 @@ static void test_returns(Trial trial, bool cuts_quadrature_first) {
   if (!is_at(&motor, trial.then)) give_up(trial, cuts_quadrature_first, &motor, "it stuck");
 }
 
+static Motor any_motor(const Rig *rig, double speed) {
+  return (Motor){.drive = rig->drive, .angle = between(0, TAU), .speed = speed, .is_late = rig->is_late};
+}
+
 // Draws a speed, and a target that the rule covers and that needs at least `least_share` of the bus.
-static Amps any_covered_target(double least_share, double *speed) {
+static Amps any_covered_target(const Rig *rig, double least_share, double lowest_d, double *speed) {
   for (;;) {
-    *speed = between(-RULE_SPEED, RULE_SPEED);
-    Amps target = {between(RULE_AMPS_D, RULE_AMPS), between(-RULE_AMPS, RULE_AMPS)};
-    double share = bus_share(&fan, *speed, target);
-    bool is_covered = hypot(target.d, target.q) <= RULE_AMPS && share <= RULE_SHARE;
+    *speed = between(-rig->rule_speed, rig->rule_speed);
+    Amps target = {between(lowest_d, rig->rule_amps), between(-rig->rule_amps, rig->rule_amps)};
+    double share = bus_share(rig->drive, *speed, target);
+    bool is_covered = hypot(target.d, target.q) <= rig->rule_amps && share <= RULE_SHARE;
     if (is_covered && share >= least_share) return target;
   }
 }
 
 // Asks for up to three targets of any size, for 1 to 2,000 cycles each, and then for one that the
 // rule covers. Returns false if a cycle is refused, which the rule allows.
-static bool test_returns_from_anywhere(double least_share, bool cuts_quadrature_first) {
+static bool test_returns_from_anywhere(const Rig *rig, double least_share, bool cuts_quadrature_first) {
+  double full_scale = rig->drive->full_scale_amps, lowest_d = rig->rule_amps_d[cuts_quadrature_first];
   Trial trial;
-  trial.then = any_covered_target(least_share, &trial.speed);
-  foc_State state = tuned_state(&fan);
+  trial.then = any_covered_target(rig, least_share, lowest_d, &trial.speed);
+  foc_State state = tuned_state(rig->drive);
   state.cuts_quadrature_first = cuts_quadrature_first;
-  Motor motor = {.drive = &fan, .angle = between(0, TAU), .speed = trial.speed};
+  Motor motor = any_motor(rig, trial.speed);
 
   int targets = (int)between(1, 4);
   do {
-    trial.first.d = between(-fan.full_scale_amps, fan.full_scale_amps);
-    trial.first.q = between(-fan.full_scale_amps, fan.full_scale_amps);
+    trial.first.d = between(-full_scale, full_scale);
+    trial.first.q = between(-full_scale, full_scale);
     trial.first_cycles = (int)pow(2000, between(0, 1));
     if (!run(&state, &motor, trial.first_cycles, trial.first)) return false;
   } while (--targets > 0);
@@ -125,10 +138,10 @@ static bool test_returns_from_anywhere(double least_share, bool cuts_quadrature_
   return true;
 }
 
-static void test_whole_rule(double least_share, bool cuts_quadrature_first) {
+static void test_whole_rule(const Rig *rig, double least_share, bool cuts_quadrature_first) {
   int finished = 0;
   for (int draw = 0; draw < DRAWS; draw++) {
-    finished += test_returns_from_anywhere(least_share, cuts_quadrature_first);
+    finished += test_returns_from_anywhere(rig, least_share, cuts_quadrature_first);
   }
 
   // Refusing is no way to pass. Only the largest targets should overshoot full scale.
@@ -137,21 +150,29 @@ static void test_whole_rule(double least_share, bool cuts_quadrature_first) {
 
 // Steps between targets that the bus may or may not hold. Half are as large as the rule allows, and
 // half of the runs are at its top speed.
-static void test_is_never_refused(bool cuts_quadrature_first) {
-  Trial trial = {.speed = between(-2 * UNREFUSED_SPEED, 2 * UNREFUSED_SPEED)};
-  trial.speed = copysign(fmin(fabs(trial.speed), UNREFUSED_SPEED), trial.speed);
-  foc_State state = tuned_state(&fan);
+static void test_is_never_refused(const Rig *rig, bool cuts_quadrature_first) {
+  double top_speed = rig->unrefused_speed, top_amps = rig->unrefused_amps;
+  Trial trial = {.speed = between(-2 * top_speed, 2 * top_speed)};
+  trial.speed = copysign(fmin(fabs(trial.speed), top_speed), trial.speed);
+  foc_State state = tuned_state(rig->drive);
   state.cuts_quadrature_first = cuts_quadrature_first;
-  Motor motor = {.drive = &fan, .angle = between(0, TAU), .speed = trial.speed};
+  Motor motor = any_motor(rig, trial.speed);
 
   for (int step = 0; step < 5; step++) {
-    double amps = fmin(between(0, 2 * UNREFUSED_AMPS), UNREFUSED_AMPS), angle = between(0, TAU);
+    double amps = fmin(between(0, 2 * top_amps), top_amps), angle = between(0, TAU);
     trial.first = trial.then;
     trial.then = (Amps){amps * cos(angle), amps * sin(angle)};
     if (!run(&state, &motor, (int)(LEAST_HOLD_CYCLES * pow(10, between(0, 1))), trial.then)) {
       give_up(trial, cuts_quadrature_first, &motor, "it was refused");
     }
   }
+}
+
+static void test_rules(const Rig *rig, bool cuts_quadrature_first) {
+  // Stalls gather at the edge of the circle, so half of the targets are drawn there.
+  test_whole_rule(rig, 0, cuts_quadrature_first);
+  test_whole_rule(rig, 0.95, cuts_quadrature_first);
+  for (int draw = 0; draw < DRAWS; draw++) test_is_never_refused(rig, cuts_quadrature_first);
 }
 
 // This breaks rule 8, and keeps the example in NOTES.md's question true.
@@ -178,6 +199,26 @@ static void test_reversed_field(void) {
   assert(is_at(&motor, (Amps){-14.64, 6.05}));
 }
 
+// With a late timer, these two are within the rules' own limits, and break them. They keep the
+// examples in NOTES.md's question true.
+static void test_late_overshoot(bool cuts_quadrature_first) {
+  foc_State state = tuned_state(&fan);
+  state.cuts_quadrature_first = cuts_quadrature_first;
+  Motor motor = {.drive = &fan, .angle = 1, .speed = 2200, .is_late = true};
+  assert(!run(&state, &motor, 60, (Amps){0, -16}));
+}
+
+static void test_late_stall(void) {
+  foc_State state = tuned_state(&fan);
+  state.cuts_quadrature_first = true;
+  Motor motor = {.drive = &fan, .angle = 1, .speed = 3000, .is_late = true};
+  Amps target = {-13, 2};
+  assert(bus_share(&fan, motor.speed, target) <= RULE_SHARE);
+  assert(run(&state, &motor, 4000, (Amps){-15, 10}));
+  assert(run(&state, &motor, 20000, target));
+  assert(is_at(&motor, (Amps){-12.71, 4.69}));
+}
+
 int main(void) {
   fill_sine_table(&sines);
   for (int cuts_quadrature_first = 0; cuts_quadrature_first <= 1; cuts_quadrature_first++) {
@@ -187,12 +228,12 @@ int main(void) {
       test_returns(any_trial(false), cuts_quadrature_first);
     }
 
-    // Stalls gather at the edge of the circle, so half of the targets are drawn there.
-    test_whole_rule(0, cuts_quadrature_first);
-    test_whole_rule(0.95, cuts_quadrature_first);
-    for (int draw = 0; draw < DRAWS; draw++) test_is_never_refused(cuts_quadrature_first);
+    test_rules(&prompt_fan, cuts_quadrature_first);
+    test_rules(&late_fan, cuts_quadrature_first);
+    test_late_overshoot(cuts_quadrature_first);
   }
   test_known_overshoot();
   test_reversed_field();
+  test_late_stall();
   puts("recovery: passed");
 }
