@@ -26,6 +26,22 @@ static const Drive fan = {
     .cycle_seconds = 50e-6, .period_ticks = 2100, .bandwidth_hertz = 800,
 };
 
+// Its magnets are buried, so the axes differ, and its loop is slow.
+static const Drive pump = {
+    .name = "pump",
+    .ohms = 0.25, .henries_d = 0.9e-3, .henries_q = 1.5e-3, .webers = 0.025,
+    .bus_volts = 48, .full_scale_amps = 30,
+    .cycle_seconds = 100e-6, .period_ticks = 8400, .bandwidth_hertz = 400,
+};
+
+// A small robot's joint has little inductance, a fast loop and a short period.
+static const Drive joint = {
+    .name = "joint",
+    .ohms = 0.11, .henries_d = 50e-6, .henries_q = 50e-6, .webers = 0.0012,
+    .bus_volts = 12, .full_scale_amps = 25,
+    .cycle_seconds = 25e-6, .period_ticks = 1000, .bandwidth_hertz = 1500,
+};
+
 typedef struct {
   const Drive *drive;
   double amps_d, amps_q;

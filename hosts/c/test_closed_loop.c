@@ -171,11 +171,36 @@ static void test_fan(Setup setup) {
   test_weakening_the_field_ends_braking(setup);
 }
 
+// Steps within the bus, drives beyond it and lets go, on a motor whose gains and period aren't the
+// fan's. In saturation nothing corrects the rounding, so the motors may part by the current that
+// two ticks drive through the winding.
+static void test_other_motor(double speed, Setup setup) {
+  const Drive *drive = setup.drive;
+  Amps too_much = {0, copysign(15, speed)};
+  assert(bus_share(drive, speed, too_much) > 1);
+
+  Pair pair = start(speed, setup);
+  pair.allowed_gap_amps += 2 * drive->bus_volts / drive->period_ticks / drive->ohms;
+  run(&pair, 1000, 0, 5);
+  expect_roughly(&pair, 0, 5);
+  run(&pair, 1000, -4, -3);
+  expect_roughly(&pair, -4, -3);
+
+  run(&pair, 4000, too_much.d, too_much.q);
+  assert(bus_share(drive, speed, (Amps){pair.motor.amps_d, pair.motor.amps_q}) > 0.98);
+  run(&pair, 1000, 0, 0);
+  expect_roughly(&pair, 0, 0);
+}
+
 int main(void) {
   fill_sine_table(&sines);
   for (int is_late = 0; is_late <= 1; is_late++) {
     for (int cuts_quadrature_first = 0; cuts_quadrature_first <= 1; cuts_quadrature_first++) {
       test_fan((Setup){&fan, is_late, cuts_quadrature_first});
+      for (int direction = -1; direction <= 1; direction += 2) {
+        test_other_motor(direction * 900, (Setup){&pump, is_late, cuts_quadrature_first});
+        test_other_motor(direction * 5000, (Setup){&joint, is_late, cuts_quadrature_first});
+      }
     }
   }
   test_hard_driving();

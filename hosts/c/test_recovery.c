@@ -15,12 +15,18 @@ typedef struct {
   bool is_late;
   // Rule 7. The lowest direct target is given with the setting off, and then on.
   double rule_speed, rule_amps, rule_amps_d[2];
+  // How many of its trials must end with no refusal. Their first targets may be beyond full scale.
+  double least_finished;
   // Rule 8.
   double unrefused_speed, unrefused_amps;
 } Rig;
 
-static const Rig prompt_fan = {&fan, false, 3000, 17, {-13, -13}, 2200, 16};
-static const Rig late_fan = {&fan, true, 3000, 17, {-13, -12}, 2200, 15};
+static const Rig prompt_fan = {&fan, false, 3000, 17, {-13, -13}, 0.75, 2200, 16};
+static const Rig late_fan = {&fan, true, 3000, 17, {-13, -12}, 0.75, 2200, 15};
+
+// The rules only speak of the fan, so these limits are the tests' own.
+static const Rig late_pump = {&pump, true, 1500, 25, {-25, -25}, 0.6, 1000, 15};
+static const Rig late_joint = {&joint, true, 6000, 21, {-21, -21}, 0.6, 5000, 15};
 
 #define RULE_SHARE 0.98
 
@@ -116,7 +122,8 @@ static Amps any_covered_target(const Rig *rig, double least_share, double lowest
 }
 
 // Asks for up to three targets of any size, for 1 to 2,000 cycles each, and then for one that the
-// rule covers. Returns false if a cycle is refused, which the rule allows.
+// rule covers. That gets 1,000 cycles, which is 50 ms on the fan. Returns false if a cycle is
+// refused, which the rule allows.
 static bool test_returns_from_anywhere(const Rig *rig, double least_share, bool cuts_quadrature_first) {
   double full_scale = rig->drive->full_scale_amps, lowest_d = rig->rule_amps_d[cuts_quadrature_first];
   Trial trial;
@@ -145,7 +152,7 @@ static void test_whole_rule(const Rig *rig, double least_share, bool cuts_quadra
   }
 
   // Refusing is no way to pass. Only the largest targets should overshoot full scale.
-  assert(finished > DRAWS * 3 / 4);
+  assert(finished > DRAWS * rig->least_finished);
 }
 
 // Steps between targets that the bus may or may not hold. Half are as large as the rule allows, and
@@ -230,6 +237,8 @@ int main(void) {
 
     test_rules(&prompt_fan, cuts_quadrature_first);
     test_rules(&late_fan, cuts_quadrature_first);
+    test_rules(&late_pump, cuts_quadrature_first);
+    test_rules(&late_joint, cuts_quadrature_first);
     test_late_overshoot(cuts_quadrature_first);
   }
   test_known_overshoot();
