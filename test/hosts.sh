@@ -8,7 +8,7 @@ cc -O2 -ffreestanding -c dist/c/foc_rt.c -o dist/foc_rt.o
 # Fusing multiplies with adds would make the recorded runs depend on the processor.
 compile() {
   cc -O2 -ffp-contract=off -Wall -Wextra -Werror -iquote dist/c "hosts/c/$1.c" \
-    dist/foc_rt.o dist/c/libfoc.a -lm -o "dist/$1"
+    dist/foc_rt.o dist/c/libfoc.a -lm -pthread -o "dist/$1"
 }
 
 compile fan
@@ -32,6 +32,9 @@ dist/test_recovery
 
 compile test_closed_loop
 dist/test_closed_loop
+
+compile test_sharing
+dist/test_sharing
 
 compile test_extremes
 dist/test_extremes
