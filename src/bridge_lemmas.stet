@@ -11,10 +11,11 @@ proof fn full_voltage_stays_long(voltage: Voltage, rotor: Rotation) {
 
   alpha = voltage.d * rotor.cosine - voltage.q * rotor.sine
   beta = voltage.d * rotor.sine + voltage.q * rotor.cosine
+
+  // The lengths multiply, and 32,761 * 32,440 / `one` is just over 32,433.
   voltage_squared = voltage.d * voltage.d + voltage.q * voltage.q
   rotor_squared = rotor.sine * rotor.sine + rotor.cosine * rotor.cosine
   prove alpha * alpha + beta * beta == voltage_squared * rotor_squared
-  product_grows(32_761 * 32_761, 32_440 * 32_440, voltage_squared, rotor_squared)
   lemmas.division_loses_little(alpha, beta, one, 32_433)
 }
 
@@ -32,6 +33,4 @@ proof fn long_voltage_reaches_bus(duties: Duties, stator: StatorVoltage, period:
   lemmas.product_is_bounded(stator.alpha, period, one, period)
   lemmas.square_loses_little(100 * x * one, 173 * stator.alpha * period, 100 * 202 * period)
   lemmas.square_loses_little(y * one, stator.beta * period, 67 * period)
-  mul_monotonic(32_400 * 32_400, length_squared, period * period)
-  prove (stator.beta * period) * (stator.beta * period) >= 0
 }

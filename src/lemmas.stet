@@ -56,8 +56,6 @@ pub proof fn product_is_bounded(x: Int, y: Int, most_x: Int, most_y: Int) {
   require x.abs() <= most_x, y.abs() <= most_y
 
   claim (x * y).abs() <= most_x * most_y
-
-  product_grows(x.abs(), y.abs(), most_x, most_y)
 }
 
 // Dividing first and multiplying afterward loses the remainder's share, and never overshoots.
@@ -67,9 +65,6 @@ pub proof fn share_falls_short_by_little(gap: Int, part: Int, whole: Int) {
   spec share = part * (gap / whole)
   claim min(gap, 0) <= share <= max(gap, 0)
   claim 0 <= gap.abs() * part - share.abs() * whole <= (whole - 1) * part
-
-  mul_monotonic(part, whole, (gap / whole).abs())
-  product_grows((gap % whole).abs(), part, whole - 1, part)
 }
 
 // A number that's near another has nearly as large a square.

@@ -108,11 +108,6 @@ pub fn Regulator.track(edit self, granted: AxisVoltage) {
   }
 
   @integral = @clamped(@held() + Int(@integral_gain) * error)
-
-  // The clamp can only shorten the move. Without these steps, the proof takes a long search.
-  spec moved = (@integral - (old self).start()).abs()
-  prove moved <= (@integral_gain * error).abs()
-  proof mul_monotonic(moved, (@integral_gain * error).abs(), gain)
 }
 
 // The feedback never has the wrong sign, whatever the gains, the clamp and the rounding.
