@@ -67,21 +67,32 @@ Change the state only between cycles, so mask the interrupt while you do.
 ## What's proved
 Whatever numbers are in the state, the inputs and the sine table:
 - The voltage that the three duty cycles apply is inside the bus circle, after all rounding.
-- Every duty cycle is between zero and the period.
+- Every duty cycle is between zero and the period, and the highest and lowest are centered in it.
 - Nothing overflows. A cycle always returns, and never allocates or frees.
 - After each cycle that isn't refused, both integrators are inside their clamps.
-- When the request is outside the circle, each integrator ends between where it started, inside its clamp, and the voltage that the limiter grants its axis. It does move, unless it has no integral gain, is at its clamp, or is nearer than one count of error would ask for. The direct one is excused while it asks for a negative voltage, or none, of no more than the whole circle.
 - With an integral gain of 0, an integral that's inside its clamp never moves.
-- The limiter passes a request that fits unchanged, and brings any other to within 3 counts of the edge. With `cuts_quadrature_first`, it gives a direct axis that asks for a negative voltage, or none, all that it asks for, up to the whole circle. Otherwise it keeps the direction to within one count.
 - If the request fits, or the direct regulator asks for a positive voltage, `cuts_quadrature_first` changes neither a cycle's integrals nor its duty cycles.
-- A cycle is refused exactly when a current or a target is beyond full scale, or the sine table fails its check. A refused cycle changes nothing, and any other changes only the integrals.
+- A cycle is refused exactly when a current or a target is beyond full scale, or the sine table fails the check that NOTES.md gives, and the fault names the first of those. A refused cycle changes nothing, and any other changes only the integrals.
 
-The proofs are about the Stet source, and assume that the state's bool is 0 or 1. The generated C wrapper is trusted, and it stops the program if the state overlaps another argument.
+A cycle that isn't refused is also proved from the inputs of `foc_step` to its results:
+1. **The sine and cosine** are the table's, interpolated to the nearest count.
+2. **The measured currents** are within 1.5 counts of the exact Clarke and Park transforms, given that sine and cosine. An offset that the three sensors share changes neither.
+3. **Each regulator asks for** its proportional gain times its error, plus its integral with that error added, to the nearest count. The error is its target minus its measured current, and a larger one never asks for less.
+4. **A request that fits is granted** unchanged. Any other is brought to within 3 counts of the edge, and neither axis is reversed or gets more than it asked for. With `cuts_quadrature_first`, a direct axis that asks for a negative voltage, or none, gets all of it, up to the whole circle. Otherwise the direction is kept to within one count.
+5. **The duty cycles apply what was granted.** Each line-to-line voltage is within 2 ticks plus 3 counts of the exact inverse transforms, given the same sine and cosine. If the request didn't fit, and the period is at least 1,000 ticks, they apply at least 98% of the bus circle.
+6. **Each integrator adds** exactly its gain times its error, up to its clamp, if the request fits. So does the direct one while it asks for a negative voltage, or none, of no more than the whole circle. Otherwise an integrator closes its share of the gap to the voltage that its axis was granted, and never passes it. It may fall short by less than one count of error would add, or stop at its clamp. Either way, an integral that was outside its clamp starts from the clamp.
+
+The proofs stop at the table, and at one cycle. They don't say that the table's entries are true sines, or how a motor responds. They're about the Stet source, and assume that the state's bool is 0 or 1. The generated C wrapper is trusted, and it stops the program if the state overlaps another argument.
+
+## What's checked in each cycle
+Currents and targets have to be within full scale. The sine table has to have the right values at five fixed entries, and sin² + cos² has to be near 1 at the rotor's angle. The other entries aren't read, so a table that's only wrong in places may be refused at just some angles, or at none.
 
 ## What's only tested
-- **That the numbers are right:** the sine lookup, the transforms, the regulators' arithmetic, and that the duty cycles apply the voltage that the limiter granted. On the runs in test/runs/, each cycle's duty cycles are within 3 ticks in 2100 of a floating-point model that starts from the same state. More is allowed where `cuts_quadrature_first` leaves the direct axis most of the circle, since the edge magnifies rounding there. In closed loop, the library's motor stays within 0.03 A of the model's, of a full scale of 20 A, or within 0.1 A in the one run where the direct axis takes the whole circle.
-- **That the motor returns after hard driving or braking.** At up to 3000 rad/s either way, after any targets within full scale, it's within 0.1 A of new ones in 50 ms, unless a cycle is refused. Those are at most 17 A, with a direct part of -13 A or more, and need at most 98% of the bus. Up to 2200 rad/s, a target with no torque and a direct part of -12 A or more may need 99.5%. The test draws 6,000 trials, and runs them with the setting on and off.
-- **That overshoot isn't refused,** within the limits above, on 1,500 drawn runs of five targets, with the setting on and off.
-- **That a good sine table passes the check,** at all 65,536 angles. The check runs in each cycle. It reads five fixed entries, so a cosine table, a negated one or one built over 255 steps is refused at every angle. It also sees whether sin² + cos² is near 1 at the rotor's angle. It doesn't read the other entries, so it can't catch every wrong table.
+- **The sine table.** A good one passes the check at all 65,536 angles, and gives sines and cosines within 5 counts of the true ones. A cosine table, a negated one and one built over 255 steps are refused at every angle.
+- **That it agrees with a floating-point model.** On the runs in test/runs/, each cycle's duty cycles are within 3 ticks in 2100 of a model that starts from the same state. Its integrals are within 1 count, or 1.5 for the quadrature one where `cuts_quadrature_first` gives the direct axis over 90% of the circle. In closed loop, the library's motor stays within 0.03 A of the model's, of a full scale of 20 A. That's 0.05 A with a late timer, and 0.1 A in the one case where the direct axis takes the whole circle.
+- **That the motor returns after hard driving or braking.** At up to 3000 rad/s either way, after any targets within full scale, it's within 0.1 A of new ones in 50 ms, unless a cycle is refused. Those are at most 17 A, with a direct part of -13 A or more, and need at most 98% of the bus. Up to 2200 rad/s, a target with no torque and a direct part of -12 A or more may need 99.5%. The test draws 6,000 trials, and runs them with the setting on and off. With a late timer it draws 3,000 more each way, at up to 98%, and with the setting on their direct part is -12 A or more.
+- **That overshoot isn't refused,** within the limits above, on 1,500 drawn runs of five targets, with the setting on and off, and with each timer.
+- **Two other motors:** a pump whose axes have different inductances, and a robot's joint with a fast loop. In closed loop, the pump stays within 0.1 A of the model, and the joint, whose ticks are coarse, within 0.3 A. With a late timer, each also goes through those drawn trials, within limits of its own that hosts/c/test_recovery.c gives. The pump gets 100 ms to return, since 50 aren't always enough.
+- **That motors don't disturb each other,** with three in their own threads that share one table.
 
-The runs were recorded from a simulated motor by hosts/c/record.c. Nothing has run on a real one, and the Arm build has only been compiled.
+The runs were recorded from a simulated motor by hosts/c/record.c, and the tests check that it still writes the same ones. Nothing has run on a real motor, and the Arm build has only been compiled.
