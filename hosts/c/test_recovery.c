@@ -182,6 +182,18 @@ static void test_rules(const Rig *rig, bool cuts_quadrature_first) {
   for (int draw = 0; draw < DRAWS; draw++) test_is_never_refused(rig, cuts_quadrature_first);
 }
 
+// The direct axis takes the whole circle while the motor is still settling into hard braking.
+static void test_weakening_the_field_while_braking(bool cuts_quadrature_first) {
+  foc_State state = tuned_state(&fan);
+  state.cuts_quadrature_first = cuts_quadrature_first;
+  // From this angle, the peak lines up with a phase.
+  Motor motor = {.drive = &fan, .angle = 0.5, .speed = 1310};
+  assert(run(&state, &motor, 200, (Amps){-15, 5.5}));
+  assert(run(&state, &motor, LEAST_HOLD_CYCLES, (Amps){3.4, -15.63}));
+  assert(run(&state, &motor, 1000, (Amps){-16, 0}));
+  assert(is_at(&motor, (Amps){-16, 0}));
+}
+
 // This breaks rule 8, and keeps the example in NOTES.md's question true.
 static void test_known_overshoot(void) {
   foc_State state = tuned_state(&fan);
@@ -240,6 +252,7 @@ int main(void) {
     test_rules(&late_pump, cuts_quadrature_first);
     test_rules(&late_joint, cuts_quadrature_first);
     test_late_overshoot(cuts_quadrature_first);
+    test_weakening_the_field_while_braking(cuts_quadrature_first);
   }
   test_known_overshoot();
   test_reversed_field();
