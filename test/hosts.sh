@@ -27,8 +27,12 @@ done
 compile test_replay
 dist/test_replay test/runs/*.csv
 
+# These two are slow, so they run side by side.
+compile test_overshoot
 compile test_recovery
-dist/test_recovery
+dist/test_overshoot &
+dist/test_recovery || { wait; exit 1; }
+wait $!
 
 compile test_closed_loop
 dist/test_closed_loop
