@@ -8,7 +8,7 @@
    The duty cycles are kept as the owner asked, and README.md gives the 3 ms.
 
 2. **Should rules 7 and 8 hold when the timer applies duty cycles a cycle late, as a real one does?** They were written for a simulated motor whose timer applies them at once. With a late one, they only held within narrower limits, which README.md gives.
-   - **Rule 7, with the setting on, needs a direct target of -12 A or more,** and not -13 A. The rotor turns while the voltage waits, so the reversed-field stall starts sooner. At 3000 rad/s, (-15, 10) and then (-13, 2) stick at (-12.7, 4.7), with no fault.
+   - **Rule 7, with the setting on, needs a direct target of -12 A or more,** and not -13 A. The rotor turns while the voltage waits, so the reversed-field stall starts sooner. At 3000 rad/s, (-13, 10) and then (-13, -4) stick at (-12.7, 4.7), with no fault. So the motor drives when it's asked to brake.
    - **Rule 8 needs targets of at most 15 A,** and not 16 A. From rest at 2200 rad/s, one step to (0, -16) is refused.
 
    The usual remedy is to turn the output ahead by the angle that the rotor will have moved. That takes the speed as a new input, and changes the duty cycles, so it hasn't been tried.
@@ -25,7 +25,7 @@
 
 ## Other rules
 - If the caller lowers a clamp, or presets an integral outside it, the next cycle starts from the clamp.
-- In each saturated cycle, an integrator closes integral gain / (proportional gain + integral gain) of the gap to its axis's voltage, and stops once that's less than one count of error would ask for. So an integral gain of 0 moves nothing.
+- In each saturated cycle, an integrator closes integral gain / (proportional gain + integral gain) of the gap to its axis's voltage, and stops once that's less than one count of error would ask for. So an integral gain of 0 moves nothing. README.md says when the direct one goes on, or stops, instead.
 - The highest and lowest duty cycles are centered in the period, so no voltage is half the period on every phase. Line-to-line voltages are rounded toward zero.
 - An offset that all three current sensors share is ignored.
 - A sine table is refused at every angle unless entries 0, 1 and 128 are within 32 of 0, 804 and 0, and entries 64 and 192 are within 1% of the two peaks. So an encoder's offset goes in the angle, and not in the table.

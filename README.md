@@ -53,7 +53,7 @@ int main(void) {
 Change the state only between cycles, so mask the interrupt while you do.
 
 **When the bus runs out,** the vector is scaled down with its angle kept. Each integrator moves toward the voltage that its axis really gets, so the loop is ready for the next target. But while the direct regulator asks for a negative voltage, or none, of no more than the whole circle, its integrator goes on as usual, to win its voltage back. If your speed loop can ask for far more current than the bus can drive, or you weaken the field, set `state.cuts_quadrature_first`. What happens then depends on the voltage that the direct regulator asks for, and is the same in either direction of turning:
-- **Negative or none, as when driving:** the direct axis comes first, and the quadrature axis gets what's left, so the angle may turn. Less quadrature voltage means less torque, which needs less direct voltage, so the loop settles with the direct current held. Asked for 18 A where the bus can drive 5, the simulated motor gets 5.0 A, against 3.9 A and 1.0 A of stray direct current by default.
+- **Negative or none, as when driving:** the direct axis comes first, and the quadrature axis gets what's left, so the angle may turn. Less quadrature voltage means less torque, which needs less direct voltage, so the loop settles with the direct current held. The direct integrator stops once its axis asks for the whole circle, so that it gives voltage back sooner. Asked for 18 A where the bus can drive 5, the simulated motor gets 5.0 A, against 3.9 A and 1.0 A of stray direct current by default.
 - **Positive, as when braking:** the cycle is exactly the default's. Here less quadrature voltage means harder braking, which needs more direct voltage still, so serving the direct axis first would make the current run away.
 
 **With the setting on, keep the direct target above -ψ / L,** where ψ is the magnets' flux linkage in webers, and L is one phase's direct-axis inductance in henries. A lower target reverses the magnets' field. The direct axis can then take the whole circle, and the motor sticks, with no fault, until you raise that target.
@@ -80,7 +80,7 @@ A cycle that isn't refused is also proved from the inputs of `foc_step` to its r
 3. **Each regulator asks for** its proportional gain times its error, plus its integral with that error added, to the nearest count. The error is its target minus its measured current, and a larger one never asks for less.
 4. **A request that fits is granted** unchanged. Any other is brought to within 3 counts of the edge, and neither axis is reversed or gets more than it asked for. With `cuts_quadrature_first`, a direct axis that asks for a negative voltage, or none, gets all of it, up to the whole circle. Otherwise the direction is kept to within one count.
 5. **The duty cycles apply what was granted.** Each line-to-line voltage is within 2 ticks plus 3 counts of the exact inverse transforms, given the same sine and cosine. If the request didn't fit, and the period is at least 1,000 ticks, they apply at least 98% of the bus circle.
-6. **Each integrator adds** exactly its gain times its error, up to its clamp, if the request fits. So does the direct one while it asks for a negative voltage, or none, of no more than the whole circle. Otherwise an integrator closes its share of the gap to the voltage that its axis was granted, and never passes it. It may fall short by less than one count of error would add, or stop at its clamp. Either way, an integral that was outside its clamp starts from the clamp.
+6. **Each integrator adds** exactly its gain times its error, up to its clamp, if the request fits. So does the direct one while it asks for a negative voltage, or none, of no more than the whole circle. With `cuts_quadrature_first`, the direct one also adds beyond that, but nothing that would take its request further outside the circle. Otherwise an integrator closes its share of the gap to the voltage that its axis was granted, and never passes it. It may fall short by less than one count of error would add, or stop at its clamp. Either way, an integral that was outside its clamp starts from the clamp.
 
 The proofs stop at the table, and at one cycle. They don't say that the table's entries are true sines, or how a motor responds. They're about the Stet source, and assume that the state's bool is 0 or 1. The generated C wrapper is trusted, and it stops the program if the state overlaps another argument.
 
@@ -89,9 +89,9 @@ Currents and targets have to be within full scale. The sine table has to have th
 
 ## What's only tested
 - **The sine table.** A good one passes the check at all 65,536 angles, and gives sines and cosines within 5 counts of the true ones. A cosine table, a negated one and one built over 255 steps are refused at every angle.
-- **That it agrees with a floating-point model.** On the runs in test/runs/, each cycle's duty cycles are within 3 ticks in 2100 of a model that starts from the same state. Its integrals are within 1 count, or 1.5 for the quadrature one where `cuts_quadrature_first` gives the direct axis over 90% of the circle. In closed loop, the library's motor stays within 0.03 A of the model's, of a full scale of 20 A. That's 0.05 A with a late timer, and 0.1 A in the one case where the direct axis takes the whole circle.
+- **That it agrees with a floating-point model.** On the runs in test/runs/, each cycle's duty cycles are within 3 ticks in 2100 of a model that starts from the same state. Its integrals are within 1 count, or 4.35 for the direct one where `cuts_quadrature_first` gives it the whole circle. In closed loop, the library's motor stays within 0.03 A of the model's, of a full scale of 20 A. That's 0.05 A with a late timer, and 0.1 A in the one case where the direct axis takes the whole circle, or 0.15 A with both.
 - **That the motor returns after hard driving or braking.** At up to 3000 rad/s either way, after any targets within full scale, it's within 0.1 A of new ones in 50 ms, unless a cycle is refused. Those are at most 17 A, with a direct part of -13 A or more, and need at most 98% of the bus. Up to 2200 rad/s, a target with no torque and a direct part of -12 A or more may need 99.5%. The test draws 6,000 trials, and runs them with the setting on and off. With a late timer it draws 3,000 more each way, at up to 98%, and with the setting on their direct part is -12 A or more.
-- **That overshoot isn't refused,** within the limits above, on 1,500 drawn runs of five targets, with the setting on and off, and with each timer.
+- **That overshoot isn't refused,** within the limits above, on 1,500 drawn runs of five targets, with the setting on and off, and with each timer. A search for the worst three targets, in each band of 100 rad/s, reaches 19.8 A.
 - **Two other motors:** a pump whose axes have different inductances, and a robot's joint with a fast loop. In closed loop, the pump stays within 0.1 A of the model, and the joint, whose ticks are coarse, within 0.3 A. With a late timer, each also goes through those drawn trials, within limits of its own that hosts/c/test_recovery.c gives. The pump gets 100 ms to return, since 50 aren't always enough.
 - **That motors don't disturb each other,** with three in their own threads that share one table.
 

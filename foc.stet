@@ -103,7 +103,7 @@ export fn step(edit state: State, inputs: Inputs, sines: SineTable) -> Duties fa
 
   // An integrator adds up its error if the request fits, and otherwise follows the voltage that its
   // axis gets. The direct one also adds while it asks for a negative voltage, or none, that's
-  // within the whole circle.
+  // within the whole circle. If it's served first, it stops at that edge.
   claim if stages is some(cycle) {
     if cycle.is_granted_in_full() {
       state.q.integral == (old state).q.sum_with(inputs.target_q - cycle.measured.q)
@@ -113,8 +113,11 @@ export fn step(edit state: State, inputs: Inputs, sines: SineTable) -> Duties fa
   }
 
   claim if stages is some(cycle) {
+    error = inputs.target_d - cycle.measured.d
     if cycle.is_granted_in_full() or -max_voltage <= cycle.asked.d <= 0 {
-      state.d.integral == (old state).d.sum_with(inputs.target_d - cycle.measured.d)
+      state.d.integral == (old state).d.sum_with(error)
+    } else if state.cuts_quadrature_first and cycle.asked.d < 0 {
+      state.d.has_stopped_at(old state.d, error, -max_voltage)
     } else {
       state.d.has_followed(old state.d, cycle.granted.d)
     }
@@ -151,6 +154,8 @@ fn State.regulate(edit self, error_d: regulator.Error, error_q: regulator.Error)
 
   claim if asked.fits() or is_direct_excused {
     @d.integral == (old @d).sum_with(error_d)
+  } else if is_direct_first {
+    @d.has_stopped_at(old @d, error_d, -max_voltage)
   } else {
     @d.has_followed(old @d, result.d)
   }
@@ -158,10 +163,18 @@ fn State.regulate(edit self, error_d: regulator.Error, error_q: regulator.Error)
   request = Request { d: @d.demand(error_d), q: @q.demand(error_q) }
   voltage = circle.limit(request, @limiting())
 
-  // While the motor drives, the direct integrator goes on, to win its voltage from the quadrature
-  // axis. While it brakes, that would make it brake harder, and hold the loop in saturation.
-  is_direct_free = request.fits() or -max_voltage <= request.d <= 0
-  if is_direct_free { @d.integrate(error_d) } else { @d.track(voltage.d) }
+  if request.fits() or -max_voltage <= request.d <= 0 {
+    // While the motor drives, the direct integrator goes on, to win its voltage from the quadrature
+    // axis. While it brakes, that would make it brake harder, and hold the loop in saturation.
+    @d.integrate(error_d)
+  } else if @cuts_quadrature_first and request.d < 0 {
+    // The direct axis has the whole circle, so nothing holds the quadrature current. Following that
+    // voltage would keep the circle for longer, while the current runs toward full scale.
+    @d.integrate_down_to(error_d, -max_voltage)
+  } else {
+    @d.track(voltage.d)
+  }
+
   if request.fits() { @q.integrate(error_q) } else { @q.track(voltage.q) }
   voltage
 }

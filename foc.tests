@@ -107,7 +107,6 @@ test "a long saturation leaves the integrators with just the voltage that was ap
     (false, 18_000, (19_658, -26_211)),
     (true, 18_000, (19_658, -26_211)),
     (false, -18_000, (-19_658, -26_211)),
-    (true, -18_000, (-30_000, 0)),  // The direct axis has the whole circle, beyond its clamp.
   )
 
   var state = fresh(cuts_quadrature_first)
@@ -119,6 +118,29 @@ test "a long saturation leaves the integrators with just the voltage that was ap
   // They stop within one count of error, which asks for 2.125 counts of voltage.
   (d, q) = integrals(state)
   expect (d - applied.0).abs() <= 3 and (q - applied.1).abs() <= 3
+}
+
+test "a direct integrator that's served first stops once it asks for the whole circle" {
+  // The proportional part asks for twice the error, which may be more than the circle by itself.
+  (target_d, stopped_at) = each((-18_000, 0), (-8000, 16_000 - max_voltage))
+  var state = fresh(true)
+  sines = good_sines()
+  for _ in 0..10_000 {
+    _ = step(edit state, Inputs { ..idle, target_d: i32(target_d), target_q: -24_000 }, sines)
+  }
+
+  expect integrals(state).0 == stopped_at and integrals(state).1.abs() <= 3
+}
+
+test "a direct integral that was preset beyond the circle still adds up a positive error" {
+  var state = fresh(true)
+  state.d = Regulator { ..state.d, clamp: 60_000, integral: -60_000 * unit_gain }
+  sines = good_sines()
+  for _ in 0..100 {
+    _ = step(edit state, Inputs { ..idle, target_d: 100 }, sines)
+  }
+
+  expect integrals(state).0 == -60_000 + 100 * 100 / 8
 }
 
 test "a fault says what's wrong, and changes nothing" {

@@ -47,6 +47,15 @@ pub spec fn Regulator.has_followed(self, before: Regulator, voltage: Int) -> Boo
     and not @has_stuck(before, voltage)
 }
 
+// Whether the integral ended a cycle as it should, when its axis asked for less than `floor`. A
+// negative error only takes it as far as asks for `floor`, which may be nowhere.
+pub spec fn Regulator.has_stopped_at(self, before: Regulator, error: Int, floor: Int) -> Bool {
+  opaque
+  at_floor = floor * unit_gain - @proportional_gain * error
+  wanted = if error < 0 { min(before.start(), at_floor) } else { before.sum_with(error) }
+  @integral == wanted and @has_only_neared(before, floor)
+}
+
 // Whether the integral closed its gain's share of the gap to `voltage`. It may fall short by less
 // than one count of error adds, or stop at its clamp.
 spec fn Regulator.has_closed_share(self, before: Regulator, voltage: Int) -> Bool {
@@ -91,6 +100,16 @@ pub fn Regulator.integrate(edit self, error: Error) {
   claim self == Regulator { ..old self, integral: @integral }
 
   @integral = @integral_after(error)
+}
+
+// Ends a cycle by adding up its error, but none that would take the demand below `floor`.
+pub fn Regulator.integrate_down_to(edit self, error: Error, floor: AxisVoltage) {
+  claim @is_inside_clamp() and not @has_drifted(old self)
+  claim if (old self).demand(error) < floor { @has_stopped_at(old self, error, floor) }
+  claim self == Regulator { ..old self, integral: @integral }
+
+  lowest = min(@held(), floor * unit_gain - Int(@proportional_gain) * error)
+  @integral = max(@integral_after(error), lowest)
 }
 
 // Ends a saturated cycle by adding up the error that would have asked for just what was granted.

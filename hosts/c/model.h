@@ -66,6 +66,9 @@ static inline ModelOutput model_step(Model *model, foc_Inputs inputs) {
 
   ModelOutput output = {.is_saturated = length > radius};
   if (model->cuts_quadrature_first && d <= 0) {
+    // The direct integrator takes back as much of its fall as asked for more than the circle.
+    integral_d += fmax(0, fmin(-radius - d, model->d.integral - integral_d));
+    is_direct_excused = true;
     d = limited(d, radius);
     q = limited(q, room_beside(d));
   } else if (length > radius) {

@@ -130,9 +130,9 @@ static void test_leaving_saturation(Setup setup) {
 
   // A direct target that reverses the magnets' field can stall the motor, but only until it's raised.
   // On the way, serving the direct axis first gives it nearly the whole circle, where the edge
-  // magnifies rounding.
+  // magnifies rounding. One step of the sensor there is worth 0.075 A of quadrature current.
   Pair reversed = start(2200, setup);
-  if (setup.cuts_quadrature_first) reversed.allowed_gap_amps = ROUGH_AMPS;
+  if (setup.cuts_quadrature_first) reversed.allowed_gap_amps = setup.is_late ? 0.15 : ROUGH_AMPS;
   test_follows(reversed, -15, 10, -6, 0);
 }
 

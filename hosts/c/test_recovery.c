@@ -231,9 +231,15 @@ static void test_late_stall(void) {
   foc_State state = tuned_state(&fan);
   state.cuts_quadrature_first = true;
   Motor motor = {.drive = &fan, .angle = 1, .speed = 3000, .is_late = true};
-  Amps target = {-13, 2};
-  assert(bus_share(&fan, motor.speed, target) <= RULE_SHARE);
+
+  // Whether it sticks depends on the way there.
   assert(run(&state, &motor, 4000, (Amps){-15, 10}));
+  assert(run(&state, &motor, 1000, (Amps){-13, 2}));
+  assert(is_at(&motor, (Amps){-13, 2}));
+
+  Amps target = {-13, -4};
+  assert(bus_share(&fan, motor.speed, target) <= RULE_SHARE);
+  assert(run(&state, &motor, 4000, (Amps){-13, 10}));
   assert(run(&state, &motor, 20000, target));
   assert(is_at(&motor, (Amps){-12.71, 4.69}));
 }

@@ -13,10 +13,10 @@
 #define TOLERANCE_TICKS 3.0
 #define TOLERANCE_COUNTS 1.0
 
-// When the direct axis is served first and has over 90% of the circle, each count of rounding in it
-// moves the quadrature voltage by two or more. The quadrature integrator follows that voltage.
-#define EDGE_SHARE 0.9
-#define EDGE_TOLERANCE_COUNTS 1.5
+// When the direct axis is served first and has the whole circle, its integral may be just what the
+// proportional part leaves of that. One count of measured current then moves it by the gain, 4.35.
+#define EDGE_SHARE 0.998
+#define EDGE_TOLERANCE_COUNTS 4.35
 
 static foc_I16Array256 sines;
 
@@ -66,8 +66,8 @@ static void replay(const char *path, bool cuts_quadrature_first) {
     double counts_q = fabs(actual.q.integral - model.q.integral) * 32768;
     bool is_at_edge =
         cuts_quadrature_first && direct_share(result.ok, inputs.angle, state.period) < -EDGE_SHARE;
-    double allowed_q = is_at_edge ? EDGE_TOLERANCE_COUNTS : TOLERANCE_COUNTS;
-    if (!(counts_d <= TOLERANCE_COUNTS && counts_q <= allowed_q)) {
+    double allowed_d = is_at_edge ? EDGE_TOLERANCE_COUNTS : TOLERANCE_COUNTS;
+    if (!(counts_d <= allowed_d && counts_q <= TOLERANCE_COUNTS)) {
       give_up(path, cycles, "the integrals differ");
     }
     worst_counts = fmax(worst_counts, fmax(counts_d, counts_q));
