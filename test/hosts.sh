@@ -34,6 +34,9 @@ dist/test_overshoot &
 dist/test_recovery || { wait; exit 1; }
 wait $!
 
+compile test_direct_limit
+dist/test_direct_limit
+
 compile test_closed_loop
 dist/test_closed_loop
 
