@@ -6,6 +6,8 @@
 
 #include "bench.h"
 
+#define DRAWS 1500
+
 typedef struct {
   const Drive *drive;
   bool is_late, cuts_quadrature_first;
@@ -19,6 +21,8 @@ static foc_I16Array256 sines;
 static double lowest_direct_amps(const Drive *drive, bool is_late) {
   return -drive->webers / drive->henries_d * (is_late ? 0.9 : 1);
 }
+
+static double between(double low, double high) { return low + (high - low) * drand48(); }
 
 // Returns false if a cycle is refused.
 static bool run(foc_State *state, Motor *motor, int cycles, Amps target) {
@@ -54,8 +58,49 @@ static void test_pump_eases_off(void) {
   assert(test_returns((Trial){&pump, false, true, 2400, {lowest, 10}, {lowest, 2}}));
 }
 
+// The sensor can read enough current to cancel this motor's magnets.
+static Drive any_drive(void) {
+  Drive drive = {.name = "drawn", .bus_volts = between(12, 48), .full_scale_amps = between(10, 40)};
+  drive.cycle_seconds = between(25e-6, 100e-6);
+  drive.period_ticks = 8400;
+  drive.bandwidth_hertz = 0.04 / drive.cycle_seconds;
+  drive.ohms = between(0.2, 0.6) * drive.bus_volts / sqrt(3) / drive.full_scale_amps;
+  drive.henries_d = between(10, 50) * drive.cycle_seconds * drive.ohms;
+  drive.henries_q = between(1, 2) * drive.henries_d;
+  drive.webers = between(0.4, 0.85) * drive.full_scale_amps * drive.henries_d;
+  return drive;
+}
+
+// Drives too hard with a weakened field, and then asks for currents that README.md allows. Half of
+// those are on its limit. The rotor turns by up to a quarter of a radian in each cycle.
+static Trial any_trial(const Drive *drive) {
+  double full_scale = drive->full_scale_amps;
+  Trial trial = {drive, .is_late = drand48() < 0.5, .cuts_quadrature_first = drand48() < 0.5};
+  double lowest = lowest_direct_amps(drive, trial.is_late);
+  do {
+    trial.speed = between(-0.25, 0.25) / drive->cycle_seconds;
+    trial.then = (Amps){fmax(lowest, between(2 * lowest, 0)), between(-full_scale, full_scale)};
+  } while (hypot(trial.then.d, trial.then.q) > 0.9 * full_scale ||
+           bus_share(drive, trial.speed, trial.then) > 0.98);
+  trial.first = (Amps){lowest - between(0, 0.1) * full_scale, copysign(full_scale / 2, trial.speed)};
+  return trial;
+}
+
+static void test_drawn_motors_return(void) {
+  int finished = 0;
+  for (int draw = 0; draw < DRAWS; draw++) {
+    Drive drive = any_drive();
+    finished += test_returns(any_trial(&drive));
+  }
+
+  // Refusing is no way to pass.
+  assert(finished > DRAWS * 0.8);
+}
+
 int main(void) {
   fill_sine_table(&sines);
+  srand48(1);
+  test_drawn_motors_return();
   test_pump_eases_off();
   puts("direct limit: passed");
 }
