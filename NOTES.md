@@ -7,11 +7,18 @@
 
    The duty cycles are kept as the owner asked, and README.md gives the 3 ms.
 
-2. **Should rules 7 and 8 hold when the timer applies duty cycles a cycle late, as a real one does?** They were written for a simulated motor whose timer applies them at once. With a late one, they only held within narrower limits, which README.md gives.
+2. **Should rules 7 and 8 hold when the timer applies duty cycles a cycle late, as a real one does?** They were written for a simulated motor whose timer applies them at once. With a late one, they only held within narrower limits.
    - **Rule 7, with the setting on, needs a direct target of -12 A or more,** and not -13 A. The rotor turns while the voltage waits, so the reversed-field stall starts sooner. At 3000 rad/s, (-13, 10) and then (-13, -4) stick at (-12.7, 4.7), with no fault. So the motor drives when it's asked to brake.
    - **Rule 8 needs targets of at most 15 A,** and not 16 A. From rest at 2200 rad/s, one step to (0, -16) is refused.
 
-   The usual remedy is to turn the output ahead by the angle that the rotor will have moved. That takes the speed as a new input, and changes the duty cycles, so it hasn't been tried.
+   The usual remedy is to turn the output ahead by the angle that the rotor will have moved. That takes the speed as a new input, and changes the duty cycles, so the library doesn't do it. Tried on the simulated motor, it restored rule 7, but not rule 8, which still reached 20.6 A with the setting on.
+
+3. **Do you accept three more stalls, which rule 7 doesn't cover?** You accepted one with the setting on and a reversed field. In each of these too, the motor stays short of a target that the bus can hold, with no fault. README.md gives limits that keep clear of them.
+   - **Before the field reverses, with the setting on.** The simulated pump's reverses at -27.8 A. At 2400 rad/s, (-27.7, 10) and then (-27.7, 2) stick at (-27.1, 5.8).
+   - **With the setting off, well past that point.** At 3000 rad/s, (-19, 5) and then (-19, 0) leave the fan driving at 1.5 A. It was seen from about -17 A.
+   - **Near the edge of the circle at high speed, with a late timer.** At 6000 rad/s, (-9.5, -4) and then (-9.5, -1) leave the fan braking at -2.9 A, with either setting.
+
+   Question 2's remedy removed the first and the last. The second comes from the direct integrator's going on in saturation, which is also how it wins its voltage while driving.
 
 ## What must always hold
 1. The voltage that the three duty cycles put on the motor never leaves the bus circle.

@@ -52,17 +52,21 @@ int main(void) {
 
 Change the state only between cycles, so mask the interrupt while you do.
 
+Most timers apply new duty cycles a cycle late. The simulated motor's figures below are for one that applies them at once, unless they say otherwise.
+
 **When the bus runs out,** the vector is scaled down with its angle kept. Each integrator moves toward the voltage that its axis really gets, so the loop is ready for the next target. But while the direct regulator asks for a negative voltage, or none, of no more than the whole circle, its integrator goes on as usual, to win its voltage back. If your speed loop can ask for far more current than the bus can drive, or you weaken the field, set `state.cuts_quadrature_first`. What happens then depends on the voltage that the direct regulator asks for, and is the same in either direction of turning:
 - **Negative or none, as when driving:** the direct axis comes first, and the quadrature axis gets what's left, so the angle may turn. Less quadrature voltage means less torque, which needs less direct voltage, so the loop settles with the direct current held. The direct integrator stops once its axis asks for the whole circle, so that it gives voltage back sooner. Asked for 18 A where the bus can drive 5, the simulated motor gets 5.0 A, against 3.9 A and 1.0 A of stray direct current by default.
 - **Positive, as when braking:** the cycle is exactly the default's. Here less quadrature voltage means harder braking, which needs more direct voltage still, so serving the direct axis first would make the current run away.
 
-**With the setting on, keep the direct target above -ψ / L,** where ψ is the magnets' flux linkage in webers, and L is one phase's direct-axis inductance in henries. A lower target reverses the magnets' field. The direct axis can then take the whole circle, and the motor sticks, with no fault, until you raise that target.
-- From a data sheet, L is half of the line-to-line inductance, and ψ is 5.51 / (Kv × pole pairs), with Kv in rpm for each peak line-to-line volt.
-- The simulated motor's limit is -0.008 / 0.0006, or -13.3 A. At 2200 rad/s, after (direct, quadrature) targets of (-15, 10) A, asking for (-15, 0) leaves it driving at 6 A.
+**Keep the direct target above -(ψ - V t) / L.** Much lower, it reverses the magnets' field. The direct axis can then take the whole circle, and the motor sticks, with no fault, until you raise that target. It may go on driving when it's asked to brake. That starts near the limit with the setting on, and further past it with the setting off.
+- ψ is the magnets' flux linkage in webers. From a data sheet, it's 5.51 / (Kv × pole pairs), with Kv in rpm for each peak line-to-line volt.
+- L is one phase's direct-axis inductance in henries, which is half of the line-to-line inductance.
+- V is the bus voltage / √3, and t is the seconds from reading the angle to the middle of the period that the duty cycles apply to. That's half a cycle if your timer applies them at once, and 1.5 cycles if it's late. The rotor turns meanwhile, so the stall starts before the field reverses at -ψ / L.
+- The simulated motor's field reverses at -0.008 / 0.0006, or -13.3 A. Its limit is -12.8 A, or -11.6 A with a late timer. At 2200 rad/s with the setting on, after (direct, quadrature) targets of (-15, 10) A, asking for (-15, 0) leaves it driving at 6 A.
 
-**Leave room for overshoot,** since a current that passes full scale is refused. The simulated motor's full scale is 20 A. Up to 2200 rad/s, it stays within that if its targets are at most 16 A, and each is held for 3 ms. Large steps in quicker succession can pass it, mostly with the setting on. NOTES.md has an example.
+**At high speed, leave some of the bus spare.** With either setting, the motor can also stick short of a target that needs more than 98% × cos(ω t) of the bus circle, where ω is the electrical speed in rad/s.
 
-**Most timers apply new duty cycles a cycle late, and then both limits are tighter.** The figures above are for one that applies them at once. With a late one, keep the simulated motor's targets within 15 A, and with the setting on, keep its direct target at -12 A or more, which is 90% of -ψ / L.
+**Leave room for overshoot,** since a current that passes full scale is refused. The simulated motor's full scale is 20 A. Up to 2200 rad/s, it stays within that if each target is held for 3 ms, and is at most 16 A, or 15 A with a late timer. Large steps in quicker succession can pass it, mostly with the setting on. NOTES.md has an example.
 
 ## What's proved
 Whatever numbers are in the state, the inputs and the sine table:
@@ -93,6 +97,7 @@ Currents and targets have to be within full scale. The sine table has to have th
 - **That the motor returns after hard driving or braking.** At up to 3000 rad/s either way, after any targets within full scale, it's within 0.1 A of new ones in 50 ms, unless a cycle is refused. Those are at most 17 A, with a direct part of -13 A or more, and need at most 98% of the bus. Up to 2200 rad/s, a target with no torque and a direct part of -12 A or more may need 99.5%. The test draws 6,000 trials, and runs them with the setting on and off. With a late timer it draws 3,000 more each way, at up to 98%, and with the setting on their direct part is -12 A or more.
 - **That overshoot isn't refused,** within the limits above, on 1,500 drawn runs of five targets, with the setting on and off, and with each timer. A search for the worst three targets, in each band of 100 rad/s, reaches 19.8 A.
 - **Two other motors:** a pump whose axes have different inductances, and a robot's joint with a fast loop. In closed loop, the pump stays within 0.1 A of the model, and the joint, whose ticks are coarse, within 0.3 A. With a late timer, each also goes through those drawn trials, within limits of its own that hosts/c/test_recovery.c gives. The pump gets 100 ms to return, since 50 aren't always enough.
+- **The limits on the direct target and on the bus at speed,** on 1,500 drawn motors, with either timer and setting. Their rotors turn by up to a quarter of a radian in a cycle, and they get 3,000 cycles to return, unless one is refused.
 - **That motors don't disturb each other,** with three in their own threads that share one table.
 
 The runs were recorded from a simulated motor by hosts/c/record.c, and the tests check that it still writes the same ones. Nothing has run on a real motor, and the Arm build has only been compiled.

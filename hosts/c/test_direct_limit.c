@@ -1,5 +1,5 @@
-// Checks that README.md's advice on the direct target keeps a motor from sticking. Users work that
-// limit out for motors of their own, so it has to hold for more than the fan.
+// Checks that README.md's limits on the targets keep a motor from sticking. Users work those out for
+// motors of their own, so they have to hold for more than the fan.
 #include <assert.h>
 #include <stdio.h>
 #include <stdlib.h>
@@ -17,9 +17,17 @@ typedef struct {
 
 static foc_I16Array256 sines;
 
-// This is README.md's formula.
+// These three are README.md's formulas.
+static double delay_seconds(const Drive *drive, bool is_late) {
+  return (is_late ? 1.5 : 0.5) * drive->cycle_seconds;
+}
+
 static double lowest_direct_amps(const Drive *drive, bool is_late) {
-  return -drive->webers / drive->henries_d * (is_late ? 0.9 : 1);
+  return -(drive->webers - drive->bus_volts / sqrt(3) * delay_seconds(drive, is_late)) / drive->henries_d;
+}
+
+static double most_bus_share(const Drive *drive, bool is_late, double speed) {
+  return 0.98 * cos(speed * delay_seconds(drive, is_late));
 }
 
 static double between(double low, double high) { return low + (high - low) * drand48(); }
@@ -72,7 +80,7 @@ static Drive any_drive(void) {
 }
 
 // Drives too hard with a weakened field, and then asks for currents that README.md allows. Half of
-// those are on its limit. The rotor turns by up to a quarter of a radian in each cycle.
+// those have the lowest direct target. The rotor turns by up to a quarter of a radian in each cycle.
 static Trial any_trial(const Drive *drive) {
   double full_scale = drive->full_scale_amps;
   Trial trial = {drive, .is_late = drand48() < 0.5, .cuts_quadrature_first = drand48() < 0.5};
@@ -81,7 +89,7 @@ static Trial any_trial(const Drive *drive) {
     trial.speed = between(-0.25, 0.25) / drive->cycle_seconds;
     trial.then = (Amps){fmax(lowest, between(2 * lowest, 0)), between(-full_scale, full_scale)};
   } while (hypot(trial.then.d, trial.then.q) > 0.9 * full_scale ||
-           bus_share(drive, trial.speed, trial.then) > 0.98);
+           bus_share(drive, trial.speed, trial.then) > most_bus_share(drive, trial.is_late, trial.speed));
   trial.first = (Amps){lowest - between(0, 0.1) * full_scale, copysign(full_scale / 2, trial.speed)};
   return trial;
 }

@@ -244,6 +244,16 @@ static void test_late_stall(void) {
   assert(is_at(&motor, (Amps){-12.71, 4.69}));
 }
 
+// These are beyond rule 7, and have the setting off. They keep the examples in NOTES.md's question true.
+static void test_stalls_with_angle_kept(Trial trial, bool is_late, Amps stuck) {
+  foc_State state = tuned_state(&fan);
+  Motor motor = {.drive = &fan, .angle = 1, .speed = trial.speed, .is_late = is_late};
+  assert(bus_share(&fan, trial.speed, trial.then) <= RULE_SHARE);
+  assert(run(&state, &motor, trial.first_cycles, trial.first));
+  assert(run(&state, &motor, 20000, trial.then));
+  assert(is_at(&motor, stuck));
+}
+
 int main(void) {
   fill_sine_table(&sines);
   for (int cuts_quadrature_first = 0; cuts_quadrature_first <= 1; cuts_quadrature_first++) {
@@ -263,5 +273,7 @@ int main(void) {
   test_known_overshoot();
   test_reversed_field();
   test_late_stall();
+  test_stalls_with_angle_kept((Trial){3000, {-19, 5}, 4000, {-19, 0}}, false, (Amps){-18.88, 1.46});
+  test_stalls_with_angle_kept((Trial){6000, {-9.5, -4}, 4000, {-9.5, -1}}, true, (Amps){-9.62, -2.92});
   puts("recovery: passed");
 }
