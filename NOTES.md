@@ -20,6 +20,8 @@
 
    Question 2's remedy removed the first and the last. The second comes from the direct integrator's going on in saturation, which is also how it wins its voltage while driving.
 
+4. **Should a reading at the end of the sensor's range be refused?** The spec allows any current within full scale, so only readings beyond it are. But a real converter clips, and never gives one, so an overcurrent can go on with no fault. README.md has the caller report that. The library could instead refuse readings from a threshold that the caller sets, since converters end at different counts.
+
 ## What must always hold
 1. The voltage that the three duty cycles put on the motor never leaves the bus circle.
 2. When the regulators ask for too much, I get the whole circle. By default the angle is kept, and the direct axis comes first only between the integrators. With `cuts_quadrature_first`, a direct voltage that's negative or zero is served first, and a positive one gets exactly the default's cycle. When they don't ask for too much, I get what they ask for.

@@ -52,6 +52,8 @@ int main(void) {
 
 Change the state only between cycles, so mask the interrupt while you do.
 
+**If a converter reads either end of its range, pass `foc_full_scale + 1` for that phase.** A sensor that clips never reports more than full scale, so otherwise the cycle isn't refused, and the loop can push the current far past it. Asked for its full scale of 20 A at a standstill, the simulated motor with two such sensors reaches 33 A, with no fault.
+
 Most timers apply new duty cycles a cycle late. The simulated motor's figures below are for one that applies them at once, unless they say otherwise.
 
 **When the bus runs out,** the vector is scaled down with its angle kept. Each integrator moves toward the voltage that its axis really gets, so the loop is ready for the next target. But while the direct regulator asks for a negative voltage, or none, of no more than the whole circle, its integrator goes on as usual, to win its voltage back. If your speed loop can ask for far more current than the bus can drive, or you weaken the field, set `state.cuts_quadrature_first`. What happens then depends on the voltage that the direct regulator asks for, and is the same in either direction of turning:
@@ -66,7 +68,7 @@ Most timers apply new duty cycles a cycle late. The simulated motor's figures be
 
 **At high speed, leave some of the bus spare.** With either setting, the motor can also stick short of a target that needs more than 98% × cos(ω t) of the bus circle, where ω is the electrical speed in rad/s.
 
-**Leave room for overshoot,** since a current that passes full scale is refused. The simulated motor's full scale is 20 A. Up to 2200 rad/s, it stays within that if each target is held for 3 ms, and is at most 16 A, or 15 A with a late timer. Large steps in quicker succession can pass it, mostly with the setting on. NOTES.md has an example.
+**Leave room for overshoot,** since a reading beyond full scale is refused. The simulated motor's full scale is 20 A. Up to 2200 rad/s, it stays within that if each target is held for 3 ms, and is at most 16 A, or 15 A with a late timer. Large steps in quicker succession can pass it, mostly with the setting on. NOTES.md has an example.
 
 ## What's proved
 Whatever numbers are in the state, the inputs and the sine table:

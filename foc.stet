@@ -46,7 +46,8 @@ pub data State {
 // What one cycle is given. Currents are wider than `full_scale` needs, so that a reading that's out
 // of range is refused. In 16 bits, C would silently reverse its sign.
 pub data Inputs {
-  // The measured currents into the motor. With two sensors, the third is minus their sum.
+  // The measured currents into the motor. With two sensors, the third is minus their sum. If a
+  // converter has clipped, pass `full_scale + 1`, so that the cycle is refused.
   current_a: i32,
   current_b: i32,
   current_c: i32,
