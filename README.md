@@ -50,7 +50,7 @@ int main(void) {
 | Gains | `foc_unit_gain` (2²⁴) is one count of voltage per count of error, so gains go up to 256. The integral gain is per cycle. `tuned_state` in hosts/c/bench.h works them out from a motor's data. |
 | Duty cycles | Timer ticks for which the high side is on, from 0 to `period`. |
 
-Change the state only between cycles, so mask the interrupt while you do.
+Change the state only between cycles, so mask the interrupt while you do. To preset an integral, write `(int64_t)voltage * foc_unit_gain`. The constant is an `int`, so without the cast a voltage or a gain of 128 or more overflows.
 
 **If a converter reads either end of its range, pass `foc_full_scale + 1` for that phase.** A sensor that clips never reports more than full scale, so otherwise the cycle isn't refused, and the loop can push the current far past it. Asked for its full scale of 20 A at a standstill, the simulated motor with two such sensors reaches 33 A, with no fault.
 

@@ -18,7 +18,8 @@ export const full_scale = currents.full_scale
 // The largest voltage that the loop applies, where 32768 is the bus voltage divided by sqrt(3).
 export const max_voltage = circle.radius
 
-// A gain of 1, which asks for one count of voltage for each count of error.
+// A gain of 1, which asks for one count of voltage for each count of error. C gets this as an int,
+// which overflows when it's multiplied by 128 or more, so cast it to int64_t for those.
 export const unit_gain = regulator.unit_gain
 
 // The claims share these with the code, so this holds them to the units that README.md gives.

@@ -18,7 +18,7 @@ pub data Regulator {
   integral_gain: u32,
   // The most voltage that the integrator may hold, in either direction.
   clamp: u16,
-  // The integrator's voltage, times `unit_gain`. Start it at 0.
+  // The integrator's voltage, times `unit_gain`. Start it at 0. To preset it, multiply in 64 bits.
   integral: Int = 0,
 }
 
