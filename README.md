@@ -86,7 +86,7 @@ A cycle that isn't refused is also proved from the inputs of `foc_step` to its r
 3. **Each regulator asks for** its proportional gain times its error, plus its integral with that error added, to the nearest count. The error is its target minus its measured current, and a larger one never asks for less.
 4. **A request that fits is granted** unchanged. Any other is brought to within 3 counts of the edge, and neither axis is reversed or gets more than it asked for. With `cuts_quadrature_first`, a direct axis that asks for a negative voltage, or none, gets all of it, up to the whole circle. Otherwise the direction is kept to within one count.
 5. **The duty cycles apply what was granted.** Each line-to-line voltage is within 2 ticks plus 3 counts of the exact inverse transforms, given the same sine and cosine. If the request didn't fit, and the period is at least 1,000 ticks, they apply at least 98% of the bus circle.
-6. **Each integrator adds** exactly its gain times its error, up to its clamp, if the request fits. So does the direct one while it asks for a negative voltage, or none, of no more than the whole circle. With `cuts_quadrature_first`, the direct one also adds beyond that, but nothing that would take its request further outside the circle. Otherwise an integrator closes its share of the gap to the voltage that its axis was granted, and never passes it. It may fall short by less than one count of error would add, or stop at its clamp. Either way, an integral that was outside its clamp starts from the clamp.
+6. **Each integrator adds** exactly its gain times its error, up to its clamp, if the request fits. So does the direct one while it asks for a negative voltage, or none, of no more than the whole circle. With `cuts_quadrature_first`, the direct one also adds beyond that, but nothing that would take its request further outside the circle. Otherwise an integrator closes a share of the gap to the voltage that its axis was granted, and never passes it. The share is its integral gain over the sum of its gains. It may fall short by less than one count of error would add, or stop at its clamp. In every case, an integral that was outside its clamp starts from the clamp.
 
 The proofs stop at the table, and at one cycle. They don't say that the table's entries are true sines, or how a motor responds. They're about the Stet source, and assume that the state's bool is 0 or 1. The generated C wrapper is trusted, and it stops the program if the state overlaps another argument.
 
