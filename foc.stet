@@ -42,6 +42,10 @@ pub data State {
   // positive direct voltage, as in braking, still keeps the angle, since cutting the quadrature
   // voltage would then make the motor brake ever harder.
   cuts_quadrature_first: Bool = false,
+  // A cycle is refused if a phase current is at or beyond this many counts, in either direction.
+  // Set it no higher than the nearer end of any sensor, once its offset is taken off, or a sensor
+  // that clips can let the current run away. At 0 there's no trip level.
+  trip_level: u16 = 0,
 }
 
 // What one cycle is given. Currents are wider than `full_scale` needs, so that a reading that's out

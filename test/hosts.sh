@@ -37,6 +37,9 @@ wait $!
 compile test_direct_limit
 dist/test_direct_limit
 
+compile test_trip_level
+dist/test_trip_level
+
 compile test_closed_loop
 dist/test_closed_loop
 

@@ -99,6 +99,23 @@ static inline foc_Inputs motor_sense(const Motor *motor, double wanted_amps_d, d
   };
 }
 
+// The lowest and highest counts that a real sensor can give, once its offset is taken off.
+typedef struct {
+  int32_t low, high;
+} Ends;
+
+static inline int32_t clip(int32_t counts, Ends ends) {
+  return counts < ends.low ? ends.low : counts > ends.high ? ends.high : counts;
+}
+
+// Reads phases A and B by sensors that clip, and works out C from them.
+static inline foc_Inputs through_two_sensors(foc_Inputs inputs, Ends a, Ends b) {
+  inputs.current_a = clip(inputs.current_a, a);
+  inputs.current_b = clip(inputs.current_b, b);
+  inputs.current_c = -inputs.current_a - inputs.current_b;
+  return inputs;
+}
+
 // Applies three duty cycles, in ticks, for one cycle. The speed is the caller's to change.
 static inline void motor_apply(Motor *motor, double a, double b, double c) {
   const Drive *drive = motor->drive;
