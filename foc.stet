@@ -74,10 +74,11 @@ export fn step(edit state: State, inputs: Inputs, sines: SineTable) -> Duties fa
   claim never panics
   claim terminates
 
-  claim succeeds == (inputs.are_in_range() and rotation.passes_check(sines, inputs.angle))
-  claim if not inputs.has_currents_in_range() {
+  spec level = (old state).trip_level
+  claim succeeds == (inputs.are_in_range(level) and rotation.passes_check(sines, inputs.angle))
+  claim if not inputs.has_currents_in_range(level) {
     fails :current_out_of_range
-  } else if not inputs.are_in_range() {
+  } else if not inputs.are_in_range(level) {
     fails :target_out_of_range
   } else if fails {
     fails :bad_sine_table
@@ -215,7 +216,7 @@ spec fn State.stages(self, inputs: Inputs, sines: SineTable) -> Stages? {
 
   claim if result is some(cycle) { cycle.granted.answers(cycle.asked, @cuts_quadrature_first) }
 
-  if not inputs.are_in_range() { return none }
+  if not inputs.are_in_range(@trip_level) { return none }
 
   rotor = try Rotation.at(inputs.angle, sines)
   (a, b, c) = (inputs.current_a, inputs.current_b, inputs.current_c)
@@ -229,12 +230,16 @@ spec fn State.stages(self, inputs: Inputs, sines: SineTable) -> Stages? {
   Stages { rotor, measured, asked, granted: circle.limit(asked, @limiting()) }
 }
 
-spec fn Inputs.are_in_range(self) -> Bool {
-  @has_currents_in_range() and @target_d.abs() <= full_scale and @target_q.abs() <= full_scale
+spec fn Inputs.are_in_range(self, trip_level: Int) -> Bool {
+  @has_currents_in_range(trip_level)
+    and @target_d.abs() <= full_scale
+    and @target_q.abs() <= full_scale
 }
 
-spec fn Inputs.has_currents_in_range(self) -> Bool {
-  every current in [@current_a, @current_b, @current_c] { -full_scale <= current <= full_scale }
+spec fn Inputs.has_currents_in_range(self, trip_level: Int) -> Bool {
+  every current in [@current_a, @current_b, @current_c] {
+    -full_scale <= current <= full_scale and (trip_level == 0 or -trip_level < current < trip_level)
+  }
 }
 
 // Whether only the integrals differ.

@@ -1,6 +1,8 @@
-// Rules that compare two cycles. Nothing calls these, and a release proves them.
+// Rules that compare two cycles, or a cycle with the motor's true currents. Nothing calls these,
+// and a release proves them.
 
 import ./foc { Inputs, State, step }
+import ./src/bridge { Duties }
 import ./src/circle { Request }
 import ./src/currents { clarke, park }
 import ./src/rotation { Rotation, SineTable }
@@ -24,4 +26,51 @@ pub fn setting_leaves_braking_alone(state: State, inputs: Inputs, sines: SineTab
 
   may_differ = asked.d <= 0 and not asked.fits()
   may_differ or (on.d == off.d and on.q == off.q and duties_on == duties_off)
+}
+
+// A cycle that the trip level lets through is exactly the cycle with no level.
+pub fn trip_level_changes_nothing_else(state: State, inputs: Inputs, sines: SineTable) -> Bool {
+  claim if succeeds { result }
+
+  var with_level = state
+  var without = State { ..state, trip_level: 0 }
+  duties_with = step(edit with_level, inputs, sines)
+  duties_without = step(edit without, inputs, sines) catch _ { return false }
+  with_level.d == without.d and with_level.q == without.q and duties_with == duties_without
+}
+
+// A phase's true current, and what its sensor gives for that.
+pub data Phase { actual: Int, reading: i32 }
+
+// Whether the reading is the true current, or else an end that's no nearer than `nearest_end`.
+spec fn Phase.is_true_or_clipped(self, nearest_end: Int) -> Bool {
+  @reading == @actual or @reading.abs() >= nearest_end
+}
+
+// If no sensor ends below the trip level, a motor whose true current has reached that level is
+// never driven. Phase C may have its own sensor, or be worked out from the other two.
+pub fn clipping_hides_no_current(
+  state: State,
+  a: Phase,
+  b: Phase,
+  c: Phase,
+  inputs: Inputs,
+  sines: SineTable,
+) -> Duties {
+  spec level = state.trip_level
+  spec is_c_worked_out = c.reading == -a.reading - b.reading and a.actual + b.actual + c.actual == 0
+  claim if succeeds
+      and level > 0
+      and a.is_true_or_clipped(level)
+      and b.is_true_or_clipped(level)
+      and (c.is_true_or_clipped(level) or is_c_worked_out) {
+    every phase in [a, b, c] { phase.actual.abs() < level }
+  }
+
+  var running = state
+  step(
+    edit running,
+    Inputs { ..inputs, current_a: a.reading, current_b: b.reading, current_c: c.reading },
+    sines,
+  )
 }

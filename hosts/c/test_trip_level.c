@@ -2,9 +2,12 @@
 // before the current runs away, and does nothing else.
 #include <assert.h>
 #include <stdio.h>
+#include <stdlib.h>
 #include <string.h>
 
 #include "bench.h"
+
+#define DRAWS 2000
 
 static const Ends amplifier = {-28800, 28800};
 static const Ends converter = {-32768, 32752};
@@ -75,8 +78,76 @@ static void test_ordinary_run_is_unchanged(bool is_late) {
   }
 }
 
+static double between(double low, double high) { return low + (high - low) * drand48(); }
+
+static int32_t largest_current(foc_Inputs inputs) {
+  return fmax(abs(inputs.current_a), fmax(abs(inputs.current_b), abs(inputs.current_c)));
+}
+
+// Draws two or three sensors that each have ends of their own, a level that README.md allows for
+// them, and three targets of any size. Each cycle is judged by the motor's currents, and not by what
+// the sensors made of them. Returns whether one was refused.
+static bool test_drawn_sensors(const Drive *drive, double top_speed) {
+  int sensors = drand48() < 0.5 ? 2 : 3;
+  Ends ends[3];
+  int32_t nearest_end = foc_full_scale;
+  for (int i = 0; i < sensors; i++) {
+    ends[i] = (Ends){-between(20000, foc_full_scale), between(20000, foc_full_scale)};
+    nearest_end = fmin(nearest_end, fmin(-ends[i].low, ends[i].high));
+  }
+
+  foc_State unguarded = tuned_state(drive);
+  unguarded.cuts_quadrature_first = drand48() < 0.5;
+  foc_State state = unguarded;
+  state.trip_level = drand48() < 0.5 ? nearest_end : between(1, nearest_end);
+  Motor motor = {.drive = drive, .angle = between(0, TAU), .is_late = drand48() < 0.5};
+  if (drand48() < 0.75) motor.speed = between(-top_speed, top_speed);
+
+  Amps target = {0, 0};
+  for (int cycle = 0; cycle < 300; cycle++) {
+    if (cycle % 100 == 0) {
+      double amps = between(0, drive->full_scale_amps), angle = between(0, TAU);
+      target = (Amps){amps * cos(angle), amps * sin(angle)};
+    }
+
+    foc_Inputs actual = motor_sense(&motor, target.d, target.q);
+    actual.current_c = -actual.current_a - actual.current_b;  // The bench rounds each by itself.
+    foc_Inputs inputs = through_two_sensors(actual, ends[0], ends[1]);
+    if (sensors == 3) inputs.current_c = clip(actual.current_c, ends[2]);
+
+    foc_DutiesOrFault result = foc_step(&state, &inputs, &sines);
+    bool is_refused = result.kind != foc_DutiesOrFault_ok;
+    if (is_refused != (largest_current(actual) >= state.trip_level)) {
+      fprintf(stderr, "%s, %d sensors, level %d: a phase of %d counts was %s\n", drive->name, sensors,
+              state.trip_level, largest_current(actual), is_refused ? "refused" : "driven");
+      exit(1);
+    }
+    if (is_refused) return true;
+
+    // Until then, the cycle is the one that perfect sensors would get with no level.
+    foc_DutiesOrFault expected = foc_step(&unguarded, &actual, &sines);
+    assert(expected.kind == foc_DutiesOrFault_ok);
+    assert(memcmp(&result.ok, &expected.ok, sizeof result.ok) == 0);
+    assert(state.d.integral == unguarded.d.integral && state.q.integral == unguarded.q.integral);
+    motor_drive(&motor, result.ok.a, result.ok.b, result.ok.c);
+  }
+  return false;
+}
+
+static void test_clipping_hides_no_current(const Drive *drive, double top_speed) {
+  int refused = 0;
+  for (int draw = 0; draw < DRAWS; draw++) refused += test_drawn_sensors(drive, top_speed);
+
+  // The draws have to try both outcomes.
+  assert(DRAWS * 0.2 < refused && refused < DRAWS * 0.8);
+}
+
 int main(void) {
   fill_sine_table(&sines);
+  srand48(1);
+  test_clipping_hides_no_current(&fan, 3000);
+  test_clipping_hides_no_current(&pump, 1500);
+  test_clipping_hides_no_current(&joint, 6000);
   for (int is_late = 0; is_late <= 1; is_late++) {
     test_amplifiers_end(18, is_late);
     test_amplifiers_end(-18, is_late);
