@@ -20,8 +20,6 @@
 
    Question 2's remedy removed the first and the last. The second comes from the direct integrator's going on in saturation, which is also how it wins its voltage while driving.
 
-4. **Should a reading at the end of the sensor's range be refused?** The spec allows any current within full scale, so only readings beyond it are. But a real converter clips, and never gives one, so an overcurrent can go on with no fault. README.md has the caller report that. The library could instead refuse readings from a threshold that the caller sets, since converters end at different counts.
-
 ## What must always hold
 1. The voltage that the three duty cycles put on the motor never leaves the bus circle.
 2. When the regulators ask for too much, I get the whole circle. By default the angle is kept, and the direct axis comes first only between the integrators. With `cuts_quadrature_first`, a direct voltage that's negative or zero is served first, and a positive one gets exactly the default's cycle. When they don't ask for too much, I get what they ask for.
@@ -30,13 +28,15 @@
 5. Every duty cycle lies between zero and the timer period.
 6. My interrupt always returns, and never allocates or frees.
 7. On the simulated motor, up to 3000 rad/s either way, with `cuts_quadrature_first` on or off, and whatever I asked before, the currents come within 0.1 A of a new target in 50 ms, unless a cycle is refused. That covers targets of at most 17 A, with a direct part of -13 A or more, that need at most 98% of the bus. **With a late timer and the setting on, this only holds from -12 A** (question 2).
-8. On the simulated motor, up to 2200 rad/s, targets of at most 16 A never get a cycle refused. **This doesn't yet hold for targets that change within 3 ms** (question 1), **or above 15 A with a late timer** (question 2).
+8. On the simulated motor with no trip level, up to 2200 rad/s, targets of at most 16 A never get a cycle refused. **This doesn't yet hold for targets that change within 3 ms** (question 1), **or above 15 A with a late timer** (question 2).
+9. With a trip level set, I never get duty cycles from a cycle in which a phase current is at or beyond it.
+10. The trip level refuses nothing else, and changes nothing else.
 
 ## Other rules
 - If the caller lowers a clamp, or presets an integral outside it, the next cycle starts from the clamp.
 - In each saturated cycle, an integrator closes integral gain / (proportional gain + integral gain) of the gap to its axis's voltage, and stops once that's less than one count of error would ask for. So an integral gain of 0 moves nothing. README.md says when the direct one goes on, or stops, instead.
 - The highest and lowest duty cycles are centered in the period, so no voltage is half the period on every phase. Line-to-line voltages are rounded toward zero.
-- An offset that all three current sensors share is ignored.
+- An offset that all three current sensors share doesn't change the duty cycles, but it counts toward the trip level and full scale.
 - A sine table is refused at every angle unless entries 0, 1 and 128 are within 32 of 0, 804 and 0, and entries 64 and 192 are within 1% of the two peaks. So an encoder's offset goes in the angle, and not in the table.
 - A sine table is also refused at an angle where the length of (cos, sin) is over 32772, or more than 1% under 32768.
 - If several faults apply, a current is reported before a target, and a target before the table. A fault isn't latched.

@@ -45,6 +45,7 @@ int main(void) {
 | Quantity | Unit |
 |-|-|
 | Currents and targets | The sensor's full scale is ±32768. Anything beyond that is refused. |
+| Trip level | Counts of current, from 0 to 65535, where 0 is no trip level. A cycle is refused if any phase current is at or beyond it, in either direction. Targets aren't compared with it. |
 | Angle | 65536 is one electrical turn, from phase A toward phase B. |
 | Voltages and clamps | 32768 is the bus voltage / √3. The loop uses up to 32764. |
 | Gains | `foc_unit_gain` (2²⁴) is one count of voltage per count of error, so gains go up to 256. The integral gain is per cycle. `tuned_state` in hosts/c/bench.h works them out from a motor's data. |
@@ -68,7 +69,7 @@ Most timers apply new duty cycles a cycle late. The simulated motor's figures be
 
 **At high speed, leave some of the bus spare.** With either setting, the motor can also stick short of a target that needs more than 98% × cos(ω t) of the bus circle, where ω is the electrical speed in rad/s.
 
-**Leave room for overshoot,** since a reading beyond full scale is refused. The simulated motor's full scale is 20 A. Up to 2200 rad/s, it stays within that if each target is held for 3 ms, and is at most 16 A, or 15 A with a late timer. Large steps in quicker succession can pass it, mostly with the setting on. NOTES.md has an example.
+**Leave room for overshoot,** since a reading at the trip level or beyond full scale is refused. These figures are for no trip level, so a level under the simulated motor's full scale of 20 A needs smaller targets. Up to 2200 rad/s, the motor stays within full scale if each target is held for 3 ms, and is at most 16 A, or 15 A with a late timer. Large steps in quicker succession can pass it, mostly with the setting on. NOTES.md has an example.
 
 ## What's proved
 Whatever numbers are in the state, the inputs and the sine table:
@@ -78,7 +79,9 @@ Whatever numbers are in the state, the inputs and the sine table:
 - After each cycle that isn't refused, both integrators are inside their clamps.
 - With an integral gain of 0, an integral that's inside its clamp never moves.
 - If the request fits, or the direct regulator asks for a positive voltage, `cuts_quadrature_first` changes neither a cycle's integrals nor its duty cycles.
-- A cycle is refused exactly when a current or a target is beyond full scale, or the sine table fails the check that NOTES.md gives, and the fault names the first of those. A refused cycle changes nothing, and any other changes only the integrals.
+- A cycle is refused exactly when a current is beyond full scale or has reached a trip level above 0, a target is beyond full scale, or the sine table fails the check that NOTES.md gives. The fault names the first of those. A refused cycle changes nothing, and any other changes only the integrals.
+- A cycle that isn't refused has the same duty cycles and integrals as with no trip level.
+- If each sensor reads true until it clips, and none ends below a trip level that's set, no cycle gives duty cycles while a phase's true current is at or beyond that level. That holds with three sensors, or with two and phase C worked out from them.
 
 A cycle that isn't refused is also proved from the inputs of `foc_step` to its results:
 1. **The sine and cosine** are the table's, interpolated to the nearest count.
@@ -91,13 +94,14 @@ A cycle that isn't refused is also proved from the inputs of `foc_step` to its r
 The proofs stop at the table, and at one cycle. They don't say that the table's entries are true sines, or how a motor responds. They're about the Stet source, and assume that the state's bool is 0 or 1. The generated C wrapper is trusted, and it stops the program if the state overlaps another argument.
 
 ## What's checked in each cycle
-Currents and targets have to be within full scale. The sine table has to have the right values at five fixed entries, and sin² + cos² has to be near 1 at the rotor's angle. The other entries aren't read, so a table that's only wrong in places may be refused at just some angles, or at none.
+Currents and targets have to be within full scale, and currents under any trip level. The sine table has to have the right values at five fixed entries, and sin² + cos² has to be near 1 at the rotor's angle. The other entries aren't read, so a table that's only wrong in places may be refused at just some angles, or at none.
 
 ## What's only tested
 - **The sine table.** A good one passes the check at all 65,536 angles, and gives sines and cosines within 5 counts of the true ones. A cosine table, a negated one and one built over 255 steps are refused at every angle.
 - **That it agrees with a floating-point model.** On the runs in test/runs/, each cycle's duty cycles are within 3 ticks in 2100 of a model that starts from the same state. Its integrals are within 1 count, or 4.35 for the direct one where `cuts_quadrature_first` gives it the whole circle. In closed loop, the library's motor stays within 0.03 A of the model's, of a full scale of 20 A. That's 0.05 A with a late timer, and 0.1 A in the one case where the direct axis takes the whole circle, or 0.15 A with both.
 - **That the motor returns after hard driving or braking.** At up to 3000 rad/s either way, after any targets within full scale, it's within 0.1 A of new ones in 50 ms, unless a cycle is refused. Those are at most 17 A, with a direct part of -13 A or more, and need at most 98% of the bus. Up to 2200 rad/s, a target with no torque and a direct part of -12 A or more may need 99.5%. The test draws 6,000 trials, and runs them with the setting on and off. With a late timer it draws 3,000 more each way, at up to 98%, and with the setting on their direct part is -12 A or more.
-- **That overshoot isn't refused,** within the limits above, on 1,500 drawn runs of five targets, with the setting on and off, and with each timer. A search for the worst three targets, in each band of 100 rad/s, reaches 19.8 A.
+- **That overshoot isn't refused,** with no trip level and within the limits above, on 1,500 drawn runs of five targets, with the setting on and off, and with each timer. A search for the worst three targets, in each band of 100 rad/s, reaches 19.8 A.
+- **That the trip level stops a motor whose sensors clip,** in just the cycle where a phase reaches it. The test draws 2,000 runs on each of three motors, with two or three sensors whose ends differ, and with either timer and setting.
 - **Two other motors:** a pump whose axes have different inductances, and a robot's joint with a fast loop. In closed loop, the pump stays within 0.1 A of the model, and the joint, whose ticks are coarse, within 0.3 A. With a late timer, each also goes through those drawn trials, within limits of its own that hosts/c/test_recovery.c gives. The pump gets 100 ms to return, since 50 aren't always enough.
 - **The limits on the direct target and on the bus at speed,** on 1,500 drawn motors, with either timer and setting. Their rotors turn by up to a quarter of a radian in a cycle, and they get 3,000 cycles to return, unless one is refused.
 - **That motors don't disturb each other,** with three in their own threads that share one table.

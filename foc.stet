@@ -51,8 +51,8 @@ pub data State {
 // What one cycle is given. Currents are wider than `full_scale` needs, so that a reading that's out
 // of range is refused. In 16 bits, C would silently reverse its sign.
 pub data Inputs {
-  // The measured currents into the motor. With two sensors, the third is minus their sum. If a
-  // converter has clipped, pass `full_scale + 1`, so that the cycle is refused.
+  // The measured currents into the motor. With two sensors, the third is minus their sum. They're
+  // compared with `trip_level` as they are, so take each sensor's offset off first.
   current_a: i32,
   current_b: i32,
   current_c: i32,
@@ -133,6 +133,7 @@ export fn step(edit state: State, inputs: Inputs, sines: SineTable) -> Duties fa
   a = Sensed.of(inputs.current_a) else fail Fault.current_out_of_range
   b = Sensed.of(inputs.current_b) else fail Fault.current_out_of_range
   c = Sensed.of(inputs.current_c) else fail Fault.current_out_of_range
+  if state.trips_at(a) or state.trips_at(b) or state.trips_at(c) { fail Fault.current_out_of_range }
   target_d = Sensed.of(inputs.target_d) else fail Fault.target_out_of_range
   target_q = Sensed.of(inputs.target_q) else fail Fault.target_out_of_range
   rotor = Rotation.at(inputs.angle, sines) else fail Fault.bad_sine_table
@@ -142,6 +143,8 @@ export fn step(edit state: State, inputs: Inputs, sines: SineTable) -> Duties fa
   proof bridge.duties_apply_voltage(voltage, rotor, state.period)
   modulate(inverse_park(voltage, rotor), state.period)
 }
+
+fn State.trips_at(self, current: Sensed) -> Bool { 0 < @trip_level <= current.abs() }
 
 // Runs both regulators, and returns as much of their request as the bus can give.
 fn State.regulate(edit self, error_d: regulator.Error, error_q: regulator.Error) -> Voltage {

@@ -165,6 +165,92 @@ test "a current is reported before a target, and a target before the table" {
   expect step(edit state, inputs, empty) fails :target_out_of_range
 }
 
+// The state in README.md's example, with this trip level.
+fn with_level(trip_level: u16) -> State {
+  axis = Regulator { ..fresh().d, clamp: max_voltage }
+  State { d: axis, q: axis, period: 2000, trip_level }
+}
+
+fn reading(current_a: i32, current_b: i32, current_c: i32) -> Inputs {
+  Inputs { ..idle, current_a, current_b, current_c, target_q: 8000 }
+}
+
+test "a current just under the trip level is driven" {
+  var state = with_level(30_000)
+  duties = step(edit state, reading(29_999, -15_000, -14_999), good_sines())
+  expect duties == Duties { a: 35, b: 1965, c: 1450 }
+}
+
+test "any phase at the trip level is refused, in either direction, even by a shared offset" {
+  inputs = each(
+    reading(30_000, -15_000, -15_000),
+    reading(15_000, -30_000, 15_000),
+    reading(-15_000, -15_000, 30_000),
+    reading(30_000, 30_000, 30_000),
+  )
+
+  var state = with_level(30_000)
+  expect step(edit state, inputs, good_sines()) fails :current_out_of_range
+}
+
+test "a trip changes nothing, and is reported before a target or the table" {
+  var state = with_level(30_000)
+  state.d.integral = 1000 * unit_gain
+  state.q.integral = 1000 * unit_gain
+  before = state
+  inputs = reading(30_000, -15_000, -15_000)
+  expect step(edit state, inputs, good_sines()) fails :current_out_of_range
+  expect state == before
+
+  empty = [i16(0); sine_table_size]
+  expect step(edit state, Inputs { ..inputs, target_q: 40_000 }, empty) fails :current_out_of_range
+  expect state == before
+}
+
+test "a trip isn't latched" {
+  var state = with_level(30_000)
+  sines = good_sines()
+  expect step(edit state, reading(30_000, -15_000, -15_000), sines) fails :current_out_of_range
+  expect step(edit state, reading(0, 0, 0), sines) == Duties { a: 1000, b: 1518, c: 482 }
+}
+
+test "targets aren't compared with the trip level" {
+  var state = with_level(1)
+  sines = good_sines()
+  duties = step(edit state, Inputs { ..idle, target_q: 32_768 }, sines)
+  expect duties == Duties { a: 1000, b: 1999, c: 1 }
+  expect step(edit state, reading(0, 0, -1), sines) fails :current_out_of_range
+}
+
+test "full scale is driven with no trip level, or one above it" {
+  var state = with_level(each(u16(0), 32_769, 65_535))
+  duties = step(edit state, reading(32_768, -16_384, -16_384), good_sines())
+  expect duties == Duties { a: 40, b: 1959, c: 1485 }
+}
+
+test "a trip level of full scale refuses full scale" {
+  var state = with_level(32_768)
+  inputs = reading(32_768, -16_384, -16_384)
+  expect step(edit state, inputs, good_sines()) fails :current_out_of_range
+}
+
+test "a current beyond full scale is refused whatever the trip level" {
+  var state = with_level(each(u16(0), 32_768, 32_769, 65_535))
+  inputs = reading(32_769, -16_384, -16_385)
+  expect step(edit state, inputs, good_sines()) fails :current_out_of_range
+}
+
+test "the trip level may change between cycles" {
+  var state = with_level(30_000)
+  inputs = reading(20_000, -10_000, -10_000)
+  sines = good_sines()
+  _ = step(edit state, inputs, sines)
+  state.trip_level = 20_000
+  expect step(edit state, inputs, sines) fails :current_out_of_range
+  state.trip_level = 0
+  _ = step(edit state, inputs, sines)
+}
+
 test "the largest gains and errors use the whole bus" {
   most = u32.max_value()
   axis = Regulator { proportional_gain: most, integral_gain: most, clamp: u16.max_value() }
