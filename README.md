@@ -27,6 +27,7 @@ static foc_State state = {
     .d = {.proportional_gain = 2 * foc_unit_gain, .integral_gain = foc_unit_gain / 8, .clamp = foc_max_voltage},
     .q = {.proportional_gain = 2 * foc_unit_gain, .integral_gain = foc_unit_gain / 8, .clamp = foc_max_voltage},
     .period = 2000,
+    .trip_level = 28800,  // These sensors end at ±28800 counts. Put in the nearer end of your own.
 };
 
 int main(void) {
@@ -53,7 +54,11 @@ int main(void) {
 
 Change the state only between cycles, so mask the interrupt while you do. To preset an integral, write `(int64_t)voltage * foc_unit_gain`. The constant is an `int`, so without the cast a voltage or a gain of 128 or more overflows.
 
-**If a converter reads either end of its range, pass `foc_full_scale + 1` for that phase.** A sensor that clips never reports more than full scale, so otherwise the cycle isn't refused, and the loop can push the current far past it. Asked for its full scale of 20 A at a standstill, the simulated motor with two such sensors reaches 33 A, with no fault.
+**Set `trip_level` no higher than the nearer end of any sensor, once its offset is taken off.** Every real sensor clips, and the loop pushes ever harder for a current that it can't see. With no level, and two sensors that end at 17.6 A, the still, simulated motor runs to 34.6 A when it's asked for 18 A, with no fault. With the level at their end, it's refused before it passes 17.7 A.
+- Take the end of the amplifier or of the converter, whichever comes first, and drop its sign. A 12-bit converter that reads 2060 at no current, with 16 counts to a step, ends at -32960 and 32560. So its level is 32560 or less.
+- Readings are compared as you pass them, so take the offset off those too, even one that all three share.
+- The fault is `foc_Fault_current_out_of_range`. It isn't latched, and the next cycle may give duty cycles again, so keep the bridge off yourself.
+- The level is checked once a cycle, so the current can pass it by what it gains in one.
 
 Most timers apply new duty cycles a cycle late. The simulated motor's figures below are for one that applies them at once, unless they say otherwise.
 

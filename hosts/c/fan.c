@@ -4,6 +4,9 @@
 #include "bench.h"
 #include "foc.h"
 
+// Two amplifiers read the currents, and they clip at 17.6 A.
+static const Ends amplifier = {-28800, 28800};
+
 // The caller owns both of these.
 static foc_State state;
 static foc_I16Array256 sines;
@@ -15,7 +18,7 @@ static bool is_bridge_on = true;
 static double wanted_amps;
 
 static void timer_interrupt(void) {
-  foc_Inputs inputs = motor_sense(&motor, 0, wanted_amps);
+  foc_Inputs inputs = through_two_sensors(motor_sense(&motor, 0, wanted_amps), amplifier, amplifier);
   foc_DutiesOrFault result = foc_step(&state, &inputs, &sines);
   if (result.kind == foc_DutiesOrFault_ok) {
     compare_registers = result.ok;
@@ -33,6 +36,8 @@ static void turn_fan(void) {
 int main(void) {
   fill_sine_table(&sines);
   state = tuned_state(&fan);
+  // Without this, a current beyond the amplifiers' ends could run away unseen.
+  state.trip_level = fmin(-amplifier.low, amplifier.high);
 
   puts(" ms  wanted q  amps q  amps d  rad/s  duty cycles");
   for (int cycle = 1; cycle <= 3200; cycle++) {

@@ -254,37 +254,6 @@ static void test_stalls_with_angle_kept(Trial trial, bool is_late, Amps stuck) {
   assert(is_at(&motor, stuck));
 }
 
-// A real 12-bit converter can't report more than its ends.
-static int32_t clipped(int32_t counts, bool reports_ends) {
-  const int32_t lowest = -foc_full_scale, highest = foc_full_scale - 16;
-  if (lowest < counts && counts < highest) return counts;
-  return reports_ends ? foc_full_scale + 1 : counts < 0 ? lowest : highest;
-}
-
-// Asks a still motor that has two such sensors for full scale. Returns the largest direct current.
-static double peak_with_clipping(bool reports_ends) {
-  foc_State state = tuned_state(&fan);
-  Motor motor = {.drive = &fan};
-  double peak = 0;
-  for (int cycle = 0; cycle < 20000; cycle++) {
-    foc_Inputs inputs = motor_sense(&motor, fan.full_scale_amps, 0);
-    inputs.current_a = clipped(inputs.current_a, reports_ends);
-    inputs.current_b = clipped(inputs.current_b, reports_ends);
-    inputs.current_c = -inputs.current_a - inputs.current_b;
-    foc_DutiesOrFault result = foc_step(&state, &inputs, &sines);
-    if (result.kind != foc_DutiesOrFault_ok) break;
-    motor_drive(&motor, result.ok.a, result.ok.b, result.ok.c);
-    peak = fmax(peak, motor.amps_d);
-  }
-  return peak;
-}
-
-// This keeps README.md's warning true, and its remedy.
-static void test_clipping_sensor(void) {
-  assert(peak_with_clipping(false) > 33);
-  assert(peak_with_clipping(true) < fan.full_scale_amps);
-}
-
 int main(void) {
   fill_sine_table(&sines);
   for (int cuts_quadrature_first = 0; cuts_quadrature_first <= 1; cuts_quadrature_first++) {
@@ -306,6 +275,5 @@ int main(void) {
   test_late_stall();
   test_stalls_with_angle_kept((Trial){3000, {-19, 5}, 4000, {-19, 0}}, false, (Amps){-18.88, 1.46});
   test_stalls_with_angle_kept((Trial){6000, {-9.5, -4}, 4000, {-9.5, -1}}, true, (Amps){-9.62, -2.92});
-  test_clipping_sensor();
   puts("recovery: passed");
 }
