@@ -103,7 +103,7 @@ Currents and targets have to be within full scale, and currents under any trip l
 
 ## What's only tested
 - **The sine table.** A good one passes the check at all 65,536 angles, and gives sines and cosines within 5 counts of the true ones. A cosine table, a negated one and one built over 255 steps are refused at every angle.
-- **That it agrees with a floating-point model.** On the runs in test/runs/, each cycle's duty cycles are within 3 ticks in 2100 of a model that starts from the same state. Its integrals are within 1 count, or 4.35 for the direct one where `cuts_quadrature_first` gives it the whole circle. In closed loop, the library's motor stays within 0.03 A of the model's, of a full scale of 20 A. That's 0.05 A with a late timer, and 0.1 A in the one case where the direct axis takes the whole circle, or 0.15 A with both.
+- **That it agrees with a floating-point model.** On the runs in test/runs/, each cycle's duty cycles are within 3 ticks in 2100 of a model that starts from the same state. Its integrals are within 1 count, or 4.35 for the direct one where `cuts_quadrature_first` gives it the whole circle. With a trip level, both refuse the same cycles. In closed loop, the library's motor stays within 0.03 A of the model's, of a full scale of 20 A. That's 0.05 A with a late timer, and 0.1 A in the one case where the direct axis takes the whole circle, or 0.15 A with both.
 - **That the motor returns after hard driving or braking.** At up to 3000 rad/s either way, after any targets within full scale, it's within 0.1 A of new ones in 50 ms, unless a cycle is refused. Those are at most 17 A, with a direct part of -13 A or more, and need at most 98% of the bus. Up to 2200 rad/s, a target with no torque and a direct part of -12 A or more may need 99.5%. The test draws 6,000 trials, and runs them with the setting on and off. With a late timer it draws 3,000 more each way, at up to 98%, and with the setting on their direct part is -12 A or more.
 - **That overshoot isn't refused,** with no trip level and within the limits above, on 1,500 drawn runs of five targets, with the setting on and off, and with each timer. A search for the worst three targets, in each band of 100 rad/s, reaches 19.8 A.
 - **That the trip level stops a motor whose sensors clip,** in just the cycle where a phase reaches it. The test draws 2,000 runs on each of three motors, with two or three sensors whose ends differ, and with either timer and setting.

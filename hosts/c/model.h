@@ -13,11 +13,13 @@ typedef struct {
   ModelAxis d, q;
   double period;
   bool cuts_quadrature_first;
+  double trip_level;  // In counts.
 } Model;
 
 typedef struct {
   double duties[3];
   bool is_saturated;
+  bool has_tripped;  // Then there are no duty cycles.
 } ModelOutput;
 
 static inline ModelAxis model_axis(foc_Regulator regulator) {
@@ -30,7 +32,8 @@ static inline ModelAxis model_axis(foc_Regulator regulator) {
 }
 
 static inline Model model_of(foc_State state) {
-  return (Model){model_axis(state.d), model_axis(state.q), state.period, state.cuts_quadrature_first};
+  return (Model){model_axis(state.d), model_axis(state.q), state.period, state.cuts_quadrature_first,
+                 state.trip_level};
 }
 
 static inline double limited(double value, double limit) { return fmax(-limit, fmin(value, limit)); }
@@ -48,6 +51,9 @@ static inline double moved_toward(ModelAxis axis, double voltage) {
 static inline ModelOutput model_step(Model *model, foc_Inputs inputs) {
   double currents[3] = {inputs.current_a, inputs.current_b, inputs.current_c};
   double angles[3];
+
+  double largest = fmax(fabs(currents[0]), fmax(fabs(currents[1]), fabs(currents[2])));
+  if (model->trip_level > 0 && largest >= model->trip_level) return (ModelOutput){.has_tripped = true};
 
   // Each phase is projected straight onto the rotor's axes.
   double error_d = inputs.target_d / 0x1p15, error_q = inputs.target_q / 0x1p15;

@@ -61,6 +61,26 @@ static void test_rules_hold(void) {
   }
 }
 
+// Tries each phase on both sides of every level, in both directions.
+static void test_every_trip_level(void) {
+  for (int32_t level = 0; level <= UINT16_MAX; level++) {
+    int32_t most = level == 0 || level > foc_full_scale ? foc_full_scale : level - 1;
+    int32_t edges[] = {most, -most, most + 1, -most - 1, INT32_MAX, INT32_MIN};
+    for (int edge = 0; edge < 6; edge++) {
+      for (int phase = 0; phase < 3; phase++) {
+        int32_t currents[3] = {0};
+        currents[phase] = edges[edge];
+        foc_Inputs inputs = {currents[0], currents[1], currents[2], 0, any_current(), any_current()};
+        foc_State state = tuned_state(&fan);
+        state.trip_level = level;
+        foc_DutiesOrFault result = foc_step(&state, &inputs, &sines);
+        assert((result.kind == foc_DutiesOrFault_ok) == (edge < 2));
+        assert(edge < 2 || result.failed == foc_Fault_current_out_of_range);
+      }
+    }
+  }
+}
+
 static void expect_fault(foc_Inputs inputs, const foc_I16Array256 *table, foc_Fault fault) {
   foc_State state = tuned_state(&fan);
   foc_DutiesOrFault result = foc_step(&state, &inputs, table);
@@ -98,6 +118,7 @@ static void time_cycles(const char *name, int32_t target_q) {
 int main(void) {
   fill_sine_table(&sines);
   test_rules_hold();
+  test_every_trip_level();
   test_faults_reach_c();
   test_wrong_wave_is_refused(TAU / 4, 256);
   test_wrong_wave_is_refused(TAU / 2, 256);

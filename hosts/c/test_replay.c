@@ -7,6 +7,7 @@
 // and the new integrals are compared. The tolerances are fixed, so the model can't excuse itself.
 #include <stdio.h>
 #include <stdlib.h>
+#include <string.h>
 
 #include "model.h"
 
@@ -17,6 +18,9 @@
 // proportional part leaves of that. One count of measured current then moves it by the gain, 4.35.
 #define EDGE_SHARE 0.998
 #define EDGE_TOLERANCE_COUNTS 4.35
+
+// This is 3.7 A, which every run reaches.
+#define TRIP_LEVEL 6000
 
 static foc_I16Array256 sines;
 
@@ -31,13 +35,29 @@ static void give_up(const char *path, int cycle, const char *why) {
   exit(1);
 }
 
+// Runs a cycle on a copy of the state, with a trip level. It has to trip just when the model does,
+// and otherwise give exactly the duty cycles that it gives with no level.
+static bool trips_as_model_does(foc_State state, foc_Inputs inputs, int *tripped) {
+  foc_State with_level = state;
+  with_level.trip_level = TRIP_LEVEL;
+  Model model = model_of(with_level);
+  foc_DutiesOrFault result = foc_step(&with_level, &inputs, &sines);
+  if (model_step(&model, inputs).has_tripped) {
+    ++*tripped;
+    return result.kind == foc_DutiesOrFault_failed;
+  }
+
+  foc_Duties expected = foc_step(&state, &inputs, &sines).ok;
+  return result.kind == foc_DutiesOrFault_ok && memcmp(&result.ok, &expected, sizeof expected) == 0;
+}
+
 static void replay(const char *path, bool cuts_quadrature_first) {
   FILE *run = fopen(path, "r");
   if (!run) give_up(path, 0, "can't open it");
 
   foc_State state = tuned_state(&fan);
   state.cuts_quadrature_first = cuts_quadrature_first;
-  int cycles = 0, saturated = 0;
+  int cycles = 0, saturated = 0, tripped = 0;
   double worst_ticks = 0, worst_counts = 0;
   char line[200];
   while (fgets(line, sizeof line, run)) {
@@ -47,6 +67,7 @@ static void replay(const char *path, bool cuts_quadrature_first) {
     int fields = sscanf(line, "%d,%d,%d,%hu,%d,%d", &inputs.current_a, &inputs.current_b,
                         &inputs.current_c, &inputs.angle, &inputs.target_d, &inputs.target_q);
     if (fields != 6) give_up(path, cycles, "the line doesn't have six numbers");
+    if (!trips_as_model_does(state, inputs, &tripped)) give_up(path, cycles, "they differ with a trip level");
 
     Model model = model_of(state);
     ModelOutput expected = model_step(&model, inputs);
@@ -75,6 +96,7 @@ static void replay(const char *path, bool cuts_quadrature_first) {
 
   fclose(run);
   if (cycles == 0) give_up(path, 0, "it's empty");
+  if (tripped == 0 || tripped == cycles) give_up(path, 0, "it stays on one side of the trip level");
   printf("%s, %s: %d cycles, %d saturated, within %.2f ticks and %.2f counts\n", path,
          cuts_quadrature_first ? "quadrature cut" : "angle kept", cycles, saturated, worst_ticks,
          worst_counts);
