@@ -74,7 +74,7 @@ Most timers apply new duty cycles a cycle late. The simulated motor's figures be
 
 **At high speed, leave some of the bus spare.** With either setting, the motor can also stick short of a target that needs more than 98% × cos(ω t) of the bus circle, where ω is the electrical speed in rad/s.
 
-**Leave room for overshoot,** since a reading at the trip level or beyond full scale is refused. These figures are for no trip level, so a level under the simulated motor's full scale of 20 A needs smaller targets. Up to 2200 rad/s, the motor stays within full scale if each target is held for 3 ms, and is at most 16 A, or 15 A with a late timer. Large steps in quicker succession can pass it, mostly with the setting on. NOTES.md has an example.
+**Leave room for overshoot,** since a reading at the trip level or beyond full scale is refused. These figures are for no trip level, so a level under the simulated motor's full scale of 20 A needs smaller targets. Up to 2200 rad/s, the motor stays within full scale if each target is held for 3 ms, and is at most 16 A, or 15 A with a late timer. Large steps in quicker succession can pass it, mostly with the setting on. From rest at 2200 rad/s, (5, -15) A for 13 cycles and then (-16, 0) can be refused, and the worst that was seen is about 22.4 A.
 
 ## What's proved
 Whatever numbers are in the state, the inputs and the sine table:

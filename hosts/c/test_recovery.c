@@ -30,7 +30,7 @@ static const Rig late_joint = {&joint, true, 6000, 21, {-21, -21}, 0.6, 5000, 15
 
 #define RULE_SHARE 0.98
 
-// Rule 8 is kept if each target is held for this long, which is 3 ms on the fan.
+// Rule 8 asks that each target is held for this long, which is 3 ms on the fan.
 #define LEAST_HOLD_CYCLES 60
 
 // Within these limits, a trial also fails if it's refused on the way back.
@@ -194,7 +194,7 @@ static void test_weakening_the_field_while_braking(bool cuts_quadrature_first) {
   assert(is_at(&motor, (Amps){-16, 0}));
 }
 
-// This breaks rule 8, and keeps the example in NOTES.md's question true.
+// This shows why rule 8 asks for 3 ms, and keeps README.md's example true.
 static void test_known_overshoot(void) {
   foc_State state = tuned_state(&fan);
   state.cuts_quadrature_first = true;
@@ -218,8 +218,7 @@ static void test_reversed_field(void) {
   assert(is_at(&motor, (Amps){-14.64, 6.05}));
 }
 
-// With a late timer, these two are within the rules' own limits, and break them. They keep the
-// examples in NOTES.md's question true.
+// These two show why rules 7 and 8 have narrower limits with a late timer.
 static void test_late_overshoot(bool cuts_quadrature_first) {
   foc_State state = tuned_state(&fan);
   state.cuts_quadrature_first = cuts_quadrature_first;
@@ -244,7 +243,7 @@ static void test_late_stall(void) {
   assert(is_at(&motor, (Amps){-12.71, 4.69}));
 }
 
-// These are beyond rule 7, and have the setting off. They keep the examples in NOTES.md's question true.
+// The owner accepts these stalls too. They're beyond rule 7, and have the setting off.
 static void test_stalls_with_angle_kept(Trial trial, bool is_late, Amps stuck) {
   foc_State state = tuned_state(&fan);
   Motor motor = {.drive = &fan, .angle = 1, .speed = trial.speed, .is_late = is_late};
