@@ -5,19 +5,23 @@ None.
 
 ## What must always hold
 1. The voltage that the three duty cycles put on the motor never leaves the bus circle.
-2. When the regulators ask for too much, I get the whole circle. By default the angle is kept, and the direct axis comes first only between the integrators. With `cuts_quadrature_first`, a direct voltage that's negative or zero is served first, and a positive one gets exactly the default's cycle. When they don't ask for too much, I get what they ask for.
-3. No current within the sensor's full scale overflows anything.
-4. Each integrator stays inside its clamp. While the output is saturated, it only moves toward the voltage that its axis really gets, and never past it. The direct one is excused while it asks for no more than the whole circle.
+2. Each axis asks for its regulator's voltage plus its feed-forward. When the axes ask for too much, I get the whole circle. By default the angle is kept, and the direct axis comes first only between the integrators. With `cuts_quadrature_first`, a direct voltage that's negative or zero is served first, and a positive one gets exactly the default's cycle. When they don't ask for too much, I get what they ask for.
+3. No current within the sensor's full scale overflows anything, and nor does any speed or setting.
+4. Each integrator stays inside its clamp. While the output is saturated, it only moves toward the voltage that its axis really gets, minus its feed-forward, and never past that. The direct one is excused while its axis asks for no more than the whole circle.
 5. Every duty cycle lies between zero and the timer period.
 6. My interrupt always returns, and never allocates or frees.
-7. On the simulated motor, up to 3000 rad/s either way, with `cuts_quadrature_first` on or off, and whatever I asked before, the currents come within 0.1 A of a new target in 50 ms, unless a cycle is refused. That covers targets of at most 17 A, with a direct part of -13 A or more, that need at most 98% of the bus. With a timer that applies the duty cycles a cycle late, and the setting on, the direct part has to be -12 A or more.
-8. On the simulated motor with no trip level, up to 2200 rad/s, targets that are each held for at least 3 ms never get a cycle refused. That covers targets of at most 16 A, or 15 A with a late timer.
+7. On the simulated motor, up to 3000 rad/s either way, with `cuts_quadrature_first` on or off, and whatever I asked before, the currents come within 0.1 A of a new target in 50 ms, unless a cycle is refused. That covers targets of at most 17 A, with a direct part of -13 A or more, that need at most 98% of the bus. With a timer that applies the duty cycles a cycle late, and the setting on, the direct part has to be -12 A or more, unless I give the loop the speed. All this holds with no speed, or with the true speed and delay, and the flux and each inductance up to 20% off.
+8. On the simulated motor with no trip level, up to 2200 rad/s, targets that are each held for at least 3 ms never get a cycle refused. That covers targets of at most 16 A, or 15 A with a late timer. It holds with no speed, or with the true speed, delay, flux and inductances.
 9. With a trip level set, I never get duty cycles from a cycle in which a phase current is at or beyond it.
 10. The trip level refuses nothing else, and changes nothing else.
+11. The delay only turns the voltage. In a cycle that isn't refused, it changes neither the integrals nor what each axis is granted.
+12. With a speed of 0, or with the delay, the flux and both inductances at 0 and a speed in range, every cycle is exactly that of a loop that has no speed.
 
 ## Other rules
+- A speed beyond ±16384 is refused, whatever the settings.
+- The turn ahead and each feed-forward are rounded once, to the nearest count, with halves away from zero. A feed-forward is limited to ±1,048,576 counts, and the clamps don't bound it.
 - If the caller lowers a clamp, or presets an integral outside it, the next cycle starts from the clamp.
-- In each saturated cycle, an integrator closes integral gain / (proportional gain + integral gain) of the gap to its axis's voltage, and stops once that's less than one count of error would ask for. So an integral gain of 0 moves nothing. README.md says when the direct one goes on, or stops, instead.
+- In each saturated cycle, an integrator closes integral gain / (proportional gain + integral gain) of the gap to its axis's voltage minus its feed-forward, and stops once that's less than one count of error would ask for. So an integral gain of 0 moves nothing. README.md says when the direct one goes on, or stops, instead.
 - The highest and lowest duty cycles are centered in the period, so no voltage is half the period on every phase. Line-to-line voltages are rounded toward zero.
 - Outside rule 7, the motor may stick short of a target that the bus can hold, with no fault. README.md gives the limits that avoid these stalls:
   - With `cuts_quadrature_first`, when the direct target reverses the magnets' field, or nearly does.
@@ -25,6 +29,6 @@ None.
   - With either setting and a late timer, near the edge of the circle at high speed.
 - An offset that all three current sensors share doesn't change the duty cycles, but it counts toward the trip level and full scale.
 - A sine table is refused at every angle unless entries 0, 1 and 128 are within 32 of 0, 804 and 0, and entries 64 and 192 are within 1% of the two peaks. So an encoder's offset goes in the angle, and not in the table.
-- A sine table is also refused at an angle where the length of (cos, sin) is over 32772, or more than 1% under 32768.
-- If several faults apply, a current is reported before a target, and a target before the table. A fault isn't latched.
-- There's no bus-voltage input, dead-time compensation, minimum pulse width or feed-forward between the axes. Duty cycles can reach 0 and the whole period.
+- A sine table is also refused at an angle where the length of (cos, sin) is over 32772, or more than 1% under 32768. It has to pass both at the given angle and at the one where the voltage is applied.
+- If several faults apply, a current is reported before a target, a target before the speed, and the speed before the table. A fault isn't latched, and a new kind never changes the others' numbers.
+- There's no bus-voltage input, dead-time compensation or minimum pulse width. Duty cycles can reach 0 and the whole period.
