@@ -6,6 +6,7 @@ must not panic
 import ./src/bridge { Duties, inverse_park, modulate }
 import ./src/circle { Limiting, Request, Voltage }
 import ./src/currents { RotorCurrents, Sensed, clarke, park }
+import ./src/motion { Speed }
 import ./src/regulator { Regulator }
 import ./src/rotation { Rotation, SineTable }
 
@@ -18,6 +19,9 @@ export const full_scale = currents.full_scale
 // The largest voltage that the loop applies, where 32768 is the bus voltage divided by sqrt(3).
 export const max_voltage = circle.radius
 
+// The largest speed that a cycle accepts, in either direction.
+export const max_speed = motion.max_speed
+
 // A gain of 1, which asks for one count of voltage for each count of error. C gets this as an int,
 // which overflows when it's multiplied by 128 or more, so cast it to int64_t for those.
 export const unit_gain = regulator.unit_gain
@@ -25,6 +29,7 @@ export const unit_gain = regulator.unit_gain
 // The claims share these with the code, so this holds them to the units that README.md gives.
 claim full_scale == 32_768
   and max_voltage == 32_764
+  and max_speed == 16_384
   and unit_gain == 1 << 24
   and rotation.one == 32_768
 
@@ -61,10 +66,12 @@ pub data Inputs {
   // The wanted currents, in the same units as the measured ones.
   target_d: i32,
   target_q: i32,
+  // How many counts the angle gains in each cycle, up to `max_speed` in either direction.
+  speed: i32 = 0,
 }
 
-// Why a cycle was refused.
-pub type Fault = current_out_of_range | target_out_of_range | bad_sine_table
+// Why a cycle was refused. Firmware relies on these numbers, so a new fault goes last.
+pub type Fault = current_out_of_range | target_out_of_range | bad_sine_table | speed_out_of_range
 
 // Runs one cycle of the current loop. After a fault there are no duty cycles, so turn the bridge
 // off.
@@ -78,8 +85,10 @@ export fn step(edit state: State, inputs: Inputs, sines: SineTable) -> Duties fa
   claim succeeds == (inputs.are_in_range(level) and rotation.passes_check(sines, inputs.angle))
   claim if not inputs.has_currents_in_range(level) {
     fails :current_out_of_range
-  } else if not inputs.are_in_range(level) {
+  } else if not inputs.has_targets_in_range() {
     fails :target_out_of_range
+  } else if inputs.speed.abs() > max_speed {
+    fails :speed_out_of_range
   } else if fails {
     fails :bad_sine_table
   }
@@ -136,6 +145,7 @@ export fn step(edit state: State, inputs: Inputs, sines: SineTable) -> Duties fa
   if state.trips_at(a) or state.trips_at(b) or state.trips_at(c) { fail Fault.current_out_of_range }
   target_d = Sensed.of(inputs.target_d) else fail Fault.target_out_of_range
   target_q = Sensed.of(inputs.target_q) else fail Fault.target_out_of_range
+  _ = Speed.of(inputs.speed) else fail Fault.speed_out_of_range
   rotor = Rotation.at(inputs.angle, sines) else fail Fault.bad_sine_table
 
   measured = park(clarke(a, b, c), rotor)
@@ -234,9 +244,11 @@ spec fn State.stages(self, inputs: Inputs, sines: SineTable) -> Stages? {
 }
 
 spec fn Inputs.are_in_range(self, trip_level: Int) -> Bool {
-  @has_currents_in_range(trip_level)
-    and @target_d.abs() <= full_scale
-    and @target_q.abs() <= full_scale
+  @has_currents_in_range(trip_level) and @has_targets_in_range() and @speed.abs() <= max_speed
+}
+
+spec fn Inputs.has_targets_in_range(self) -> Bool {
+  @target_d.abs() <= full_scale and @target_q.abs() <= full_scale
 }
 
 spec fn Inputs.has_currents_in_range(self, trip_level: Int) -> Bool {

@@ -251,6 +251,23 @@ test "the trip level may change between cycles" {
   _ = step(edit state, inputs, sines)
 }
 
+test "a speed beyond a quarter turn is refused, after a target and before the table" {
+  inputs = Inputs { ..reading(0, 0, 0), speed: each(i32(16_385), -16_385, i32.min_value()) }
+  sines = each(good_sines(), [i16(0); sine_table_size])
+  var state = with_level(0)
+  expect step(edit state, inputs, sines) fails :speed_out_of_range
+  expect step(edit state, Inputs { ..inputs, target_q: 40_000 }, sines) fails :target_out_of_range
+  expect step(edit state, Inputs { ..inputs, current_a: 40_000 }, sines) fails :current_out_of_range
+  expect state == with_level(0)
+}
+
+test "with no settings for it, a speed in range changes nothing" {
+  inputs = Inputs { ..reading(0, 0, 0), speed: each(i32(16_384), -16_384, 1) }
+  var state = with_level(0)
+  expect step(edit state, inputs, good_sines()) == Duties { a: 1000, b: 1518, c: 482 }
+  expect integrals(state) == (0, 1000)
+}
+
 test "the largest gains and errors use the whole bus" {
   most = u32.max_value()
   axis = Regulator { proportional_gain: most, integral_gain: most, clamp: u16.max_value() }

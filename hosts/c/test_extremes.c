@@ -11,6 +11,10 @@
 #error "foc_step is no longer known to return from every call."
 #endif
 
+_Static_assert(foc_Fault_current_out_of_range == 0 && foc_Fault_target_out_of_range == 1 &&
+                   foc_Fault_bad_sine_table == 2 && foc_Fault_speed_out_of_range == 3,
+               "Firmware relies on the faults' numbers.");
+
 #define CYCLES 3000000
 
 static foc_I16Array256 sines;
@@ -33,6 +37,11 @@ static int32_t any_current(void) {
   return (int32_t)(random_bits() % (2 * foc_full_scale + 1)) - foc_full_scale;
 }
 
+static int32_t any_speed(void) {
+  int32_t size = random_bits() % 4 == 0 ? foc_max_speed : up_to(foc_max_speed - 1);
+  return random_bits() % 2 ? size : -size;
+}
+
 static foc_Regulator any_regulator(void) {
   int64_t integral = (int64_t)random_bits() >> random_bits() % 64;
   return (foc_Regulator){up_to(UINT32_MAX), up_to(UINT32_MAX), up_to(UINT16_MAX), integral};
@@ -46,8 +55,8 @@ static void test_rules_hold(void) {
     if (cycle % 10 == 0) {
       state = (foc_State){any_regulator(), any_regulator(), up_to(UINT32_MAX), random_bits() % 2, 0};
     }
-    foc_Inputs inputs = {any_current(),           any_current(), any_current(),
-                         (uint16_t)random_bits(), any_current(), any_current()};
+    foc_Inputs inputs = {any_current(), any_current(), any_current(), (uint16_t)random_bits(),
+                         any_current(), any_current(), any_speed()};
     foc_DutiesOrFault result = foc_step(&state, &inputs, &sines);
     assert(result.kind == foc_DutiesOrFault_ok);
 
@@ -70,7 +79,7 @@ static void test_every_trip_level(void) {
       for (int phase = 0; phase < 3; phase++) {
         int32_t currents[3] = {0};
         currents[phase] = edges[edge];
-        foc_Inputs inputs = {currents[0], currents[1], currents[2], 0, any_current(), any_current()};
+        foc_Inputs inputs = {currents[0], currents[1], currents[2], 0, any_current(), any_current(), 0};
         foc_State state = tuned_state(&fan);
         state.trip_level = level;
         foc_DutiesOrFault result = foc_step(&state, &inputs, &sines);
@@ -91,6 +100,7 @@ static void test_faults_reach_c(void) {
   static const foc_I16Array256 empty;
   expect_fault((foc_Inputs){.current_b = INT32_MIN}, &sines, foc_Fault_current_out_of_range);
   expect_fault((foc_Inputs){.target_q = foc_full_scale + 1}, &sines, foc_Fault_target_out_of_range);
+  expect_fault((foc_Inputs){.speed = INT32_MIN}, &sines, foc_Fault_speed_out_of_range);
   expect_fault((foc_Inputs){0}, &empty, foc_Fault_bad_sine_table);
 }
 

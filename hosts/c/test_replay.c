@@ -63,7 +63,7 @@ static void replay(const char *path, bool cuts_quadrature_first) {
   while (fgets(line, sizeof line, run)) {
     if (line[0] == '#' || line[0] == 'c') continue;  // A comment, or the columns' names.
     cycles++;
-    foc_Inputs inputs;
+    foc_Inputs inputs = {0};
     int fields = sscanf(line, "%d,%d,%d,%hu,%d,%d", &inputs.current_a, &inputs.current_b,
                         &inputs.current_c, &inputs.angle, &inputs.target_d, &inputs.target_q);
     if (fields != 6) give_up(path, cycles, "the line doesn't have six numbers");
