@@ -8,7 +8,7 @@ import ./src/circle { Limiting, Request, Voltage }
 import ./src/currents { RotorCurrents, Sensed, clarke, park }
 import ./src/motion { Speed }
 import ./src/regulator { Regulator }
-import ./src/rotation { Rotation, SineTable }
+import ./src/rotation { Rotation, SineTable, passes_check }
 
 // A sine table has one turn. Entry i is 32767 * sin(2 * pi * i / 256), rounded.
 export const sine_table_size = rotation.table_size
@@ -51,6 +51,10 @@ pub data State {
   // Set it no higher than the nearer end of any sensor, once its offset is taken off, or a sensor
   // that clips can let the current run away. At 0 there's no trip level.
   trip_level: u16 = 0,
+  // The time from reading the angle to the middle of the period that the duty cycles apply to, in
+  // 256ths of a cycle. That's 128, or 384 if the timer applies them a cycle late. The voltage is
+  // turned ahead by as far as the rotor goes in that time.
+  delay: u16 = 0,
 }
 
 // What one cycle is given. Currents are wider than `full_scale` needs, so that a reading that's out
@@ -82,7 +86,9 @@ export fn step(edit state: State, inputs: Inputs, sines: SineTable) -> Duties fa
   claim terminates
 
   spec level = (old state).trip_level
-  claim succeeds == (inputs.are_in_range(level) and rotation.passes_check(sines, inputs.angle))
+  spec later = motion.angle_after(inputs.angle, inputs.speed, (old state).delay)
+  spec is_table_good = passes_check(sines, inputs.angle) and passes_check(sines, later)
+  claim succeeds == (inputs.are_in_range(level) and is_table_good)
   claim if not inputs.has_currents_in_range(level) {
     fails :current_out_of_range
   } else if not inputs.has_targets_in_range() {
@@ -109,7 +115,7 @@ export fn step(edit state: State, inputs: Inputs, sines: SineTable) -> Duties fa
   spec stages = (old state).stages(inputs, sines)
   claim succeeds == (stages is not none)
   claim if succeeds and stages is some(cycle) {
-    result.apply(cycle.granted, cycle.rotor, state.period) and result.are_centered(state.period)
+    result.apply(cycle.granted, cycle.ahead, state.period) and result.are_centered(state.period)
   }
 
   // When the regulators ask for too much, the motor itself gets nearly the whole bus.
@@ -145,13 +151,15 @@ export fn step(edit state: State, inputs: Inputs, sines: SineTable) -> Duties fa
   if state.trips_at(a) or state.trips_at(b) or state.trips_at(c) { fail Fault.current_out_of_range }
   target_d = Sensed.of(inputs.target_d) else fail Fault.target_out_of_range
   target_q = Sensed.of(inputs.target_q) else fail Fault.target_out_of_range
-  _ = Speed.of(inputs.speed) else fail Fault.speed_out_of_range
+  speed = Speed.of(inputs.speed) else fail Fault.speed_out_of_range
   rotor = Rotation.at(inputs.angle, sines) else fail Fault.bad_sine_table
+  angle_ahead = motion.turn_ahead(inputs.angle, speed, state.delay)
+  ahead = Rotation.at(angle_ahead, sines) else fail Fault.bad_sine_table
 
   measured = park(clarke(a, b, c), rotor)
   voltage = state.regulate(target_d - measured.d, target_q - measured.q)
-  proof bridge.duties_apply_voltage(voltage, rotor, state.period)
-  modulate(inverse_park(voltage, rotor), state.period)
+  proof bridge.duties_apply_voltage(voltage, ahead, state.period)
+  modulate(inverse_park(voltage, ahead), state.period)
 }
 
 fn State.trips_at(self, current: Sensed) -> Bool { 0 < @trip_level <= current.abs() }
@@ -205,7 +213,14 @@ fn State.limiting(self) -> Limiting {
 }
 
 // The values that pass between a cycle's stages, which C never sees.
-spec data Stages { rotor: Rotation, measured: RotorCurrents, asked: Request, granted: Voltage }
+spec data Stages {
+  // Where the currents are measured, and where the voltage is applied.
+  rotor: Rotation,
+  ahead: Rotation,
+  measured: RotorCurrents,
+  asked: Request,
+  granted: Voltage,
+}
 
 spec fn Stages.is_granted_in_full(self) -> Bool {
   @granted.d == @asked.d and @granted.q == @asked.q
@@ -215,6 +230,10 @@ spec fn Stages.is_granted_in_full(self) -> Bool {
 // It calls the real stages, so its claims hold each to a rule that shares no code with it.
 spec fn State.stages(self, inputs: Inputs, sines: SineTable) -> Stages? {
   claim if result is some(cycle) { cycle.rotor.is_read_from(sines, inputs.angle) }
+  claim if result is some(cycle) {
+    cycle.ahead.is_read_from(sines, motion.angle_after(inputs.angle, inputs.speed, @delay))
+  }
+
   claim if result is some(cycle) {
     cycle.measured.are_from(inputs.current_a, inputs.current_b, inputs.current_c, cycle.rotor)
   }
@@ -232,6 +251,7 @@ spec fn State.stages(self, inputs: Inputs, sines: SineTable) -> Stages? {
   if not inputs.are_in_range(@trip_level) { return none }
 
   rotor = try Rotation.at(inputs.angle, sines)
+  ahead = try Rotation.at(motion.turn_ahead(inputs.angle, inputs.speed, @delay), sines)
   (a, b, c) = (inputs.current_a, inputs.current_b, inputs.current_c)
   proof currents.transforms_are_accurate(a, b, c, rotor)
   measured = park(clarke(a, b, c), rotor)
@@ -240,7 +260,7 @@ spec fn State.stages(self, inputs: Inputs, sines: SineTable) -> Stages? {
     q: @q.demand(inputs.target_q - measured.q),
   }
 
-  Stages { rotor, measured, asked, granted: circle.limit(asked, @limiting()) }
+  Stages { rotor, ahead, measured, asked, granted: circle.limit(asked, @limiting()) }
 }
 
 spec fn Inputs.are_in_range(self, trip_level: Int) -> Bool {

@@ -268,6 +268,35 @@ test "with no settings for it, a speed in range changes nothing" {
   expect integrals(state) == (0, 1000)
 }
 
+test "the voltage is applied as far ahead as the rotor turns in the delay" {
+  (speed, delay, duties) = each(
+    (4000, 384, Duties { a: 420, b: 1579, c: 991 }),
+    (-4000, 384, Duties { a: 1112, b: 1576, c: 424 }),
+    (4000, 0, Duties { a: 551, b: 1518, c: 482 }),
+    (-4000, 0, Duties { a: 551, b: 1518, c: 482 }),
+  )
+
+  var state = State { ..with_level(0), delay: u16(delay) }
+  inputs = Inputs { ..reading(4000, -2000, -2000), speed: i32(speed) }
+  expect step(edit state, inputs, good_sines()) == duties
+  expect integrals(state) == (-500, 1000)
+}
+
+test "the table has to pass its check at both angles" {
+  // This is the sine at an angle of 8192.
+  var sines = good_sines()
+  sines[32] = 0
+  inputs = Inputs { ..reading(0, 0, 0), speed: 8192 }
+  var state = with_level(0)
+  expect step(edit state, inputs, sines) == Duties { a: 1000, b: 1518, c: 482 }
+
+  state.delay = 256
+  before = state
+  expect step(edit state, inputs, sines) fails :bad_sine_table
+  expect step(edit state, Inputs { ..inputs, angle: 8192 }, sines) fails :bad_sine_table
+  expect state == before
+}
+
 test "the largest gains and errors use the whole bus" {
   most = u32.max_value()
   axis = Regulator { proportional_gain: most, integral_gain: most, clamp: u16.max_value() }
