@@ -6,7 +6,7 @@ must not panic
 import ./src/bridge { Duties, inverse_park, modulate }
 import ./src/circle { Limiting, Request, Voltage }
 import ./src/currents { RotorCurrents, Sensed, clarke, park }
-import ./src/motion { Speed }
+import ./src/motion { FeedForward, Speed }
 import ./src/regulator { Regulator }
 import ./src/rotation { Rotation, SineTable, passes_check }
 
@@ -55,6 +55,12 @@ pub data State {
   // 256ths of a cycle. That's 128, or 384 if the timer applies them a cycle late. The voltage is
   // turned ahead by as far as the rotor goes in that time.
   delay: u16 = 0,
+  // The counts of voltage that the magnets induce for each count of speed, times 65536. Set the
+  // inductances too, since the flux alone can stall a motor whose field is weakened.
+  flux: u32 = 0,
+  // The same for a full-scale current on the direct axis, and for one on the quadrature axis.
+  inductance_d: u32 = 0,
+  inductance_q: u32 = 0,
 }
 
 // What one cycle is given. Currents are wider than `full_scale` needs, so that a reading that's out
@@ -118,19 +124,19 @@ export fn step(edit state: State, inputs: Inputs, sines: SineTable) -> Duties fa
     result.apply(cycle.granted, cycle.ahead, state.period) and result.are_centered(state.period)
   }
 
-  // When the regulators ask for too much, the motor itself gets nearly the whole bus.
+  // When the axes ask for too much, the motor itself gets nearly the whole bus.
   claim if succeeds and stages is some(cycle) and not cycle.is_granted_in_full() {
     state.period < 1000 or result.reach(98, state.period)
   }
 
   // An integrator adds up its error if the request fits, and otherwise follows the voltage that its
-  // axis gets. The direct one also adds while it asks for a negative voltage, or none, that's
-  // within the whole circle. If it's served first, it stops at that edge.
+  // axis gets, minus its feed-forward. The direct one also adds while its axis asks for a negative
+  // voltage, or none, that's within the whole circle. If it's served first, it stops at that edge.
   claim if stages is some(cycle) {
     if cycle.is_granted_in_full() {
       state.q.integral == (old state).q.sum_with(inputs.target_q - cycle.measured.q)
     } else {
-      state.q.has_followed(old state.q, cycle.granted.q)
+      state.q.has_followed(old state.q, cycle.granted.q - cycle.fed.q)
     }
   }
 
@@ -139,9 +145,9 @@ export fn step(edit state: State, inputs: Inputs, sines: SineTable) -> Duties fa
     if cycle.is_granted_in_full() or -max_voltage <= cycle.asked.d <= 0 {
       state.d.integral == (old state).d.sum_with(error)
     } else if state.cuts_quadrature_first and cycle.asked.d < 0 {
-      state.d.has_stopped_at(old state.d, error, -max_voltage)
+      state.d.has_stopped_at(old state.d, error, -max_voltage - cycle.fed.d)
     } else {
-      state.d.has_followed(old state.d, cycle.granted.d)
+      state.d.has_followed(old state.d, cycle.granted.d - cycle.fed.d)
     }
   }
 
@@ -157,16 +163,26 @@ export fn step(edit state: State, inputs: Inputs, sines: SineTable) -> Duties fa
   ahead = Rotation.at(angle_ahead, sines) else fail Fault.bad_sine_table
 
   measured = park(clarke(a, b, c), rotor)
-  voltage = state.regulate(target_d - measured.d, target_q - measured.q)
+  fed = state.feed_forward(speed, measured)
+  voltage = state.regulate(target_d - measured.d, target_q - measured.q, fed)
   proof bridge.duties_apply_voltage(voltage, ahead, state.period)
   modulate(inverse_park(voltage, ahead), state.period)
 }
 
 fn State.trips_at(self, current: Sensed) -> Bool { 0 < @trip_level <= current.abs() }
 
-// Runs both regulators, and returns as much of their request as the bus can give.
-fn State.regulate(edit self, error_d: regulator.Error, error_q: regulator.Error) -> Voltage {
-  spec asked = Request { d: (old @d).demand(error_d), q: (old @q).demand(error_q) }
+fn State.feed_forward(self, speed: Speed, measured: RotorCurrents) -> FeedForward {
+  motion.feed_forward(speed, measured, @flux, @inductance_d, @inductance_q)
+}
+
+// Runs both regulators, adds the feed-forward, and returns as much of that as the bus can give.
+fn State.regulate(
+  edit self,
+  error_d: regulator.Error,
+  error_q: regulator.Error,
+  fed: FeedForward,
+) -> Voltage {
+  spec asked = Request { d: (old @d).demand(error_d) + fed.d, q: (old @q).demand(error_q) + fed.q }
   spec is_direct_first = (old @cuts_quadrature_first) and asked.d <= 0
   claim result == circle.limit(asked, if is_direct_first { :direct_first } else { :keep_angle })
 
@@ -177,18 +193,18 @@ fn State.regulate(edit self, error_d: regulator.Error, error_q: regulator.Error)
   claim if asked.fits() {
     @q.integral == (old @q).sum_with(error_q)
   } else {
-    @q.has_followed(old @q, result.q)
+    @q.has_followed(old @q, result.q - fed.q)
   }
 
   claim if asked.fits() or is_direct_excused {
     @d.integral == (old @d).sum_with(error_d)
   } else if is_direct_first {
-    @d.has_stopped_at(old @d, error_d, -max_voltage)
+    @d.has_stopped_at(old @d, error_d, -max_voltage - fed.d)
   } else {
-    @d.has_followed(old @d, result.d)
+    @d.has_followed(old @d, result.d - fed.d)
   }
 
-  request = Request { d: @d.demand(error_d), q: @q.demand(error_q) }
+  request = Request { d: @d.demand(error_d) + fed.d, q: @q.demand(error_q) + fed.q }
   voltage = circle.limit(request, @limiting())
 
   if request.fits() or -max_voltage <= request.d <= 0 {
@@ -198,12 +214,12 @@ fn State.regulate(edit self, error_d: regulator.Error, error_q: regulator.Error)
   } else if @cuts_quadrature_first and request.d < 0 {
     // The direct axis has the whole circle, so nothing holds the quadrature current. Following that
     // voltage would keep the circle for longer, while the current runs toward full scale.
-    @d.integrate_down_to(error_d, -max_voltage)
+    @d.integrate_down_to(error_d, -max_voltage - fed.d)
   } else {
-    @d.track(voltage.d)
+    @d.track(voltage.d - fed.d)
   }
 
-  if request.fits() { @q.integrate(error_q) } else { @q.track(voltage.q) }
+  if request.fits() { @q.integrate(error_q) } else { @q.track(voltage.q - fed.q) }
   voltage
 }
 
@@ -218,6 +234,7 @@ spec data Stages {
   rotor: Rotation,
   ahead: Rotation,
   measured: RotorCurrents,
+  fed: FeedForward,
   asked: Request,
   granted: Voltage,
 }
@@ -239,11 +256,15 @@ spec fn State.stages(self, inputs: Inputs, sines: SineTable) -> Stages? {
   }
 
   claim if result is some(cycle) {
-    @d.asks_for(cycle.asked.d, inputs.target_d - cycle.measured.d)
+    cycle.fed.is_from(inputs.speed, cycle.measured, @flux, @inductance_d, @inductance_q)
   }
 
   claim if result is some(cycle) {
-    @q.asks_for(cycle.asked.q, inputs.target_q - cycle.measured.q)
+    @d.asks_for(cycle.asked.d - cycle.fed.d, inputs.target_d - cycle.measured.d)
+  }
+
+  claim if result is some(cycle) {
+    @q.asks_for(cycle.asked.q - cycle.fed.q, inputs.target_q - cycle.measured.q)
   }
 
   claim if result is some(cycle) { cycle.granted.answers(cycle.asked, @cuts_quadrature_first) }
@@ -255,12 +276,13 @@ spec fn State.stages(self, inputs: Inputs, sines: SineTable) -> Stages? {
   (a, b, c) = (inputs.current_a, inputs.current_b, inputs.current_c)
   proof currents.transforms_are_accurate(a, b, c, rotor)
   measured = park(clarke(a, b, c), rotor)
+  fed = @feed_forward(inputs.speed, measured)
   asked = Request {
-    d: @d.demand(inputs.target_d - measured.d),
-    q: @q.demand(inputs.target_q - measured.q),
+    d: @d.demand(inputs.target_d - measured.d) + fed.d,
+    q: @q.demand(inputs.target_q - measured.q) + fed.q,
   }
 
-  Stages { rotor, ahead, measured, asked, granted: circle.limit(asked, @limiting()) }
+  Stages { rotor, ahead, measured, fed, asked, granted: circle.limit(asked, @limiting()) }
 }
 
 spec fn Inputs.are_in_range(self, trip_level: Int) -> Bool {

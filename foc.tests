@@ -297,6 +297,67 @@ test "the table has to pass its check at both angles" {
   expect state == before
 }
 
+// The state in README.md's example, with a motor's data.
+fn with_motor() -> State {
+  State { ..with_level(0), flux: 20 * 65_536, inductance_d: 16 * 65_536, inductance_q: 32 * 65_536 }
+}
+
+// Whether the integrals are within a count of these.
+fn has_integrals(state: State, d: F64, q: F64) -> Bool {
+  (F64(state.d.integral) / F64(unit_gain) - d).abs() <= 1.0
+    and (F64(state.q.integral) / F64(unit_gain) - q).abs() <= 1.0
+}
+
+test "each axis asks for its regulator's voltage plus its feed-forward" {
+  (speed, delay, duties) = each(
+    (500, 0, Duties { a: 503, b: 1497, c: 851 }),
+    (500, 384, Duties { a: 498, b: 1501, c: 913 }),  // B to C is 588.9 ticks, rounded toward zero.
+    (-500, 0, Duties { a: 751, b: 652, c: 1347 }),
+    (0, 0, Duties { a: 764, b: 1211, c: 1235 }),
+  )
+
+  var state = State { ..with_motor(), delay: u16(delay) }
+  inputs = Inputs { ..reading(4096, 5047, -9143), speed: i32(speed) }
+  expect step(edit state, inputs, good_sines()) == duties
+  expect has_integrals(state, -512.0, -24.0)
+}
+
+test "a saturated integrator follows its voltage minus its feed-forward, up to its clamp" {
+  (speed, clamp, integral) =
+    each((1500, max_voltage, 162.6), (3000, max_voltage, -1602.0), (3000, 1000, -1000.0))
+
+  var state = with_motor()
+  state.q.clamp = u16(clamp)
+  inputs = Inputs { ..reading(0, 0, 0), speed: i32(speed) }
+  expect step(edit state, inputs, good_sines()) == Duties { a: 1000, b: 1999, c: 1 }
+  expect has_integrals(state, 0.0, integral)
+}
+
+test "a direct integrator that's served first stops once the sum asks for the whole circle" {
+  var state = State { ..with_motor(), cuts_quadrature_first: true }
+  inputs = Inputs { ..reading(0, 7094, -7094), target_d: -12_000, target_q: 8192, speed: 1000 }
+  expect step(edit state, inputs, good_sines()) == Duties { a: 134, b: 1865, c: 1865 }
+  expect has_integrals(state, -765.0, -1176.5)
+}
+
+test "the largest speed and settings use the whole bus, and take the integrals to their clamps" {
+  (sign, duties) =
+    each((1, Duties { a: 33, b: 1966, c: 560 }), (-1, Duties { a: 1964, b: 36, c: 1456 }))
+
+  most = u32.max_value()
+  var state = State {
+    ..with_level(0),
+    delay: 65_535,
+    flux: most,
+    inductance_d: most,
+    inductance_q: most,
+  }
+
+  inputs = Inputs { ..reading(0, 16_384, -16_384), speed: i32(sign * 16_384) }
+  expect step(edit state, inputs, good_sines()) == duties
+  expect integrals(state) == (sign * 32_764, sign * -32_764)
+}
+
 test "the largest gains and errors use the whole bus" {
   most = u32.max_value()
   axis = Regulator { proportional_gain: most, integral_gain: most, clamp: u16.max_value() }

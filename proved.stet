@@ -5,9 +5,10 @@ import ./foc { Inputs, State, step }
 import ./src/bridge { Duties }
 import ./src/circle { Request }
 import ./src/currents { clarke, park }
+import ./src/motion { feed_forward }
 import ./src/rotation { Rotation, SineTable }
 
-// If the request fits, or the direct regulator asks for a positive voltage,
+// If the request fits, or the direct axis asks for a positive voltage,
 // `cuts_quadrature_first` changes neither a cycle's integrals nor its duty cycles.
 pub fn setting_leaves_braking_alone(state: State, inputs: Inputs, sines: SineTable) -> Bool {
   claim if succeeds { result }
@@ -19,9 +20,10 @@ pub fn setting_leaves_braking_alone(state: State, inputs: Inputs, sines: SineTab
 
   rotor = Rotation.at(inputs.angle, sines) else return false
   measured = park(clarke(inputs.current_a, inputs.current_b, inputs.current_c), rotor)
+  fed = feed_forward(inputs.speed, measured, state.flux, state.inductance_d, state.inductance_q)
   asked = Request {
-    d: state.d.demand(inputs.target_d - measured.d),
-    q: state.q.demand(inputs.target_q - measured.q),
+    d: state.d.demand(inputs.target_d - measured.d) + fed.d,
+    q: state.q.demand(inputs.target_q - measured.q) + fed.q,
   }
 
   may_differ = asked.d <= 0 and not asked.fits()

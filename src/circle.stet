@@ -9,7 +9,7 @@ import ./square_root { square_root }
 // This is 4 short of the bus circle, since a sine table may stretch a vector by that much.
 pub const radius = 32_764
 
-// What a regulator may ask for, which can be far more than there is.
+// What an axis may ask for, which can be far more than there is.
 pub type Demand = Int where -(1 << 25) <= it <= 1 << 25
 pub data Request { d: Demand, q: Demand }
 

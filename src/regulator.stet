@@ -1,7 +1,8 @@
 // A PI regulator with anti-windup, for one axis.
 
-import ./circle { AxisVoltage, Demand }
+import ./circle { radius }
 import ./lemmas
+import ./motion { max_induced }
 
 // Gains and integrals have this many fraction bits.
 const fraction_bits = 24
@@ -9,6 +10,12 @@ pub const unit_gain = 1 << fraction_bits
 
 // The target minus the measured current.
 pub type Error = Int where -121_000 <= it <= 121_000
+
+// What a regulator may ask for. This leaves room in a request for the axis's feed-forward.
+type Output = Int where -31_100_000 <= it <= 31_100_000
+
+// The regulator's part of a voltage inside the circle, which is that minus the axis's feed-forward.
+type OwnVoltage = Int where -radius - max_induced <= it <= radius + max_induced
 
 // Any values of these fields are safe, so the caller may change them between cycles.
 pub data Regulator {
@@ -39,7 +46,7 @@ pub spec fn Regulator.asks_for(self, voltage: Int, error: Int) -> Bool {
   (voltage * unit_gain - (@proportional_gain * error + @sum_with(error))).abs() <= unit_gain / 2
 }
 
-// Whether the integral ended a saturated cycle as it should, when its axis got `voltage`.
+// Whether the integral ended a saturated cycle as it should, when the regulator got `voltage`.
 pub spec fn Regulator.has_followed(self, before: Regulator, voltage: Int) -> Bool {
   opaque
   @has_only_neared(before, voltage)
@@ -47,8 +54,8 @@ pub spec fn Regulator.has_followed(self, before: Regulator, voltage: Int) -> Boo
     and not @has_stuck(before, voltage)
 }
 
-// Whether the integral ended a cycle as it should, when its axis asked for less than `floor`. A
-// negative error only takes it as far as asks for `floor`, which may be nowhere.
+// Whether the integral ended a cycle as it should, when the regulator asked for less than `floor`.
+// A negative error only takes it as far as asks for `floor`, which may be nowhere.
 pub spec fn Regulator.has_stopped_at(self, before: Regulator, error: Int, floor: Int) -> Bool {
   opaque
   at_floor = floor * unit_gain - @proportional_gain * error
@@ -87,7 +94,7 @@ pub spec fn Regulator.has_drifted(self, before: Regulator) -> Bool {
 }
 
 // Returns the voltage that the regulator asks for, which counts this cycle's error in its integral.
-pub fn Regulator.demand(self, error: Error) -> Demand {
+pub fn Regulator.demand(self, error: Error) -> Output {
   claim @asks_for(result, error)
 
   (Int(@proportional_gain) * error + @integral_after(error) + unit_gain / 2) >> fraction_bits
@@ -103,7 +110,7 @@ pub fn Regulator.integrate(edit self, error: Error) {
 }
 
 // Ends a cycle by adding up its error, but none that would take the demand below `floor`.
-pub fn Regulator.integrate_down_to(edit self, error: Error, floor: AxisVoltage) {
+pub fn Regulator.integrate_down_to(edit self, error: Error, floor: OwnVoltage) {
   claim @is_inside_clamp() and not @has_drifted(old self)
   claim if (old self).demand(error) < floor { @has_stopped_at(old self, error, floor) }
   claim self == Regulator { ..old self, integral: @integral }
@@ -113,8 +120,8 @@ pub fn Regulator.integrate_down_to(edit self, error: Error, floor: AxisVoltage) 
 }
 
 // Ends a saturated cycle by adding up the error that would have asked for just what was granted.
-// That takes the integral toward the voltage that the axis really got, and never past it.
-pub fn Regulator.track(edit self, granted: AxisVoltage) {
+// That takes the integral toward the voltage that the regulator really got, and never past it.
+pub fn Regulator.track(edit self, granted: OwnVoltage) {
   claim @is_inside_clamp() and not @has_drifted(old self)
   claim @has_followed(old self, granted)
   claim self == Regulator { ..old self, integral: @integral }

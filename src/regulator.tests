@@ -13,7 +13,7 @@ fn after_cycle(take regulator: Regulator, error: Error) -> Regulator {
   regulator
 }
 
-fn after_saturation(take regulator: Regulator, granted: AxisVoltage) -> Regulator {
+fn after_saturation(take regulator: Regulator, granted: OwnVoltage) -> Regulator {
   regulator.track(granted)
   regulator
 }

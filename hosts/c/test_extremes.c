@@ -54,7 +54,7 @@ static void test_rules_hold(void) {
   for (int cycle = 0; cycle < CYCLES; cycle++) {
     if (cycle % 10 == 0) {
       state = (foc_State){any_regulator(), any_regulator(), up_to(UINT32_MAX), random_bits() % 2, 0,
-                          up_to(UINT16_MAX)};
+                          up_to(UINT16_MAX), up_to(UINT32_MAX), up_to(UINT32_MAX), up_to(UINT32_MAX)};
     }
     foc_Inputs inputs = {any_current(), any_current(), any_current(), (uint16_t)random_bits(),
                          any_current(), any_current(), any_speed()};
