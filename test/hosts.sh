@@ -40,6 +40,9 @@ dist/test_direct_limit
 compile test_trip_level
 dist/test_trip_level
 
+compile test_speed
+dist/test_speed
+
 compile test_closed_loop
 dist/test_closed_loop
 

@@ -42,6 +42,14 @@ static const Drive joint = {
     .cycle_seconds = 25e-6, .period_ticks = 1000, .bandwidth_hertz = 1500,
 };
 
+// A small motor that turns so fast that the loop needs its speed.
+static const Drive fast = {
+    .name = "fast",
+    .ohms = 0.08, .henries_d = 40e-6, .henries_q = 40e-6, .webers = 0.001,
+    .bus_volts = 24, .full_scale_amps = 40,
+    .cycle_seconds = 50e-6, .period_ticks = 2100, .bandwidth_hertz = 800,
+};
+
 typedef struct {
   const Drive *drive;
   double amps_d, amps_q;
@@ -81,6 +89,23 @@ static inline foc_State tuned_state(const Drive *drive) {
   };
 }
 
+// Converts a flux linkage to the unit of the state's flux and inductances.
+static inline uint32_t webers_to_setting(const Drive *drive, double webers) {
+  return (uint32_t)llround(webers * TAU * 32768 / (drive->cycle_seconds * drive->bus_volts / sqrt(3)));
+}
+
+// Gives the loop its timer's delay and the motor's data. Without them, it makes no use of the speed.
+static inline void use_speed(foc_State *state, const Drive *drive, bool is_late) {
+  state->delay = is_late ? 384 : 128;
+  state->flux = webers_to_setting(drive, drive->webers);
+  state->inductance_d = webers_to_setting(drive, drive->henries_d * drive->full_scale_amps);
+  state->inductance_q = webers_to_setting(drive, drive->henries_q * drive->full_scale_amps);
+}
+
+static inline int32_t speed_to_counts(const Drive *drive, double radians_a_second) {
+  return (int32_t)lround(radians_a_second * drive->cycle_seconds / TAU * 65536);
+}
+
 // Reads the current in phase 0, 1 or 2, as a 12-bit converter would.
 static inline int32_t motor_current(const Motor *motor, int phase) {
   double angle = motor->angle - phase * TAU / 3;
@@ -96,6 +121,7 @@ static inline foc_Inputs motor_sense(const Motor *motor, double wanted_amps_d, d
       .angle = (uint16_t)lround(motor->angle / TAU * 65536),
       .target_d = amps_to_counts(motor->drive, wanted_amps_d),
       .target_q = amps_to_counts(motor->drive, wanted_amps_q),
+      .speed = speed_to_counts(motor->drive, motor->speed),
   };
 }
 
