@@ -17,7 +17,7 @@ static const int hold_cycles[TARGETS] = {200, 60, 60};
 #define CLIMBS 500
 
 typedef struct {
-  bool is_late, cuts_quadrature_first;
+  bool is_late, cuts_quadrature_first, uses_speed;
   double amps, speed;
   double directions[TARGETS];  // Radians from the direct axis.
   double peak_amps;
@@ -36,6 +36,7 @@ static Amps target_of(const Run *run, int i) {
 static double peak_amps(const Run *run, int first) {
   foc_State state = tuned_state(&fan);
   state.cuts_quadrature_first = run->cuts_quadrature_first;
+  if (run->uses_speed) use_speed(&state, &fan, run->is_late);
   Motor motor = {.drive = &fan, .speed = run->speed, .is_late = run->is_late};
   double peak = 0;
   for (int i = 0; i < TARGETS; i++) {
@@ -69,8 +70,8 @@ static Run climb(Run worst, double low, double high, int first) {
   return worst;
 }
 
-static void test_stays_within_full_scale(bool is_late, bool cuts_quadrature_first) {
-  Run worst = {.is_late = is_late, .cuts_quadrature_first = cuts_quadrature_first, .amps = is_late ? 15 : 16};
+static void test_stays_within_full_scale(bool is_late, bool cuts_quadrature_first, bool uses_speed) {
+  Run worst = {is_late, cuts_quadrature_first, uses_speed, .amps = is_late ? 15 : 16};
 
   // The step from rest is worst at the top speed.
   worst = climb(worst, TOP_SPEED - SPEED_BAND, TOP_SPEED, 0);
@@ -81,8 +82,9 @@ static void test_stays_within_full_scale(bool is_late, bool cuts_quadrature_firs
     if (run.peak_amps > worst.peak_amps) worst = run;
   }
 
-  printf("%s timer, %s: %.2f A at %.0f rad/s, from", is_late ? "late" : "prompt",
-         cuts_quadrature_first ? "quadrature cut" : "angle kept", worst.peak_amps, worst.speed);
+  printf("%s timer, %s, %s: %.2f A at %.0f rad/s, from", is_late ? "late" : "prompt",
+         cuts_quadrature_first ? "quadrature cut" : "angle kept", uses_speed ? "with speed" : "no speed",
+         worst.peak_amps, worst.speed);
   for (int i = 0; i < TARGETS; i++) printf(" (%.1f, %.1f)", target_of(&worst, i).d, target_of(&worst, i).q);
   puts("");
 
@@ -95,9 +97,11 @@ static void test_stays_within_full_scale(bool is_late, bool cuts_quadrature_firs
 int main(void) {
   fill_sine_table(&sines);
   srand48(1);
-  for (int is_late = 0; is_late <= 1; is_late++) {
-    test_stays_within_full_scale(is_late, false);
-    test_stays_within_full_scale(is_late, true);
+  for (int uses_speed = 0; uses_speed <= 1; uses_speed++) {
+    for (int is_late = 0; is_late <= 1; is_late++) {
+      test_stays_within_full_scale(is_late, false, uses_speed);
+      test_stays_within_full_scale(is_late, true, uses_speed);
+    }
   }
   puts("overshoot: passed");
 }

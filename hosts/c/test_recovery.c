@@ -4,6 +4,7 @@
 #include <assert.h>
 #include <stdio.h>
 #include <stdlib.h>
+#include <string.h>
 
 #include "bench.h"
 
@@ -19,16 +20,22 @@ typedef struct {
   double least_finished;
   // Rule 8.
   double unrefused_speed, unrefused_amps;
+  bool uses_speed;
 } Rig;
 
-static const Rig prompt_fan = {&fan, false, 3000, 17, {-13, -13}, 0.75, 2200, 16};
-static const Rig late_fan = {&fan, true, 3000, 17, {-13, -12}, 0.75, 2200, 15};
+static const Rig prompt_fan = {&fan, false, 3000, 17, {-13, -13}, 0.75, 2200, 16, false};
+static const Rig late_fan = {&fan, true, 3000, 17, {-13, -12}, 0.75, 2200, 15, false};
+static const Rig prompt_fan_with_speed = {&fan, false, 3000, 17, {-13, -13}, 0.75, 2200, 16, true};
+static const Rig late_fan_with_speed = {&fan, true, 3000, 17, {-13, -13}, 0.75, 2200, 15, true};
 
 // The rules only speak of the fan, so these limits are the tests' own.
-static const Rig late_pump = {&pump, true, 1500, 25, {-25, -25}, 0.6, 1000, 15};
-static const Rig late_joint = {&joint, true, 6000, 21, {-21, -21}, 0.6, 5000, 15};
+static const Rig late_pump = {&pump, true, 1500, 25, {-25, -25}, 0.6, 1000, 15, false};
+static const Rig late_joint = {&joint, true, 6000, 21, {-21, -21}, 0.6, 5000, 15, false};
 
 #define RULE_SHARE 0.98
+
+// Rule 7 allows the flux and each inductance to be this far off.
+#define DATA_ERROR 0.2
 
 // Rule 8 asks that each target is held for this long, which is 3 ms on the fan.
 #define LEAST_HOLD_CYCLES 60
@@ -110,6 +117,18 @@ static Motor any_motor(const Rig *rig, double speed) {
   return (Motor){.drive = rig->drive, .angle = between(0, TAU), .speed = speed, .is_late = rig->is_late};
 }
 
+static foc_State state_for(const Rig *rig, bool cuts_quadrature_first) {
+  foc_State state = tuned_state(rig->drive);
+  state.cuts_quadrature_first = cuts_quadrature_first;
+  if (rig->uses_speed) use_speed(&state, rig->drive, rig->is_late);
+  return state;
+}
+
+// Half of these are as far off as the rule allows.
+static uint32_t misjudged(uint32_t setting) {
+  return setting * (1 + DATA_ERROR * fmax(-1, fmin(between(-2, 2), 1)));
+}
+
 // Draws a speed, and a target that the rule covers and that needs at least `least_share` of the bus.
 static Amps any_covered_target(const Rig *rig, double least_share, double lowest_d, double *speed) {
   for (;;) {
@@ -128,8 +147,12 @@ static bool test_returns_from_anywhere(const Rig *rig, double least_share, bool 
   double full_scale = rig->drive->full_scale_amps, lowest_d = rig->rule_amps_d[cuts_quadrature_first];
   Trial trial;
   trial.then = any_covered_target(rig, least_share, lowest_d, &trial.speed);
-  foc_State state = tuned_state(rig->drive);
-  state.cuts_quadrature_first = cuts_quadrature_first;
+  foc_State state = state_for(rig, cuts_quadrature_first);
+  if (rig->uses_speed) {
+    state.flux = misjudged(state.flux);
+    state.inductance_d = misjudged(state.inductance_d);
+    state.inductance_q = misjudged(state.inductance_q);
+  }
   Motor motor = any_motor(rig, trial.speed);
 
   int targets = (int)between(1, 4);
@@ -161,8 +184,7 @@ static void test_is_never_refused(const Rig *rig, bool cuts_quadrature_first) {
   double top_speed = rig->unrefused_speed, top_amps = rig->unrefused_amps;
   Trial trial = {.speed = between(-2 * top_speed, 2 * top_speed)};
   trial.speed = copysign(fmin(fabs(trial.speed), top_speed), trial.speed);
-  foc_State state = tuned_state(rig->drive);
-  state.cuts_quadrature_first = cuts_quadrature_first;
+  foc_State state = state_for(rig, cuts_quadrature_first);
   Motor motor = any_motor(rig, trial.speed);
 
   for (int step = 0; step < 5; step++) {
@@ -180,6 +202,32 @@ static void test_rules(const Rig *rig, bool cuts_quadrature_first) {
   test_whole_rule(rig, 0, cuts_quadrature_first);
   test_whole_rule(rig, 0.95, cuts_quadrature_first);
   for (int draw = 0; draw < DRAWS; draw++) test_is_never_refused(rig, cuts_quadrature_first);
+}
+
+// The integrators have to make up for data that's off. At the rule's top speed and lowest direct
+// target, hard braking takes the quadrature one to within 3% of its clamp.
+static void test_worst_data(const Rig *rig, bool cuts_quadrature_first) {
+  static const double factors[] = {1 - DATA_ERROR, 1 + DATA_ERROR};
+  static const Trial trials[] = {
+      {3000, {-13, 10}, 4000, {-13, -10.15}},
+      {3000, {-13, 10}, 4000, {-13, -4}},  // Without the speed, this is `test_late_stall`.
+      {-3000, {-13, 10}, 4000, {-13, -4.5}},
+  };
+
+  for (int i = 0; i < 3; i++) {
+    Trial trial = trials[i];
+    assert(bus_share(&fan, trial.speed, trial.then) <= RULE_SHARE);
+    for (int corner = 0; corner < 8; corner++) {
+      foc_State state = state_for(rig, cuts_quadrature_first);
+      state.flux *= factors[corner & 1];
+      state.inductance_d *= factors[corner >> 1 & 1];
+      state.inductance_q *= factors[corner >> 2];
+      Motor motor = any_motor(rig, trial.speed);
+      assert(run(&state, &motor, trial.first_cycles, trial.first));
+      assert(run(&state, &motor, 1000, trial.then));
+      if (!is_at(&motor, trial.then)) give_up(trial, cuts_quadrature_first, &motor, "it stuck");
+    }
+  }
 }
 
 // The direct axis takes the whole circle while the motor is still settling into hard braking.
@@ -218,7 +266,7 @@ static void test_reversed_field(void) {
   assert(is_at(&motor, (Amps){-14.64, 6.05}));
 }
 
-// These two show why rules 7 and 8 have narrower limits with a late timer.
+// These two show why rules 7 and 8 have narrower limits with a late timer, and no speed.
 static void test_late_overshoot(bool cuts_quadrature_first) {
   foc_State state = tuned_state(&fan);
   state.cuts_quadrature_first = cuts_quadrature_first;
@@ -253,8 +301,7 @@ static void test_stalls_with_angle_kept(Trial trial, bool is_late, Amps stuck) {
   assert(is_at(&motor, stuck));
 }
 
-int main(void) {
-  fill_sine_table(&sines);
+static void test_without_speed(void) {
   for (int cuts_quadrature_first = 0; cuts_quadrature_first <= 1; cuts_quadrature_first++) {
     srand48(1);
     for (int draw = 0; draw < DRAWS; draw++) {
@@ -274,5 +321,30 @@ int main(void) {
   test_late_stall();
   test_stalls_with_angle_kept((Trial){3000, {-19, 5}, 4000, {-19, 0}}, false, (Amps){-18.88, 1.46});
   test_stalls_with_angle_kept((Trial){6000, {-9.5, -4}, 4000, {-9.5, -1}}, true, (Amps){-9.62, -2.92});
-  puts("recovery: passed");
+}
+
+static void test_with_speed(void) {
+  for (int cuts_quadrature_first = 0; cuts_quadrature_first <= 1; cuts_quadrature_first++) {
+    srand48(1);
+    test_rules(&prompt_fan_with_speed, cuts_quadrature_first);
+    test_rules(&late_fan_with_speed, cuts_quadrature_first);
+    test_worst_data(&prompt_fan_with_speed, cuts_quadrature_first);
+    test_worst_data(&late_fan_with_speed, cuts_quadrature_first);
+  }
+}
+
+int main(int argc, char **argv) {
+  bool uses_speed = argc == 2 && strcmp(argv[1], "--with-speed") == 0;
+  if (argc != 1 && !uses_speed) {
+    fputs("usage: test_recovery [--with-speed]\n", stderr);
+    return 2;
+  }
+
+  fill_sine_table(&sines);
+  if (uses_speed) {
+    test_with_speed();
+  } else {
+    test_without_speed();
+  }
+  printf("recovery, %s: passed\n", uses_speed ? "with speed" : "no speed");
 }
