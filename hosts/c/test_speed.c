@@ -98,6 +98,20 @@ static void test_fast_motor(Setup setup) {
   assert(run(&after, 2000, (Amps){0, 5}).settling_cycles <= 40);
 }
 
+// README.md warns of this stall. The weakened field induces far less than the flux alone says, and
+// the quadrature integrator reaches its clamp before it has made up for that.
+static void test_flux_without_inductances(Setup setup) {
+  Amps target = {-12, 0};
+  Rig rig = with_speed(without_speed(&fan, 3000, true, setup)), flux_only = rig;
+  flux_only.state.inductance_d = flux_only.state.inductance_q = 0;
+  run(&flux_only, 2000, target);
+  assert(is_at(&flux_only.motor, (Amps){-12, 2.25}, 0.05));
+  assert(flux_only.state.q.integral == -(int64_t)foc_max_voltage * foc_unit_gain);
+
+  run(&rig, 1000, target);
+  assert(is_at(&rig.motor, target, 0.05));
+}
+
 int main(void) {
   fill_sine_table(&sines);
   test_fans_settings();
@@ -109,6 +123,7 @@ int main(void) {
       test_starting_on_a_spinning_fan(false, setup);
       test_starting_on_a_spinning_fan(true, setup);
       test_fast_motor(setup);
+      test_flux_without_inductances(setup);
     }
   }
   puts("speed: passed");
