@@ -14,6 +14,8 @@ typedef struct {
   double period;
   bool cuts_quadrature_first;
   double trip_level;  // In counts.
+  double delay;  // In cycles.
+  double flux, inductance_d, inductance_q;  // Counts of voltage for each count of speed.
 } Model;
 
 typedef struct {
@@ -33,7 +35,8 @@ static inline ModelAxis model_axis(foc_Regulator regulator) {
 
 static inline Model model_of(foc_State state) {
   return (Model){model_axis(state.d), model_axis(state.q), state.period, state.cuts_quadrature_first,
-                 state.trip_level};
+                 state.trip_level, state.delay / 256.0, state.flux / 0x1p16, state.inductance_d / 0x1p16,
+                 state.inductance_q / 0x1p16};
 }
 
 static inline double limited(double value, double limit) { return fmax(-limit, fmin(value, limit)); }
@@ -42,7 +45,8 @@ static const double radius = 32764 / 0x1p15;
 
 static inline double room_beside(double d) { return sqrt(fmax(0, radius * radius - d * d)); }
 
-// A saturated integrator closes a fixed share of the gap to the voltage that its axis got.
+// A saturated integrator closes a fixed share of the gap to the voltage that its axis got, less
+// the feed-forward.
 static inline double moved_toward(ModelAxis axis, double voltage) {
   double share = axis.integral_gain / (axis.proportional_gain + axis.integral_gain);
   return limited(axis.integral + share * (voltage - axis.integral), axis.clamp);
@@ -56,17 +60,21 @@ static inline ModelOutput model_step(Model *model, foc_Inputs inputs) {
   if (model->trip_level > 0 && largest >= model->trip_level) return (ModelOutput){.has_tripped = true};
 
   // Each phase is projected straight onto the rotor's axes.
-  double error_d = inputs.target_d / 0x1p15, error_q = inputs.target_q / 0x1p15;
+  double measured_d = 0, measured_q = 0;
   for (int phase = 0; phase < 3; phase++) {
     angles[phase] = inputs.angle * TAU / 65536 - phase * TAU / 3;
-    error_d -= currents[phase] / 0x1p15 * cos(angles[phase]) * 2 / 3;
-    error_q += currents[phase] / 0x1p15 * sin(angles[phase]) * 2 / 3;
+    measured_d += currents[phase] / 0x1p15 * cos(angles[phase]) * 2 / 3;
+    measured_q -= currents[phase] / 0x1p15 * sin(angles[phase]) * 2 / 3;
   }
+
+  double error_d = inputs.target_d / 0x1p15 - measured_d, error_q = inputs.target_q / 0x1p15 - measured_q;
+  double fed_d = limited(-inputs.speed * model->inductance_q * measured_q, 1048576) / 0x1p15;
+  double fed_q = limited(inputs.speed * (model->flux + model->inductance_d * measured_d), 1048576) / 0x1p15;
 
   double integral_d = limited(model->d.integral + model->d.integral_gain * error_d, model->d.clamp);
   double integral_q = limited(model->q.integral + model->q.integral_gain * error_q, model->q.clamp);
-  double d = model->d.proportional_gain * error_d + integral_d;
-  double q = model->q.proportional_gain * error_q + integral_q;
+  double d = model->d.proportional_gain * error_d + integral_d + fed_d;
+  double q = model->q.proportional_gain * error_q + integral_q + fed_q;
   double length = hypot(d, q);
   bool is_direct_excused = -radius <= d && d <= 0;
 
@@ -82,13 +90,15 @@ static inline ModelOutput model_step(Model *model, foc_Inputs inputs) {
     q *= radius / length;
   }
 
-  model->d.integral = output.is_saturated && !is_direct_excused ? moved_toward(model->d, d) : integral_d;
-  model->q.integral = output.is_saturated ? moved_toward(model->q, q) : integral_q;
+  if (output.is_saturated && !is_direct_excused) integral_d = moved_toward(model->d, d - fed_d);
+  model->d.integral = integral_d;
+  model->q.integral = output.is_saturated ? moved_toward(model->q, q - fed_q) : integral_q;
 
   // These are fractions of the bus voltage. The highest and lowest are centered in the period.
   double volts[3], high = -1, low = 1;
   for (int phase = 0; phase < 3; phase++) {
-    volts[phase] = (d * cos(angles[phase]) - q * sin(angles[phase])) / sqrt(3);
+    double ahead = angles[phase] + inputs.speed * model->delay * TAU / 65536;
+    volts[phase] = (d * cos(ahead) - q * sin(ahead)) / sqrt(3);
     high = fmax(high, volts[phase]);
     low = fmin(low, volts[phase]);
   }

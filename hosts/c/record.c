@@ -1,16 +1,20 @@
 // Records a run of the simulated motor at a fixed speed, with the model in control.
 //
-//     record SPEED AMPS_D AMPS_Q AMPS_D AMPS_Q ... > run.csv
+//     record [--with-speed] SPEED AMPS_D AMPS_Q AMPS_D AMPS_Q ... > run.csv
 //
-// Each pair of targets lasts for 100 cycles. The first line of the run repeats the arguments.
+// Each pair of targets lasts for 100 cycles. The first line of the run repeats the arguments. With
+// --with-speed, the timer is late, and the model is given its delay and the motor's data.
 #include <stdio.h>
 #include <stdlib.h>
+#include <string.h>
 
 #include "model.h"
 
 int main(int argc, char **argv) {
-  if (argc < 4 || argc % 2 != 0) {
-    fputs("usage: record SPEED AMPS_D AMPS_Q ...\n", stderr);
+  bool uses_speed = argc > 1 && strcmp(argv[1], "--with-speed") == 0;
+  int speed_at = uses_speed ? 2 : 1, numbers = argc - speed_at;
+  if (numbers < 3 || numbers % 2 != 1) {
+    fputs("usage: record [--with-speed] SPEED AMPS_D AMPS_Q ...\n", stderr);
     return 2;
   }
 
@@ -18,9 +22,11 @@ int main(int argc, char **argv) {
   for (int i = 1; i < argc; i++) printf(" %s", argv[i]);
   puts("\ncurrent_a,current_b,current_c,angle,target_d,target_q");
 
-  Motor motor = {.drive = &fan, .angle = 1, .speed = atof(argv[1])};
-  Model model = model_of(tuned_state(&fan));
-  for (int pair = 2; pair < argc; pair += 2) {
+  Motor motor = {.drive = &fan, .angle = 1, .speed = atof(argv[speed_at]), .is_late = uses_speed};
+  foc_State state = tuned_state(&fan);
+  if (uses_speed) use_speed(&state, &fan, motor.is_late);
+  Model model = model_of(state);
+  for (int pair = speed_at + 1; pair < argc; pair += 2) {
     for (int cycle = 0; cycle < 100; cycle++) {
       foc_Inputs inputs = motor_sense(&motor, atof(argv[pair]), atof(argv[pair + 1]));
       printf("%d,%d,%d,%d,%d,%d\n", inputs.current_a, inputs.current_b, inputs.current_c,

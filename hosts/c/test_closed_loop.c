@@ -22,7 +22,7 @@ typedef struct {
 
 typedef struct {
   const Drive *drive;
-  bool is_late, cuts_quadrature_first;
+  bool is_late, cuts_quadrature_first, uses_speed;
 } Setup;
 
 static const Setup setting_on = {.drive = &fan, .cuts_quadrature_first = true};
@@ -32,6 +32,7 @@ static foc_I16Array256 sines;
 static Pair start(double speed, Setup setup) {
   foc_State state = tuned_state(setup.drive);
   state.cuts_quadrature_first = setup.cuts_quadrature_first;
+  if (setup.uses_speed) use_speed(&state, setup.drive, setup.is_late);
   Motor motor = {.drive = setup.drive, .angle = 1, .speed = speed, .is_late = setup.is_late};
   return (Pair){state, model_of(state), motor, motor, setup.is_late ? LATE_GAP_AMPS : NEAR_AMPS, 0};
 }
@@ -133,6 +134,9 @@ static void test_leaving_saturation(Setup setup) {
   // magnifies rounding. One step of the sensor there is worth 0.075 A of quadrature current.
   Pair reversed = start(2200, setup);
   if (setup.cuts_quadrature_first) reversed.allowed_gap_amps = setup.is_late ? 0.15 : ROUGH_AMPS;
+
+  // With the feed-forward and a late timer, each motor ripples by 0.3 A there, out of step with the other.
+  if (setup.cuts_quadrature_first && setup.is_late && setup.uses_speed) reversed.allowed_gap_amps = 0.3;
   test_follows(reversed, -15, 10, -6, 0);
 }
 
@@ -140,9 +144,9 @@ static void test_direct_axis_wins_while_driving(Setup setup) {
   Pair pair = start(1400, setup);
   run(&pair, 4000, 0, 12);
 
-  // A late timer takes more direct voltage. With the angle kept, winning it here would take a request
-  // beyond the whole circle, where the direct integrator stops.
-  if (setup.is_late && !setup.cuts_quadrature_first) {
+  // A late timer takes more direct voltage, unless the loop turns ahead. With the angle kept, winning it
+  // here would take a request beyond the whole circle, where the direct integrator stops.
+  if (setup.is_late && !setup.cuts_quadrature_first && !setup.uses_speed) {
     expect_currents(&pair, 0.48, 4.45);
   } else {
     expect_currents(&pair, 0, 5);
@@ -192,15 +196,23 @@ static void test_other_motor(double speed, Setup setup) {
   expect_roughly(&pair, 0, 0);
 }
 
+static void test_motors(bool is_late, bool cuts_quadrature_first, bool uses_speed) {
+  test_fan((Setup){&fan, is_late, cuts_quadrature_first, uses_speed});
+  for (int direction = -1; direction <= 1; direction += 2) {
+    test_other_motor(direction * 900, (Setup){&pump, is_late, cuts_quadrature_first, uses_speed});
+    test_other_motor(direction * 5000, (Setup){&joint, is_late, cuts_quadrature_first, uses_speed});
+    if (uses_speed) {
+      test_other_motor(direction * 13000, (Setup){&fast, is_late, cuts_quadrature_first, uses_speed});
+    }
+  }
+}
+
 int main(void) {
   fill_sine_table(&sines);
   for (int is_late = 0; is_late <= 1; is_late++) {
     for (int cuts_quadrature_first = 0; cuts_quadrature_first <= 1; cuts_quadrature_first++) {
-      test_fan((Setup){&fan, is_late, cuts_quadrature_first});
-      for (int direction = -1; direction <= 1; direction += 2) {
-        test_other_motor(direction * 900, (Setup){&pump, is_late, cuts_quadrature_first});
-        test_other_motor(direction * 5000, (Setup){&joint, is_late, cuts_quadrature_first});
-      }
+      test_motors(is_late, cuts_quadrature_first, false);
+      test_motors(is_late, cuts_quadrature_first, true);
     }
   }
   test_hard_driving();

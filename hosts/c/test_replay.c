@@ -11,13 +11,22 @@
 
 #include "model.h"
 
-#define TOLERANCE_TICKS 3.0
-#define TOLERANCE_COUNTS 1.0
+typedef struct {
+  double ticks, counts_d, counts_q;
+} Tolerance;
+
+static const Tolerance usual = {3, 1, 1};
 
 // When the direct axis is served first and has the whole circle, its integral may be just what the
 // proportional part leaves of that. One count of measured current then moves it by the gain, 4.35.
 #define EDGE_SHARE 0.998
-#define EDGE_TOLERANCE_COUNTS 4.35
+static const Tolerance at_edge = {3, 4.35, 1};
+
+// The feed-forward adds up to 1.9 to that gain. These runs also pass just inside the edge, where the
+// quadrature axis gets ten counts more for each that the direct one gives up, so that one count of
+// measured current is worth 4 ticks.
+#define EDGE_SHARE_WITH_SPEED 0.995
+static const Tolerance at_edge_with_speed = {5, 6.25, 3};
 
 // This is 3.7 A, which every run reaches.
 #define TRIP_LEVEL 6000
@@ -28,6 +37,14 @@ static foc_I16Array256 sines;
 static double direct_share(foc_Duties duties, uint16_t angle, uint32_t period) {
   double alpha = (2.0 * duties.a - duties.b - duties.c) / sqrt(3), beta = (double)duties.b - duties.c;
   return (alpha * cos(angle * TAU / 65536) + beta * sin(angle * TAU / 65536)) / period;
+}
+
+static Tolerance tolerance_for(foc_State state, foc_Inputs inputs, foc_Duties duties) {
+  if (!state.cuts_quadrature_first) return usual;
+
+  double share = -direct_share(duties, inputs.angle + inputs.speed * state.delay / 256, state.period);
+  if (inputs.speed != 0) return share > EDGE_SHARE_WITH_SPEED ? at_edge_with_speed : usual;
+  return share > EDGE_SHARE ? at_edge : usual;
 }
 
 static void give_up(const char *path, int cycle, const char *why) {
@@ -55,15 +72,21 @@ static void replay(const char *path, bool cuts_quadrature_first) {
   FILE *run = fopen(path, "r");
   if (!run) give_up(path, 0, "can't open it");
 
+  // The first line has the arguments that recorded the run.
+  char line[200];
+  double speed = 0;
+  if (!fgets(line, sizeof line, run)) give_up(path, 0, "it's empty");
+  bool uses_speed = sscanf(line, "# record --with-speed %lf", &speed) == 1;
+
   foc_State state = tuned_state(&fan);
   state.cuts_quadrature_first = cuts_quadrature_first;
+  if (uses_speed) use_speed(&state, &fan, true);
   int cycles = 0, saturated = 0, tripped = 0;
   double worst_ticks = 0, worst_counts = 0;
-  char line[200];
   while (fgets(line, sizeof line, run)) {
     if (line[0] == '#' || line[0] == 'c') continue;  // A comment, or the columns' names.
     cycles++;
-    foc_Inputs inputs = {0};
+    foc_Inputs inputs = {.speed = speed_to_counts(&fan, speed)};
     int fields = sscanf(line, "%d,%d,%d,%hu,%d,%d", &inputs.current_a, &inputs.current_b,
                         &inputs.current_c, &inputs.angle, &inputs.target_d, &inputs.target_q);
     if (fields != 6) give_up(path, cycles, "the line doesn't have six numbers");
@@ -75,20 +98,18 @@ static void replay(const char *path, bool cuts_quadrature_first) {
     if (result.kind != foc_DutiesOrFault_ok) give_up(path, cycles, "the library refused it");
     saturated += expected.is_saturated;
 
+    Tolerance allowed = tolerance_for(state, inputs, result.ok);
     double duties[3] = {result.ok.a, result.ok.b, result.ok.c};
     for (int phase = 0; phase < 3; phase++) {
       double ticks = fabs(duties[phase] - expected.duties[phase]);
-      if (!(ticks <= TOLERANCE_TICKS)) give_up(path, cycles, "the duty cycles differ");
+      if (!(ticks <= allowed.ticks)) give_up(path, cycles, "the duty cycles differ");
       worst_ticks = fmax(worst_ticks, ticks);
     }
 
     Model actual = model_of(state);
     double counts_d = fabs(actual.d.integral - model.d.integral) * 32768;
     double counts_q = fabs(actual.q.integral - model.q.integral) * 32768;
-    bool is_at_edge =
-        cuts_quadrature_first && direct_share(result.ok, inputs.angle, state.period) < -EDGE_SHARE;
-    double allowed_d = is_at_edge ? EDGE_TOLERANCE_COUNTS : TOLERANCE_COUNTS;
-    if (!(counts_d <= allowed_d && counts_q <= TOLERANCE_COUNTS)) {
+    if (!(counts_d <= allowed.counts_d && counts_q <= allowed.counts_q)) {
       give_up(path, cycles, "the integrals differ");
     }
     worst_counts = fmax(worst_counts, fmax(counts_d, counts_q));
