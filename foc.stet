@@ -159,8 +159,14 @@ export fn step(edit state: State, inputs: Inputs, sines: SineTable) -> Duties fa
   target_q = Sensed.of(inputs.target_q) else fail Fault.target_out_of_range
   speed = Speed.of(inputs.speed) else fail Fault.speed_out_of_range
   rotor = Rotation.at(inputs.angle, sines) else fail Fault.bad_sine_table
-  angle_ahead = motion.turn_ahead(inputs.angle, speed, state.delay)
-  ahead = Rotation.at(angle_ahead, sines) else fail Fault.bad_sine_table
+
+  // Firmware that gives no speed doesn't pay for a second reading of the table.
+  ahead = if speed == 0 {
+    rotor
+  } else {
+    angle = motion.turn_ahead(inputs.angle, speed, state.delay)
+    Rotation.at(angle, sines) else fail Fault.bad_sine_table
+  }
 
   measured = park(clarke(a, b, c), rotor)
   fed = state.feed_forward(speed, measured)

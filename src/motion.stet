@@ -63,6 +63,9 @@ pub fn feed_forward(
 ) -> FeedForward {
   claim result.is_from(speed, measured, flux, inductance_d, inductance_q)
 
+  // This only saves time, for firmware that gives no speed.
+  if speed == 0 { return FeedForward { d: 0, q: 0 } }
+
   FeedForward {
     d: induced(-speed, 0, inductance_q, measured.q),
     q: induced(speed, flux, inductance_d, measured.d),
