@@ -18,6 +18,7 @@ static bool is_bridge_on = true;
 static double wanted_amps;
 
 static void timer_interrupt(void) {
+  // These are the phase currents, the rotor's angle and speed, and the targets.
   foc_Inputs inputs = through_two_sensors(motor_sense(&motor, 0, wanted_amps), amplifier, amplifier);
   foc_DutiesOrFault result = foc_step(&state, &inputs, &sines);
   if (result.kind == foc_DutiesOrFault_ok) {
@@ -38,6 +39,8 @@ int main(void) {
   state = tuned_state(&fan);
   // Without this, a current beyond the amplifiers' ends could run away unseen.
   state.trip_level = fmin(-amplifier.low, amplifier.high);
+  // This sets the delay of a late timer, the fan's flux and both of its inductances.
+  use_speed(&state, &fan, motor.is_late);
 
   puts(" ms  wanted q  amps q  amps d  rad/s  duty cycles");
   for (int cycle = 1; cycle <= 3200; cycle++) {
