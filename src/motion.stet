@@ -47,6 +47,7 @@ pub spec fn FeedForward.is_from(
   inductance_d: Int,
   inductance_q: Int,
 ) -> Bool {
+  opaque
   d = nearest(-speed * inductance_q * measured.q, 32_768 * 65_536)
   q = nearest(speed * (flux * 32_768 + inductance_d * measured.d), 32_768 * 65_536)
   @d == max(-1_048_576, min(d, 1_048_576)) and @q == max(-1_048_576, min(q, 1_048_576))
