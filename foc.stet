@@ -241,7 +241,7 @@ fn State.limiting(self) -> Limiting {
 }
 
 // The values that pass between a cycle's stages, which C never sees.
-spec data Stages {
+pub spec data Stages {
   // Where the currents are measured, and where the voltage is applied.
   rotor: Rotation,
   ahead: Rotation,
@@ -257,7 +257,7 @@ spec fn Stages.is_granted_in_full(self) -> Bool {
 
 // Follows a cycle from its inputs to the voltage that's granted, or returns none if it's refused.
 // It calls the real stages, so its claims hold each to a rule that shares no code with it.
-spec fn State.stages(self, inputs: Inputs, sines: SineTable) -> Stages? {
+pub spec fn State.stages(self, inputs: Inputs, sines: SineTable) -> Stages? {
   claim if result is some(cycle) { cycle.rotor.is_read_from(sines, inputs.angle) }
   claim if result is some(cycle) {
     cycle.ahead.is_read_from(sines, motion.angle_after(inputs.angle, inputs.speed, @delay))

@@ -1,7 +1,7 @@
 // Rules that compare two cycles, or a cycle with the motor's true currents. Nothing calls these,
 // and a release proves them.
 
-import ./foc { Inputs, State, step }
+import ./foc { Fault, Inputs, State, max_speed, step }
 import ./src/bridge { Duties }
 import ./src/circle { Request }
 import ./src/currents { clarke, park }
@@ -39,6 +39,60 @@ pub fn trip_level_changes_nothing_else(state: State, inputs: Inputs, sines: Sine
   duties_with = step(edit with_level, inputs, sines)
   duties_without = step(edit without, inputs, sines) catch _ { return false }
   with_level.d == without.d and with_level.q == without.q and duties_with == duties_without
+}
+
+// Two cycles that differ only in their delay, and aren't refused, end with the same integrals.
+pub fn delay_changes_no_integral(
+  state: State,
+  delay: u16,
+  inputs: Inputs,
+  sines: SineTable,
+) -> Bool {
+  claim if succeeds { result }
+
+  var first = state
+  var second = State { ..state, delay }
+  proof delay_changes_no_grant(state, delay, inputs, sines)
+  _ = step(edit first, inputs, sines)
+  _ = step(edit second, inputs, sines)
+  first.d == second.d and first.q == second.q
+}
+
+// They also measure the same currents, and each axis asks for and is granted the same voltage.
+pub proof fn delay_changes_no_grant(state: State, delay: u16, inputs: Inputs, sines: SineTable) {
+  spec delayed = State { ..state, delay }
+  claim if state.stages(inputs, sines) is some(first)
+      and delayed.stages(inputs, sines) is some(second) {
+    first.granted == second.granted
+      and first.fed == second.fed
+      and first.measured == second.measured
+      and first.asked == second.asked
+  }
+}
+
+type Outcome = driven(Duties) | refused(Fault)
+
+fn outcome(edit state: State, inputs: Inputs, sines: SineTable) -> Outcome {
+  duties = step(edit state, inputs, sines) catch fault { return :refused(fault) }
+  :driven(duties)
+}
+
+// A speed needs its settings, and they need a speed. With just one of the two, a cycle has the same
+// duty cycles or fault, and the same integrals, as with neither.
+pub fn speed_or_settings_alone_change_nothing(
+  state: State,
+  inputs: Inputs,
+  sines: SineTable,
+) -> Bool {
+  spec has_no_settings =
+    state.delay == 0 and state.flux == 0 and state.inductance_d == 0 and state.inductance_q == 0
+  claim if inputs.speed == 0 or (has_no_settings and inputs.speed.abs() <= max_speed) { result }
+
+  var given = state
+  var plain = State { ..state, delay: 0, flux: 0, inductance_d: 0, inductance_q: 0 }
+  given_outcome = outcome(edit given, inputs, sines)
+  plain_outcome = outcome(edit plain, Inputs { ..inputs, speed: 0 }, sines)
+  given_outcome == plain_outcome and given.d == plain.d and given.q == plain.q
 }
 
 // A phase's true current, and what its sensor gives for that.

@@ -52,6 +52,15 @@ pub spec fn Regulator.has_followed(self, before: Regulator, voltage: Int) -> Boo
   @has_only_neared(before, voltage)
     and @has_closed_share(before, voltage)
     and not @has_stuck(before, voltage)
+    and @integral == before.tracked(voltage)
+}
+
+// The exact integral after such a cycle. Proofs that compare two cycles are much quicker for
+// knowing that it depends on nothing else.
+spec fn Regulator.tracked(self, voltage: Int) -> Int {
+  opaque
+  gains = @proportional_gain + @integral_gain
+  @sum_with(if gains == 0 { 0 } else { (voltage * unit_gain - @start()) / gains })
 }
 
 // Whether the integral ended a cycle as it should, when the regulator asked for less than `floor`.
