@@ -170,11 +170,14 @@ export fn step(edit state: State, inputs: Inputs, sines: SineTable) -> Duties fa
 
   measured = park(clarke(a, b, c), rotor)
   fed = state.feed_forward(speed, measured)
+
+  // These steps match each value with the one that the claims speak of.
   prove stages is some(cycle) and cycle.rotor == rotor and cycle.ahead == ahead
   prove stages is some(cycle) and cycle.measured == measured and cycle.fed == fed
   prove stages is some(cycle) and cycle.asked.d == state.d.demand(target_d - measured.d) + fed.d
   prove stages is some(cycle) and cycle.asked.q == state.q.demand(target_q - measured.q) + fed.q
   prove stages is some(cycle) and cycle.is_granted_in_full() == cycle.asked.fits()
+
   voltage = state.regulate(target_d - measured.d, target_q - measured.q, fed)
   prove stages is some(cycle) and cycle.granted == voltage
   proof bridge.duties_apply_voltage(voltage, ahead, state.period)
