@@ -25,8 +25,9 @@ None.
 - The highest and lowest duty cycles are centered in the period, so no voltage is half the period on every phase. Line-to-line voltages are rounded toward zero.
 - Outside rule 7, the motor may stick short of a target that the bus can hold, with no fault. README.md gives the limits that avoid these stalls:
   - With `cuts_quadrature_first`, when the direct target reverses the magnets' field, or nearly does.
-  - Without it, when the direct target is well past that point, from about -17 A on the simulated motor.
-  - With either setting and a late timer, near the edge of the circle at high speed.
+  - Without it, when the direct target is well past that point, from about -17 A on the simulated motor with no speed.
+  - With either setting, a late timer and no speed, near the edge of the circle at high speed.
+  - With the flux set but not the inductances, when the field is weakened.
 - An offset that all three current sensors share doesn't change the duty cycles, but it counts toward the trip level and full scale.
 - A sine table is refused at every angle unless entries 0, 1 and 128 are within 32 of 0, 804 and 0, and entries 64 and 192 are within 1% of the two peaks. So an encoder's offset goes in the angle, and not in the table.
 - A sine table is also refused at an angle where the length of (cos, sin) is over 32772, or more than 1% under 32768. It has to pass both at the given angle and at the one where the voltage is applied.

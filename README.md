@@ -1,8 +1,8 @@
 # foc
 
-The current loop of a field-oriented motor drive, in fixed point, for C to call from a timer interrupt. `foc_step` takes three phase currents and the rotor's angle, runs the Clarke and Park transforms and two PI regulators, limits the voltage to the bus circle, and returns three space-vector duty cycles.
+The current loop of a field-oriented motor drive, in fixed point, for C to call from a timer interrupt. `foc_step` takes three phase currents and the rotor's angle, runs the Clarke and Park transforms and two PI regulators, limits the voltage to the bus circle, and returns three space-vector duty cycles. Given the rotor's speed and the motor's data, it also adds a feed-forward and turns the voltage ahead.
 
-It uses no heap, floating point or C library. It's about 4 KB of code with under 200 bytes of stack frames, and a cycle took about 30 ns on an x86-64 server, or 100 ns when saturated. **It only builds for 64-bit processors,** so not for a Cortex-M.
+It uses no heap, floating point or C library. It's about 5 KB of code with under 200 bytes of stack frames, and a cycle took about 30 ns on an x86-64 server, or 100 ns when saturated. A speed adds under 10 ns. **It only builds for 64-bit processors,** so not for a Cortex-M.
 
 ## Try it
 This builds the library, and runs a small caller that spins up a simulated fan:
@@ -48,8 +48,11 @@ int main(void) {
 | Currents and targets | The sensor's full scale is ±32768. Anything beyond that is refused. |
 | Trip level | Counts of current, from 0 to 65535, where 0 is no trip level. A cycle is refused if any phase current is at or beyond it, in either direction. Targets aren't compared with it. |
 | Angle | 65536 is one electrical turn, from phase A toward phase B. |
+| Speed | Counts that the angle gains in each cycle, from -16384 to 16384. Any other is refused with `foc_Fault_speed_out_of_range`, whatever the settings. |
 | Voltages and clamps | 32768 is the bus voltage / √3. The loop uses up to 32764. |
 | Gains | `foc_unit_gain` (2²⁴) is one count of voltage per count of error, so gains go up to 256. The integral gain is per cycle. `tuned_state` in hosts/c/bench.h works them out from a motor's data. |
+| Delay | 256ths of a cycle, from 0 to 65535. |
+| Flux and inductances | Counts of voltage that each induces per count of speed, times 65536, up to 2³² - 1. An inductance's is for a full-scale current. |
 | Duty cycles | Timer ticks for which the high side is on, from 0 to `period`. |
 
 Change the state only between cycles, so mask the interrupt while you do. To preset an integral, write `(int64_t)voltage * foc_unit_gain`. The constant is an `int`, so without the cast a voltage or a gain of 128 or more overflows.
@@ -60,21 +63,56 @@ Change the state only between cycles, so mask the interrupt while you do. To pre
 - The fault is `foc_Fault_current_out_of_range`. It isn't latched, and the next cycle may give duty cycles again, so keep the bridge off yourself.
 - The level is checked once a cycle, so the current can pass it by what it gains in one.
 
-Most timers apply new duty cycles a cycle late. The simulated motor's figures below are for one that applies them at once, unless they say otherwise.
+## Give it the speed
+Without the speed, the loop only learns of it from errors that have already happened. Pass `inputs.speed` in each cycle, and set four fields of the state. With a speed of 0, or all four at 0, the cycle is that of a loop with no speed.
 
-**When the bus runs out,** the vector is scaled down with its angle kept. Each integrator moves toward the voltage that its axis really gets, so the loop is ready for the next target. But while the direct regulator asks for a negative voltage, or none, of no more than the whole circle, its integrator goes on as usual, to win its voltage back. If your speed loop can ask for far more current than the bus can drive, or you weaken the field, set `state.cuts_quadrature_first`. What happens then depends on the voltage that the direct regulator asks for, and is the same in either direction of turning:
+| Field | Work it out as | For the simulated fan |
+|-|-|-|
+| `speed` | ω T × 65536 / 2π | 626 at 1200 rad/s |
+| `delay` | 256 t / T | 128, or 384 with a late timer |
+| `flux` | ψ × 2π × 32768 / (V T) | 2,377,383 |
+| `inductance_d`, `inductance_q` | L I × 2π × 32768 / (V T), with that axis's L | 3,566,075 each |
+
+- ω is the electrical speed in rad/s, which is rpm × pole pairs × 2π / 60. It's positive when the angle rises.
+- T is the seconds in a cycle, and t is the seconds from reading the angle to the middle of the period that the duty cycles apply to. That's half a cycle if your timer applies them at once, and 1.5 cycles if it applies them a cycle late, as most do.
+- ψ is the magnets' flux linkage in webers. From a data sheet, it's 5.51 / (Kv × pole pairs), with Kv in rpm for each peak line-to-line volt.
+- L is one phase's inductance in henries, which is half of the line-to-line inductance.
+- I is the sensor's full scale in amps, and V is the bus voltage / √3.
+
+The fan has T = 50 µs, ψ = 0.008 Wb, L = 0.6 mH, I = 20 A and a 24 V bus. `use_speed` and `speed_to_counts` in hosts/c/bench.h do these sums.
+
+The currents are measured at the given angle, and the voltage is applied speed × delay / 256 counts further on. Each axis asks for its regulator's voltage plus a feed-forward of up to ±1,048,576 counts. With d and q as the measured currents, that's:
+- **Direct:** -speed × (inductance_q × q / 32768) / 65536.
+- **Quadrature:** speed × (flux + inductance_d × d / 32768) / 65536.
+
+| With a late timer | No speed | With the speed and all four settings |
+|-|-|-|
+| Stray direct current when the fan reverses 5 A at 1200 rad/s | 2.0 A | Under 0.55 A |
+| Cycles until it's within 0.2 A of that target | About 85 | At most 12 |
+| Peak current when starting on a fan that turns at 1500 rad/s | 3.25 A | Under 1.1 A |
+| A small motor at 12,000 rad/s, asked for 5 A | Sticks at about 28 A | Within 0.2 A in 40 cycles |
+
+**Don't set the flux without the inductances, since that can stall a motor whose field is weakened.** The feed-forward then asks for far more than the weakened field induces, and the quadrature integrator reaches its clamp before it has made up for that. At 3000 rad/s, asked for (direct, quadrature) currents of (-12, 0) A, the fan goes on driving at 2.25 A, with no fault.
+
+- The integrators make up for data that's off, so keep their clamps at `foc_max_voltage`. The fan can need nearly all of that when its data is 20% off.
+- Pass a smooth speed, since its noise goes straight into the voltage. On the fan, one count of speed is 36 counts of voltage.
+- Changing a setting doesn't move the integrals. If you turn the feed-forward on while the motor spins, they still hold the voltage that it now adds, so take that off them.
+
+## Limits
+The simulated motor is the fan. **Its figures here are for a loop with no speed,** and a timer that applies the duty cycles at once, unless they say otherwise. The rules for when the bus runs out are the same with a speed.
+
+**When the bus runs out,** the vector is scaled down with its angle kept. Each integrator moves toward the voltage that its axis really gets, minus its feed-forward, so the loop is ready for the next target. But while the direct axis asks for a negative voltage, or none, of no more than the whole circle, its integrator goes on as usual, to win its voltage back. If your speed loop can ask for far more current than the bus can drive, or you weaken the field, set `state.cuts_quadrature_first`. What happens then depends on the voltage that the direct axis asks for, and is the same in either direction of turning:
 - **Negative or none, as when driving:** the direct axis comes first, and the quadrature axis gets what's left, so the angle may turn. Less quadrature voltage means less torque, which needs less direct voltage, so the loop settles with the direct current held. The direct integrator stops once its axis asks for the whole circle, so that it gives voltage back sooner. Asked for 18 A where the bus can drive 5, the simulated motor gets 5.0 A, against 3.9 A and 1.0 A of stray direct current by default.
 - **Positive, as when braking:** the cycle is exactly the default's. Here less quadrature voltage means harder braking, which needs more direct voltage still, so serving the direct axis first would make the current run away.
 
 **Keep the direct target above -(ψ - V t) / L.** Much lower, it reverses the magnets' field. The direct axis can then take the whole circle, and the motor sticks, with no fault, until you raise that target. It may go on driving when it's asked to brake. That starts near the limit with the setting on, and further past it with the setting off.
-- ψ is the magnets' flux linkage in webers. From a data sheet, it's 5.51 / (Kv × pole pairs), with Kv in rpm for each peak line-to-line volt.
-- L is one phase's direct-axis inductance in henries, which is half of the line-to-line inductance.
-- V is the bus voltage / √3, and t is the seconds from reading the angle to the middle of the period that the duty cycles apply to. That's half a cycle if your timer applies them at once, and 1.5 cycles if it's late. The rotor turns meanwhile, so the stall starts before the field reverses at -ψ / L.
+- The letters are as above, and L is the direct axis's. The rotor turns during t, so the stall starts before the field reverses at -ψ / L.
+- That allowance is for a loop with no speed. With the true speed and all four settings, the limit is -ψ / L.
 - The simulated motor's field reverses at -0.008 / 0.0006, or -13.3 A. Its limit is -12.8 A, or -11.6 A with a late timer. At 2200 rad/s with the setting on, after (direct, quadrature) targets of (-15, 10) A, asking for (-15, 0) leaves it driving at 6 A.
 
-**At high speed, leave some of the bus spare.** With either setting, the motor can also stick short of a target that needs more than 98% × cos(ω t) of the bus circle, where ω is the electrical speed in rad/s.
+**At high speed, leave some of the bus spare.** With either setting, the motor can also stick short of a target that needs more than 98% × cos(ω t) of the bus circle in a loop with no speed. With the true speed and all four settings, the limit is 98%.
 
-**Leave room for overshoot,** since a reading at the trip level or beyond full scale is refused. These figures are for no trip level, so a level under the simulated motor's full scale of 20 A needs smaller targets. Up to 2200 rad/s, the motor stays within full scale if each target is held for 3 ms, and is at most 16 A, or 15 A with a late timer. Large steps in quicker succession can pass it, mostly with the setting on. From rest at 2200 rad/s, (5, -15) A for 13 cycles and then (-16, 0) can be refused, and the worst that was seen is about 22.4 A.
+**Leave room for overshoot,** since a reading at the trip level or beyond full scale is refused. These figures are for no trip level, so a level under the simulated motor's full scale of 20 A needs smaller targets. Up to 2200 rad/s, the motor stays within full scale if each target is held for 3 ms, and is at most 16 A, or 15 A with a late timer. The same limits hold with the true speed and all four settings. With no speed, large steps in quicker succession can pass it, mostly with the setting on. From rest at 2200 rad/s, (5, -15) A for 13 cycles and then (-16, 0) can be refused, and the worst that was seen is about 22.4 A.
 
 ## What's proved
 Whatever numbers are in the state, the inputs and the sine table:
@@ -83,32 +121,36 @@ Whatever numbers are in the state, the inputs and the sine table:
 - Nothing overflows. A cycle always returns, and never allocates or frees.
 - After each cycle that isn't refused, both integrators are inside their clamps.
 - With an integral gain of 0, an integral that's inside its clamp never moves.
-- If the request fits, or the direct regulator asks for a positive voltage, `cuts_quadrature_first` changes neither a cycle's integrals nor its duty cycles.
-- A cycle is refused exactly when a current is beyond full scale or has reached a trip level above 0, a target is beyond full scale, or the sine table fails the check that NOTES.md gives. The fault names the first of those. A refused cycle changes nothing, and any other changes only the integrals.
+- If the request fits, or the direct axis asks for a positive voltage, `cuts_quadrature_first` changes neither a cycle's integrals nor its duty cycles.
+- A cycle is refused exactly when a current is beyond full scale or has reached a trip level above 0, a target is beyond full scale, the speed is beyond ±16384, or the sine table fails the check that NOTES.md gives, at the given angle or the one ahead. The fault names the first of those. A refused cycle changes nothing, and any other changes only the integrals.
 - A cycle that isn't refused has the same duty cycles and integrals as with no trip level.
+- Two cycles that differ only in their delay, and aren't refused, grant each axis the same voltage and end with the same integrals.
+- With a speed of 0, or with the delay, the flux and both inductances at 0 and a speed in range, a cycle has the same duty cycles or fault, and the same integrals, as with all five at 0.
 - If each sensor reads true until it clips, and none ends below a trip level that's set, no cycle gives duty cycles while a phase's true current is at or beyond that level. That holds with three sensors, or with two and phase C worked out from them.
 
 A cycle that isn't refused is also proved from the inputs of `foc_step` to its results:
-1. **The sine and cosine** are the table's, interpolated to the nearest count.
-2. **The measured currents** are within 1.5 counts of the exact Clarke and Park transforms, given that sine and cosine. An offset that the three sensors share changes neither.
-3. **Each regulator asks for** its proportional gain times its error, plus its integral with that error added, to the nearest count. The error is its target minus its measured current, and a larger one never asks for less.
+1. **The sine and cosine** are the table's, interpolated to the nearest count. They're read at the given angle, and at the one ahead, which is speed × delay / 256 counts further on, rounded with halves away from zero.
+2. **The measured currents** are within 1.5 counts of the exact Clarke and Park transforms, with the table's sine and cosine at the given angle. An offset that the three sensors share changes neither.
+3. **Each regulator asks for** its proportional gain times its error, plus its integral with that error added, to the nearest count. The error is its target minus its measured current, and a larger one never makes the regulator ask for less. Its axis asks for that plus the feed-forward above, which is rounded once, with halves away from zero, and then limited.
 4. **A request that fits is granted** unchanged. Any other is brought to within 3 counts of the edge, and neither axis is reversed or gets more than it asked for. With `cuts_quadrature_first`, a direct axis that asks for a negative voltage, or none, gets all of it, up to the whole circle. Otherwise the direction is kept to within one count.
-5. **The duty cycles apply what was granted.** Each line-to-line voltage is within 2 ticks plus 3 counts of the exact inverse transforms, given the same sine and cosine. If the request didn't fit, and the period is at least 1,000 ticks, they apply at least 98% of the bus circle.
-6. **Each integrator adds** exactly its gain times its error, up to its clamp, if the request fits. So does the direct one while it asks for a negative voltage, or none, of no more than the whole circle. With `cuts_quadrature_first`, the direct one also adds beyond that, but nothing that would take its request further outside the circle. Otherwise an integrator closes a share of the gap to the voltage that its axis was granted, and never passes it. The share is its integral gain over the sum of its gains. It may fall short by less than one count of error would add, or stop at its clamp. In every case, an integral that was outside its clamp starts from the clamp.
+5. **The duty cycles apply what was granted.** Each line-to-line voltage is within 2 ticks plus 3 counts of the exact inverse transforms, with the table's sine and cosine at the angle ahead. If the request didn't fit, and the period is at least 1,000 ticks, they apply at least 98% of the bus circle.
+6. **Each integrator adds** exactly its gain times its error, up to its clamp, if the request fits. So does the direct one while its axis asks for a negative voltage, or none, of no more than the whole circle. With `cuts_quadrature_first`, the direct one also adds beyond that, but nothing that would take that request further outside the circle. Otherwise an integrator closes a share of the gap to the voltage that its axis was granted minus its feed-forward, and never passes that. The share is its integral gain over the sum of its gains. It may fall short by less than one count of error would add, or stop at its clamp. In every case, an integral that was outside its clamp starts from the clamp.
 
 The proofs stop at the table, and at one cycle. They don't say that the table's entries are true sines, or how a motor responds. They're about the Stet source, and assume that the state's bool is 0 or 1. The generated C wrapper is trusted, and it stops the program if the state overlaps another argument.
 
 ## What's checked in each cycle
-Currents and targets have to be within full scale, and currents under any trip level. The sine table has to have the right values at five fixed entries, and sin² + cos² has to be near 1 at the rotor's angle. The other entries aren't read, so a table that's only wrong in places may be refused at just some angles, or at none.
+Currents and targets have to be within full scale, currents under any trip level, and the speed within ±16384. The sine table has to have the right values at five fixed entries, and sin² + cos² has to be near 1 at the rotor's angle and at the one ahead. The other entries aren't read, so a table that's only wrong in places may be refused at just some angles, or at none.
 
 ## What's only tested
 - **The sine table.** A good one passes the check at all 65,536 angles, and gives sines and cosines within 5 counts of the true ones. A cosine table, a negated one and one built over 255 steps are refused at every angle.
 - **That it agrees with a floating-point model.** On the runs in test/runs/, each cycle's duty cycles are within 3 ticks in 2100 of a model that starts from the same state. Its integrals are within 1 count, or 4.35 for the direct one where `cuts_quadrature_first` gives it the whole circle. With a trip level, both refuse the same cycles. In closed loop, the library's motor stays within 0.03 A of the model's, of a full scale of 20 A. That's 0.05 A with a late timer, and 0.1 A in the one case where the direct axis takes the whole circle, or 0.15 A with both.
-- **That the motor returns after hard driving or braking.** At up to 3000 rad/s either way, after any targets within full scale, it's within 0.1 A of new ones in 50 ms, unless a cycle is refused. Those are at most 17 A, with a direct part of -13 A or more, and need at most 98% of the bus. Up to 2200 rad/s, a target with no torque and a direct part of -12 A or more may need 99.5%. The test draws 6,000 trials, and runs them with the setting on and off. With a late timer it draws 3,000 more each way, at up to 98%, and with the setting on their direct part is -12 A or more.
-- **That overshoot isn't refused,** with no trip level and within the limits above, on 1,500 drawn runs of five targets, with the setting on and off, and with each timer. A search for the worst three targets, in each band of 100 rad/s, reaches 19.8 A.
+- **That it also agrees with the speed and all four settings.** The tolerances are the same, except where `cuts_quadrature_first` gives the direct axis over 99.5% of the circle. There, the recorded runs are within 5 ticks, 6.25 counts for the direct integral and 3 for the quadrature one, and the closed loop with a late timer is within 0.3 A.
+- **What the speed does for a motor,** as in the table above, from 64 angles and whichever axis is cut first. The stall with the flux alone is tested too.
+- **That the motor returns after hard driving or braking.** At up to 3000 rad/s either way, after any targets within full scale, it's within 0.1 A of new ones in 50 ms, unless a cycle is refused. Those are at most 17 A, with a direct part of -13 A or more, and need at most 98% of the bus. Up to 2200 rad/s, a target with no torque and a direct part of -12 A or more may need 99.5%. The test draws 6,000 trials, and runs them with the setting on and off. With a late timer it draws 3,000 more each way, at up to 98%, and with the setting on their direct part is -12 A or more. Those are all with no speed. With the true speed and delay, and the flux and each inductance up to 20% off, it draws 3,000 for each timer and setting, at up to 98% and down to -13 A.
+- **That overshoot isn't refused,** with no trip level and within the limits above, on 1,500 drawn runs of five targets, with the setting on and off, and with each timer. A search for the worst three targets, in each band of 100 rad/s, reaches 19.8 A. Both also run with the true speed and all four settings, where the search reaches 19.3 A.
 - **That the trip level stops a motor whose sensors clip,** in just the cycle where a phase reaches it. The test draws 2,000 runs on each of three motors, with two or three sensors whose ends differ, and with either timer and setting.
-- **Two other motors:** a pump whose axes have different inductances, and a robot's joint with a fast loop. In closed loop, the pump stays within 0.1 A of the model, and the joint, whose ticks are coarse, within 0.3 A. With a late timer, each also goes through those drawn trials, within limits of its own that hosts/c/test_recovery.c gives. The pump gets 100 ms to return, since 50 aren't always enough.
-- **The limits on the direct target and on the bus at speed,** on 1,500 drawn motors, with either timer and setting. Their rotors turn by up to a quarter of a radian in a cycle, and they get 3,000 cycles to return, unless one is refused.
+- **Three other motors:** a pump whose axes have different inductances, a robot's joint with a fast loop, and the small, fast motor, which needs the speed and stays within 0.35 A of the model. In closed loop, with the speed or without, the pump stays within 0.1 A of the model, and the joint, whose ticks are coarse, within 0.3 A. With a late timer and no speed, those two also go through those drawn trials, within limits of their own that hosts/c/test_recovery.c gives. The pump gets 100 ms to return, since 50 aren't always enough.
+- **The limits on the direct target and on the bus at speed,** on 1,500 drawn motors, with either timer and setting, and on 1,500 more with the true speed and all four settings. Their rotors turn by up to a quarter of a radian in a cycle, and they get 3,000 cycles to return, unless one is refused.
 - **That motors don't disturb each other,** with three in their own threads that share one table.
 
 The runs were recorded from a simulated motor by hosts/c/record.c, and the tests check that it still writes the same ones. Nothing has run on a real motor, and the Arm build has only been compiled.
