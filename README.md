@@ -2,7 +2,7 @@
 
 The current loop of a field-oriented motor drive, in fixed point, for C to call from a timer interrupt. `foc_step` takes three phase currents and the rotor's angle, runs the Clarke and Park transforms and two PI regulators, limits the voltage to the bus circle, and returns three space-vector duty cycles. Given the rotor's speed and the motor's data, it also adds a feed-forward and turns the voltage ahead.
 
-It uses no heap, floating point or C library. It's about 5 KB of code with under 200 bytes of stack frames, and a cycle took about 30 ns on an x86-64 server, or 100 ns when saturated. A speed adds under 10 ns. **It only builds for 64-bit processors,** so not for a Cortex-M.
+It uses no heap, floating point or C library. It's about 5 KB of code with under 200 bytes of stack frames, and a cycle took about 30 ns on an x86-64 server, or 100 ns when saturated. A speed adds about 10 ns. **It only builds for 64-bit processors,** so not for a Cortex-M.
 
 ## Try it
 This builds the library, and runs a small caller that spins up a simulated fan:
@@ -94,7 +94,7 @@ The currents are measured at the given angle, and the voltage is applied speed Ã
 
 **Don't set the flux without the inductances, since that can stall a motor whose field is weakened.** The feed-forward then asks for far more than the weakened field induces, and the quadrature integrator reaches its clamp before it has made up for that. At 3000 rad/s, asked for (direct, quadrature) currents of (-12, 0) A, the fan goes on driving at 2.25 A, with no fault.
 
-- The integrators make up for data that's off, so keep their clamps at `foc_max_voltage`. The fan can need nearly all of that when its data is 20% off.
+- The integrators make up for data that's off, so keep their clamps at `foc_max_voltage`. With the flux and each inductance up to 20% off, the fan still returns in 50 ms, as NOTES.md's rule 7 says, but it can need nearly the whole clamp.
 - Pass a smooth speed, since its noise goes straight into the voltage. On the fan, one count of speed is 36 counts of voltage.
 - Changing a setting doesn't move the integrals. If you turn the feed-forward on while the motor spins, they still hold the voltage that it now adds, so take that off them.
 
