@@ -1,28 +1,32 @@
 # Notes
 
 ## Open questions about the spec
-None.
+1. May the dead time take the duty cycles outside the bus circle? The ticket's move does that near the edge, or with a large setting, and can leave the period too. Rules 1 and 5 forbid both, so there the move is cut short, as below. A real bridge takes the move back, so rule 1 could allow it wherever it fits the period. That would give a motor that's driving up to 2.31 × dead time / period more of the bus.
 
 ## What must always hold
 1. The voltage that the three duty cycles put on the motor never leaves the bus circle.
-2. Each axis asks for its regulator's voltage plus its feed-forward. When the axes ask for too much, I get the whole circle. By default the angle is kept, and the direct axis comes first only between the integrators. With `cuts_quadrature_first`, a direct voltage that's negative or zero is served first, and a positive one gets exactly the default's cycle. When they don't ask for too much, I get what they ask for.
+2. Each axis asks for its regulator's voltage plus its feed-forward. When the axes ask for too much, I get the whole circle. By default the angle is kept, and the direct axis comes first only between the integrators. With `cuts_quadrature_first`, a direct voltage that's negative or zero is served first, and a positive one gets exactly the default's cycle. When they don't ask for too much, I get what they ask for. All this is about the duty cycles before the dead time moves them, since the bridge takes that move back.
 3. No current within the sensor's full scale overflows anything, and nor does any speed or setting.
 4. Each integrator stays inside its clamp. While the output is saturated, it only moves toward the voltage that its axis really gets, minus its feed-forward, and never past that. The direct one is excused while its axis asks for no more than the whole circle.
 5. Every duty cycle lies between zero and the timer period.
 6. My interrupt always returns, and never allocates or frees.
-7. On the simulated motor, up to 3000 rad/s either way, with `cuts_quadrature_first` on or off, and whatever I asked before, the currents come within 0.1 A of a new target in 50 ms, unless a cycle is refused. That covers targets of at most 17 A, with a direct part of -13 A or more, that need at most 98% of the bus. With a timer that applies the duty cycles a cycle late, and the setting on, the direct part has to be -12 A or more, unless I give the loop the speed. All this holds with no speed, or with the true speed and delay, and the flux and each inductance up to 20% off.
-8. On the simulated motor with no trip level, up to 2200 rad/s, targets that are each held for at least 3 ms never get a cycle refused. That covers targets of at most 16 A, or 15 A with a late timer. It holds with no speed, or with the true speed, delay, flux and inductances.
+7. On the simulated motor, up to 3000 rad/s either way, with `cuts_quadrature_first` on or off, and whatever I asked before, the currents come within 0.1 A of a new target in 50 ms, unless a cycle is refused. That covers targets of at most 17 A, with a direct part of -13 A or more, that need at most 98% of the bus. With a timer that applies the duty cycles a cycle late, and the setting on, the direct part has to be -12 A or more, unless I give the loop the speed. All this holds with no speed, or with the true speed and delay, and the flux and each inductance up to 20% off. It's for an ideal bridge and a dead time of 0.
+8. On the simulated motor with no trip level, up to 2200 rad/s, targets that are each held for at least 3 ms never get a cycle refused. That covers targets of at most 16 A, or 15 A with a late timer. It holds with no speed, or with the true speed, delay, flux and inductances. It's for an ideal bridge and a dead time of 0.
 9. With a trip level set, I never get duty cycles from a cycle in which a phase current is at or beyond it.
 10. The trip level refuses nothing else, and changes nothing else.
 11. The delay only turns the voltage. In a cycle that isn't refused, it changes neither the integrals nor what each axis is granted.
 12. With a speed of 0, or with the delay, the flux and both inductances at 0 and a speed in range, every cycle is exactly that of a loop that has no speed.
+13. With a dead time of 0, every cycle is exactly that of a loop that has no such setting.
+14. The dead time changes neither the integrals, nor whether a cycle is refused, nor its fault.
 
 ## Other rules
 - A speed beyond ±16384 is refused, whatever the settings.
 - The turn ahead and each feed-forward are rounded once, to the nearest count, with halves away from zero. A feed-forward is limited to ±1,048,576 counts, and the clamps don't bound it.
 - If the caller lowers a clamp, or presets an integral outside it, the next cycle starts from the clamp.
 - In each saturated cycle, an integrator closes integral gain / (proportional gain + integral gain) of the gap to its axis's voltage minus its feed-forward, and stops once that's less than one count of error would ask for. So an integral gain of 0 moves nothing. README.md says when the direct one goes on, or stops, instead.
-- The highest and lowest duty cycles are centered in the period, so no voltage is half the period on every phase. Line-to-line voltages are rounded toward zero.
+- The dead time moves each duty cycle up if its phase's reading is above the exact mean of the three, down if it's below, and not at all if it's equal. Then the three are centered again. Only the readings give the direction, however small they are.
+- If that move would leave the bus circle, the cycle uses the largest whole number of ticks that doesn't, which may be 0. It's the same number for all three phases.
+- The highest and lowest duty cycles are centered in the period, with an odd tick above the highest, so no voltage is half the period on every phase. Line-to-line voltages are rounded toward zero.
 - Outside rule 7, the motor may stick short of a target that the bus can hold, with no fault. README.md gives the limits that avoid these stalls:
   - With `cuts_quadrature_first`, when the direct target reverses the magnets' field, or nearly does.
   - Without it, when the direct target is well past that point, from about -17 A on the simulated motor with no speed.
@@ -32,4 +36,4 @@ None.
 - A sine table is refused at every angle unless entries 0, 1 and 128 are within 32 of 0, 804 and 0, and entries 64 and 192 are within 1% of the two peaks. So an encoder's offset goes in the angle, and not in the table.
 - A sine table is also refused at an angle where the length of (cos, sin) is over 32772, or more than 1% under 32768. It has to pass both at the given angle and at the one where the voltage is applied.
 - If several faults apply, a current is reported before a target, a target before the speed, and the speed before the table. A fault isn't latched, and a new kind never changes the others' numbers.
-- There's no bus-voltage input, dead-time compensation or minimum pulse width. Duty cycles can reach 0 and the whole period.
+- There's no bus-voltage input or minimum pulse width. Duty cycles can reach 0 and the whole period.
