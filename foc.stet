@@ -6,6 +6,7 @@ must not panic
 import ./src/bridge { Duties, inverse_park, modulate }
 import ./src/circle { Limiting, Request, Voltage }
 import ./src/currents { RotorCurrents, Sensed, clarke, park }
+import ./src/dead_time { Flows, make_up }
 import ./src/motion { FeedForward, Speed }
 import ./src/regulator { Regulator }
 import ./src/rotation { Rotation, SineTable, passes_check }
@@ -61,6 +62,10 @@ pub data State {
   // The same for a full-scale current on the direct axis, and for one on the quadrature axis.
   inductance_d: u32 = 0,
   inductance_q: u32 = 0,
+  // The timer ticks for which the bridge leaves both of a phase's switches off at each edge. Each
+  // duty cycle is moved by that much, up if its phase's reading is above the mean of the three, and
+  // down if it's below. The move is cut short where it would leave the bus circle.
+  dead_time: u16 = 0,
 }
 
 // What one cycle is given. Currents are wider than `full_scale` needs, so that a reading that's out
@@ -181,7 +186,11 @@ export fn step(edit state: State, inputs: Inputs, sines: SineTable) -> Duties fa
   voltage = state.regulate(target_d - measured.d, target_q - measured.q, fed)
   prove stages is some(cycle) and cycle.granted == voltage
   proof bridge.duties_apply_voltage(voltage, ahead, state.period)
-  modulate(inverse_park(voltage, ahead), state.period)
+  duties = modulate(inverse_park(voltage, ahead), state.period)
+
+  // This only saves time, for firmware that sets no dead time.
+  if state.dead_time == 0 { return duties }
+  make_up(duties, Flows.of(a, b, c), state.dead_time, state.period)
 }
 
 fn State.trips_at(self, current: Sensed) -> Bool { 0 < @trip_level <= current.abs() }

@@ -381,3 +381,92 @@ test "the largest gains and errors use the whole bus" {
     expect F64(widest) / F64(most) > 0.865
   }
 }
+
+// One cycle from this state with a dead time, which has to leave the same integrals as with none.
+fn duties_with(dead_time: u16, inputs: Inputs, state: State = with_level(28_800)) -> Duties {
+  var plain = state, given = State { ..state, dead_time }
+  _ = step(edit plain, inputs, good_sines())
+  duties = step(edit given, inputs, good_sines())
+  expect given == State { ..plain, dead_time }
+  duties
+}
+
+test "the dead time moves each duty cycle with its current, whatever offset the sensors share" {
+  inputs = each(reading(4000, -2000, -2000), reading(4300, -1700, -1700))
+  expect duties_with(0, inputs) == Duties { a: 551, b: 1518, c: 482 }
+  expect duties_with(20, inputs) == Duties { a: 591, b: 1518, c: 482 }
+
+  var state = State { ..with_level(28_800), dead_time: 20 }
+  _ = step(edit state, inputs, good_sines())
+  expect integrals(state) == (-500, 1000)
+}
+
+test "a phase whose current flows out is moved down" {
+  expect duties_with(0, reading(-4000, 2000, 2000)) == Duties { a: 1449, b: 1518, c: 482 }
+  expect duties_with(20, reading(-4000, 2000, 2000)) == Duties { a: 1409, b: 1518, c: 482 }
+}
+
+test "a phase whose reading is the mean isn't moved" {
+  expect duties_with(0, reading(0, 2000, -2000)) == Duties { a: 1000, b: 1369, c: 631 }
+  expect duties_with(20, reading(0, 2000, -2000)) == Duties { a: 1000, b: 1389, c: 611 }
+  expect duties_with(0, reading(0, -2000, 2000)) == Duties { a: 1000, b: 1668, c: 332 }
+  expect duties_with(20, reading(0, -2000, 2000)) == Duties { a: 1000, b: 1648, c: 352 }
+}
+
+test "equal readings move nothing, whatever the dead time" {
+  inputs = each(reading(0, 0, 0), reading(300, 300, 300))
+  expect duties_with(each(u16(0), 20, 65_535), inputs) == Duties { a: 1000, b: 1518, c: 482 }
+}
+
+test "a reading that's less than a count from the mean gets the whole dead time" {
+  expect duties_with(20, reading(1, 0, 0)) == Duties { a: 1040, b: 1518, c: 482 }
+  expect duties_with(20, reading(300, 301, 301)) == Duties { a: 960, b: 1518, c: 482 }
+}
+
+test "the speed and the delay have no part in the dead time's direction" {
+  inputs = Inputs { ..reading(4000, -2000, -2000), speed: 4000 }
+  state = State { ..with_level(28_800), delay: 384 }
+  expect duties_with(0, inputs, state) == Duties { a: 420, b: 1579, c: 991 }
+  expect duties_with(20, inputs, state) == Duties { a: 440, b: 1559, c: 971 }
+}
+
+test "after the dead time's move, an odd tick still goes above the highest" {
+  inputs = Inputs { ..reading(4000, -2000, -2000), target_d: 8000, target_q: 0 }
+  expect duties_with(0, inputs) == Duties { a: 1224, b: 775, c: 775 }
+  expect duties_with(21, inputs) == Duties { a: 1245, b: 754, c: 754 }
+}
+
+test "with a dead time, a cycle is refused as before, and changes nothing" {
+  before = State { ..with_level(28_800), dead_time: 20 }
+  var state = copy before
+  sines = good_sines()
+  expect step(edit state, reading(28_800, -14_400, -14_400), sines) fails :current_out_of_range
+  inputs = Inputs { ..reading(4000, -2000, -2000), target_q: 40_000 }
+  expect step(edit state, inputs, sines) fails :target_out_of_range
+  expect state == before
+}
+
+test "the dead time may change between cycles" {
+  var state = with_level(28_800)
+  inputs = Inputs { ..reading(1, 0, 0), target_q: 0 }
+  for dead_time in [u16(20), 5, 0] {
+    state.dead_time = dead_time
+    (high, low) = (1000 + u32(dead_time), 1000 - u32(dead_time))
+    expect step(edit state, inputs, good_sines()) == Duties { a: high, b: low, c: low }
+  }
+}
+
+test "on the bus circle, the dead time moves the duty cycles inward but not outward" {
+  driving = Inputs { ..reading(0, 2000, -2000), target_q: 32_768 }
+  expect duties_with(0, driving) == Duties { a: 1000, b: 1999, c: 1 }
+  expect duties_with(20, driving) == Duties { a: 1000, b: 2000, c: 0 }
+
+  braking = Inputs { ..reading(0, -2000, 2000), target_q: 32_768 }
+  expect duties_with(0, braking) == Duties { a: 1000, b: 1999, c: 1 }
+  expect duties_with(20, braking) == Duties { a: 1000, b: 1979, c: 21 }
+}
+
+test "the largest dead time stops at the bus circle" {
+  // With B 1,036 ticks above C, A can be 1,481 above their mean. Each tick of the move adds two.
+  expect duties_with(65_535, reading(1, 0, 0)) == Duties { a: 1999, b: 1037, c: 1 }
+}
