@@ -6,7 +6,7 @@ must not panic
 import ./src/bridge { Duties, inverse_park, modulate }
 import ./src/circle { Limiting, Request, Voltage }
 import ./src/currents { RotorCurrents, Sensed, clarke, park }
-import ./src/dead_time { Flows, make_up }
+import ./src/dead_time { Flows, is_made_up, make_up }
 import ./src/motion { FeedForward, Speed }
 import ./src/regulator { Regulator }
 import ./src/rotation { Rotation, SineTable, passes_check }
@@ -122,16 +122,17 @@ export fn step(edit state: State, inputs: Inputs, sines: SineTable) -> Duties fa
   claim state.has_settings_of(old state)
   claim if fails { state == old state }
 
-  // The duty cycles apply the voltage that was granted. `State.stages` says what that is.
+  // The duty cycles are those that apply the granted voltage, moved by the dead time.
+  // `State.stages` says what they are before the move.
   spec stages = (old state).stages(inputs, sines)
   claim succeeds == (stages is not none)
   claim if succeeds and stages is some(cycle) {
-    result.apply(cycle.granted, cycle.ahead, state.period) and result.are_centered(state.period)
-  }
-
-  // When the axes ask for too much, the motor itself gets nearly the whole bus.
-  claim if succeeds and stages is some(cycle) and not cycle.is_granted_in_full() {
-    state.period < 1000 or result.reach(98, state.period)
+    result.are_centered(state.period)
+      and if state.dead_time == 0 {
+        result == cycle.duties
+      } else {
+        is_made_up(result, cycle.duties, cycle.flows, state.dead_time, state.period)
+      }
   }
 
   // An integrator adds up its error if the request fits, and otherwise follows the voltage that its
@@ -185,7 +186,6 @@ export fn step(edit state: State, inputs: Inputs, sines: SineTable) -> Duties fa
 
   voltage = state.regulate(target_d - measured.d, target_q - measured.q, fed)
   prove stages is some(cycle) and cycle.granted == voltage
-  proof bridge.duties_apply_voltage(voltage, ahead, state.period)
   duties = modulate(inverse_park(voltage, ahead), state.period)
 
   // This only saves time, for firmware that sets no dead time.
@@ -261,13 +261,16 @@ pub spec data Stages {
   fed: FeedForward,
   asked: Request,
   granted: Voltage,
+  // What an ideal bridge would be given, and which way the dead time moves each of those.
+  duties: Duties,
+  flows: Flows,
 }
 
 spec fn Stages.is_granted_in_full(self) -> Bool {
   @granted.d == @asked.d and @granted.q == @asked.q
 }
 
-// Follows a cycle from its inputs to the voltage that's granted, or returns none if it's refused.
+// Follows a cycle from its inputs to the dead time's move, or returns none if it's refused.
 // It calls the real stages, so its claims hold each to a rule that shares no code with it.
 pub spec fn State.stages(self, inputs: Inputs, sines: SineTable) -> Stages? {
   claim if result is some(cycle) { cycle.rotor.is_read_from(sines, inputs.angle) }
@@ -292,6 +295,16 @@ pub spec fn State.stages(self, inputs: Inputs, sines: SineTable) -> Stages? {
   }
 
   claim if result is some(cycle) { cycle.granted.answers(cycle.asked, @cuts_quadrature_first) }
+  claim if result is some(cycle) { cycle.duties.apply(cycle.granted, cycle.ahead, @period) }
+
+  // When the axes ask for too much, the motor itself gets nearly the whole bus.
+  claim if result is some(cycle) and not cycle.is_granted_in_full() {
+    @period < 1000 or cycle.duties.reach(98, @period)
+  }
+
+  claim if result is some(cycle) {
+    cycle.flows.are_from(inputs.current_a, inputs.current_b, inputs.current_c)
+  }
 
   if not inputs.are_in_range(@trip_level) { return none }
 
@@ -306,7 +319,10 @@ pub spec fn State.stages(self, inputs: Inputs, sines: SineTable) -> Stages? {
     q: @q.demand(inputs.target_q - measured.q) + fed.q,
   }
 
-  Stages { rotor, ahead, measured, fed, asked, granted: circle.limit(asked, @limiting()) }
+  granted = circle.limit(asked, @limiting())
+  proof bridge.duties_apply_voltage(granted, ahead, @period)
+  duties = modulate(inverse_park(granted, ahead), @period)
+  Stages { rotor, ahead, measured, fed, asked, granted, duties, flows: Flows.of(a, b, c) }
 }
 
 spec fn Inputs.are_in_range(self, trip_level: Int) -> Bool {

@@ -95,6 +95,31 @@ pub fn speed_or_settings_alone_change_nothing(
   given_outcome == plain_outcome and given.d == plain.d and given.q == plain.q
 }
 
+// A cycle with a dead time has the same fault, if any, and the same integrals as one with none.
+pub fn dead_time_changes_no_fault_or_integral(
+  state: State,
+  inputs: Inputs,
+  sines: SineTable,
+) -> Bool {
+  claim result
+
+  var given = state
+  var plain = State { ..state, dead_time: 0 }
+  proof dead_time_changes_no_stage(state, inputs, sines)
+  is_same_fault = match (outcome(edit given, inputs, sines), outcome(edit plain, inputs, sines)) {
+    (:driven(_), :driven(_)) => true
+    (:refused(first), :refused(second)) => first == second
+    else => false
+  }
+
+  is_same_fault and given.d == plain.d and given.q == plain.q
+}
+
+// So the duty cycles that it moves are just those of the cycle with none.
+pub proof fn dead_time_changes_no_stage(state: State, inputs: Inputs, sines: SineTable) {
+  claim state.stages(inputs, sines) == State { ..state, dead_time: 0 }.stages(inputs, sines)
+}
+
 // A phase's true current, and what its sensor gives for that.
 pub data Phase { actual: Int, reading: i32 }
 

@@ -56,7 +56,7 @@ spec fn is_near(ticks: Int, line: Int, period: Int, counts: Int) -> Bool {
 }
 
 // The sum of the squares of the three line-to-line voltages.
-spec fn spread(a: Int, b: Int, c: Int) -> Int {
+pub spec fn spread(a: Int, b: Int, c: Int) -> Int {
   (a - b) * (a - b) + (b - c) * (b - c) + (c - a) * (c - a)
 }
 
