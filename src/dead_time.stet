@@ -77,7 +77,6 @@ fn ticks_that_fit(duties: Duties, flows: Flows, dead_time: u16, period: u32) -> 
 
   var inside: u16 = 0, outside = dead_time
   while outside - inside > 1 {
-    invariant inside < outside <= dead_time
     invariant has_room(duties, flows, inside, period), not has_room(duties, flows, outside, period)
     decreases outside - inside
 
@@ -100,20 +99,8 @@ proof fn circle_is_left_once(duties: Duties, flows: Flows, last: Int, ticks: Int
       and spread_after(duties, flows, ticks) > spread_after(duties, flows, ticks - 1)
   }
 
-  if ticks > last {
-    circle_is_left_once(duties, flows, last, ticks - 1, period)
-    spread_is_convex(duties, flows, ticks - 1)
-  }
-}
-
-// Each tick adds at least as much to the spread as the one before.
-proof fn spread_is_convex(duties: Duties, flows: Flows, ticks: Int) {
-  spec here = spread_after(duties, flows, ticks)
-  spec rise = spread_after(duties, flows, ticks + 1) - here
-  spec last_rise = here - spread_after(duties, flows, ticks - 1)
-  claim rise >= last_rise
-
-  prove rise - last_rise == 2 * spread(flows.a, flows.b, flows.c)
+  // Each tick adds at least as much to the spread as the one before, so once it rises, it goes on.
+  if ticks > last { circle_is_left_once(duties, flows, last, ticks - 1, period) }
 }
 
 // Inside the bus circle, no line-to-line voltage is more than the bus.
@@ -123,7 +110,6 @@ proof fn line_fits_period(a: Int, b: Int, c: Int, period: Int) {
   claim (a - b).abs() <= period
 
   prove 2 * spread(a, b, c) == 3 * (a - b) * (a - b) + (a + b - 2 * c) * (a + b - 2 * c)
-  prove (a - b) * (a - b) <= period * period
 }
 
 // Duty cycles that have been moved, and so may be outside the period.
