@@ -45,6 +45,9 @@ dist/test_trip_level
 compile test_speed
 dist/test_speed
 
+compile test_dead_time
+dist/test_dead_time
+
 compile test_closed_loop
 dist/test_closed_loop
 

@@ -58,6 +58,7 @@ typedef struct {
   // A real timer loads new duty cycles when its next period begins, so they apply a cycle late.
   bool is_late;
   double waiting[3];
+  double dead_ticks;  // The bridge's dead time, which is 0 on an ideal one.
 } Motor;
 
 static inline int32_t amps_to_counts(const Drive *drive, double amps) {
@@ -106,11 +107,20 @@ static inline int32_t speed_to_counts(const Drive *drive, double radians_a_secon
   return (int32_t)lround(radians_a_second * drive->cycle_seconds / TAU * 65536);
 }
 
-// Reads the current in phase 0, 1 or 2, as a 12-bit converter would.
-static inline int32_t motor_current(const Motor *motor, int phase) {
+// Converts a time to the unit of the state's dead time.
+static inline uint16_t seconds_to_ticks(const Drive *drive, double seconds) {
+  return (uint16_t)lround(seconds / drive->cycle_seconds * drive->period_ticks);
+}
+
+// The true current into phase 0, 1 or 2.
+static inline double phase_amps(const Motor *motor, int phase) {
   double angle = motor->angle - phase * TAU / 3;
-  double amps = motor->amps_d * cos(angle) - motor->amps_q * sin(angle);
-  return 16 * amps_to_counts(motor->drive, amps / 16);
+  return motor->amps_d * cos(angle) - motor->amps_q * sin(angle);
+}
+
+// Reads that current as a 12-bit converter would.
+static inline int32_t motor_current(const Motor *motor, int phase) {
+  return 16 * amps_to_counts(motor->drive, phase_amps(motor, phase) / 16);
 }
 
 static inline foc_Inputs motor_sense(const Motor *motor, double wanted_amps_d, double wanted_amps_q) {
@@ -142,9 +152,17 @@ static inline foc_Inputs through_two_sensors(foc_Inputs inputs, Ends a, Ends b) 
   return inputs;
 }
 
+// A phase loses the dead time if its current is positive as the period starts, and gains it if it's negative.
+static inline double lost_ticks(const Motor *motor, int phase) {
+  if (motor->dead_ticks == 0) return 0;
+  double amps = phase_amps(motor, phase);
+  return motor->dead_ticks * ((amps > 0) - (amps < 0));
+}
+
 // Applies three duty cycles, in ticks, for one cycle. The speed is the caller's to change.
 static inline void motor_apply(Motor *motor, double a, double b, double c) {
   const Drive *drive = motor->drive;
+  a -= lost_ticks(motor, 0), b -= lost_ticks(motor, 1), c -= lost_ticks(motor, 2);
   double alpha = (2 * a - b - c) / 3 * drive->bus_volts / drive->period_ticks;
   double beta = (b - c) / sqrt(3) * drive->bus_volts / drive->period_ticks;
   double seconds = drive->cycle_seconds / 10;

@@ -49,23 +49,32 @@ static foc_Regulator any_regulator(void) {
 
 static __int128 squared(__int128 n) { return n * n; }
 
+static void expect_inside_circle(foc_DutiesOrFault result, uint32_t period) {
+  assert(result.kind == foc_DutiesOrFault_ok);
+
+  int64_t a = result.ok.a, b = result.ok.b, c = result.ok.c;
+  assert(a <= period && b <= period && c <= period);
+
+  // This is alpha^2 + beta^2 <= bus^2 / 3, times 9.
+  assert(squared(2 * a - b - c) + 3 * squared(b - c) <= 3 * squared(period));
+}
+
 static void test_rules_hold(void) {
   foc_State state;
   for (int cycle = 0; cycle < CYCLES; cycle++) {
     if (cycle % 10 == 0) {
       state = (foc_State){any_regulator(), any_regulator(), up_to(UINT32_MAX), random_bits() % 2, 0,
-                          up_to(UINT16_MAX), up_to(UINT32_MAX), up_to(UINT32_MAX), up_to(UINT32_MAX)};
+                          up_to(UINT16_MAX), up_to(UINT32_MAX), up_to(UINT32_MAX), up_to(UINT32_MAX),
+                          up_to(UINT16_MAX)};
     }
     foc_Inputs inputs = {any_current(), any_current(), any_current(), (uint16_t)random_bits(),
                          any_current(), any_current(), any_speed()};
-    foc_DutiesOrFault result = foc_step(&state, &inputs, &sines);
-    assert(result.kind == foc_DutiesOrFault_ok);
+    foc_State plain = state;
+    plain.dead_time = 0;
+    expect_inside_circle(foc_step(&plain, &inputs, &sines), state.period);
+    expect_inside_circle(foc_step(&state, &inputs, &sines), state.period);
 
-    int64_t a = result.ok.a, b = result.ok.b, c = result.ok.c;
-    assert(a <= state.period && b <= state.period && c <= state.period);
-
-    // This is alpha^2 + beta^2 <= bus^2 / 3, times 9.
-    assert(squared(2 * a - b - c) + 3 * squared(b - c) <= 3 * squared(state.period));
+    assert(state.d.integral == plain.d.integral && state.q.integral == plain.q.integral);
     assert(llabs(state.d.integral) <= (int64_t)state.d.clamp * foc_unit_gain);
     assert(llabs(state.q.integral) <= (int64_t)state.q.clamp * foc_unit_gain);
   }
