@@ -16,6 +16,7 @@ typedef struct {
   double trip_level;  // In counts.
   double delay;  // In cycles.
   double flux, inductance_d, inductance_q;  // Counts of voltage for each count of speed.
+  double dead_time;  // In ticks.
 } Model;
 
 typedef struct {
@@ -36,7 +37,7 @@ static inline ModelAxis model_axis(foc_Regulator regulator) {
 static inline Model model_of(foc_State state) {
   return (Model){model_axis(state.d), model_axis(state.q), state.period, state.cuts_quadrature_first,
                  state.trip_level, state.delay / 256.0, state.flux / 0x1p16, state.inductance_d / 0x1p16,
-                 state.inductance_q / 0x1p16};
+                 state.inductance_q / 0x1p16, state.dead_time};
 }
 
 static inline double limited(double value, double limit) { return fmax(-limit, fmin(value, limit)); }
@@ -50,6 +51,22 @@ static inline double room_beside(double d) { return sqrt(fmax(0, radius * radius
 static inline double moved_toward(ModelAxis axis, double voltage) {
   double share = axis.integral_gain / (axis.proportional_gain + axis.integral_gain);
   return limited(axis.integral + share * (voltage - axis.integral), axis.clamp);
+}
+
+// Moves each duty cycle by the dead time, or by as many ticks as stay in the bus circle, and centers them.
+static inline void model_move(const Model *model, foc_Inputs inputs, double duties[3]) {
+  double currents[3] = {inputs.current_a, inputs.current_b, inputs.current_c};
+  double mean = (currents[0] + currents[1] + currents[2]) / 3;
+  double moved[3] = {0};
+  for (double ticks = model->dead_time; ticks >= 0; ticks--) {
+    for (int phase = 0; phase < 3; phase++) {
+      moved[phase] = duties[phase] + (currents[phase] > mean ? ticks : currents[phase] < mean ? -ticks : 0);
+    }
+    if (hypot((2 * moved[0] - moved[1] - moved[2]) / sqrt(3), moved[1] - moved[2]) <= model->period) break;
+  }
+
+  double high = fmax(moved[0], fmax(moved[1], moved[2])), low = fmin(moved[0], fmin(moved[1], moved[2]));
+  for (int phase = 0; phase < 3; phase++) duties[phase] = moved[phase] + (model->period - high - low) / 2;
 }
 
 static inline ModelOutput model_step(Model *model, foc_Inputs inputs) {
@@ -106,6 +123,7 @@ static inline ModelOutput model_step(Model *model, foc_Inputs inputs) {
   for (int phase = 0; phase < 3; phase++) {
     output.duties[phase] = (0.5 + volts[phase] - (high + low) / 2) * model->period;
   }
+  if (model->dead_time > 0) model_move(model, inputs, output.duties);
   return output;
 }
 

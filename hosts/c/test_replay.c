@@ -31,6 +31,9 @@ static const Tolerance at_edge_with_speed = {5, 6.25, 3};
 // This is 3.7 A, which every run reaches.
 #define TRIP_LEVEL 6000
 
+// This is half a microsecond.
+#define DEAD_TIME 21
+
 static foc_I16Array256 sines;
 
 // How much of the bus circle the duty cycles put on the direct axis, with its sign.
@@ -68,6 +71,21 @@ static bool trips_as_model_does(foc_State state, foc_Inputs inputs, int *tripped
   return result.kind == foc_DutiesOrFault_ok && memcmp(&result.ok, &expected, sizeof expected) == 0;
 }
 
+// Runs a cycle on a copy of the state, with a dead time. Its duty cycles have to be exactly the model's
+// move of those that it gives with none, but for the odd tick, which the model splits.
+static bool moves_as_model_does(foc_State state, foc_Inputs inputs) {
+  foc_State with_dead_time = state;
+  with_dead_time.dead_time = DEAD_TIME;
+  Model model = model_of(with_dead_time);
+  foc_Duties plain = foc_step(&state, &inputs, &sines).ok;
+  double expected[3] = {plain.a, plain.b, plain.c};
+  model_move(&model, inputs, expected);
+
+  foc_DutiesOrFault result = foc_step(&with_dead_time, &inputs, &sines);
+  return result.kind == foc_DutiesOrFault_ok && result.ok.a == floor(expected[0]) &&
+         result.ok.b == floor(expected[1]) && result.ok.c == floor(expected[2]);
+}
+
 static void replay(const char *path, bool cuts_quadrature_first) {
   FILE *run = fopen(path, "r");
   if (!run) give_up(path, 0, "can't open it");
@@ -91,6 +109,7 @@ static void replay(const char *path, bool cuts_quadrature_first) {
                         &inputs.current_c, &inputs.angle, &inputs.target_d, &inputs.target_q);
     if (fields != 6) give_up(path, cycles, "the line doesn't have six numbers");
     if (!trips_as_model_does(state, inputs, &tripped)) give_up(path, cycles, "they differ with a trip level");
+    if (!moves_as_model_does(state, inputs)) give_up(path, cycles, "they differ with a dead time");
 
     Model model = model_of(state);
     ModelOutput expected = model_step(&model, inputs);
