@@ -7,6 +7,9 @@
 // Two amplifiers read the currents, and they clip at 17.6 A.
 static const Ends amplifier = {-28800, 28800};
 
+// The bridge leaves both of a phase's switches off for this long at each edge.
+static const double dead_seconds = 0.5e-6;
+
 // The caller owns both of these.
 static foc_State state;
 static foc_I16Array256 sines;
@@ -41,6 +44,8 @@ int main(void) {
   state.trip_level = fmin(-amplifier.low, amplifier.high);
   // This sets the delay of a late timer, the fan's flux and both of its inductances.
   use_speed(&state, &fan, motor.is_late);
+  // The simulated bridge loses that many ticks, and the loop makes up for them.
+  motor.dead_ticks = state.dead_time = seconds_to_ticks(&fan, dead_seconds);
 
   puts(" ms  wanted q  amps q  amps d  rad/s  duty cycles");
   for (int cycle = 1; cycle <= 3200; cycle++) {
