@@ -1,8 +1,10 @@
 # foc
 
-The current loop of a field-oriented motor drive, in fixed point, for C to call from a timer interrupt. `foc_step` takes three phase currents and the rotor's angle, runs the Clarke and Park transforms and two PI regulators, limits the voltage to the bus circle, and returns three space-vector duty cycles. Given the rotor's speed and the motor's data, it also adds a feed-forward and turns the voltage ahead.
+The current loop of a field-oriented motor drive, in fixed point, for C to call from a timer interrupt. `foc_step` takes three phase currents and the rotor's angle, runs the Clarke and Park transforms and two PI regulators, limits the voltage to the bus circle, and returns three space-vector duty cycles. Given the rotor's speed and the motor's data, it also adds a feed-forward and turns the voltage ahead. Given the bridge's dead time, it makes up for that too.
 
-It uses no heap, floating point or C library. It's about 5 KB of code with under 200 bytes of stack frames, and a cycle took about 30 ns on an x86-64 server, or 100 ns when saturated. A speed adds about 10 ns. **It only builds for 64-bit processors,** so not for a Cortex-M.
+It uses no heap, floating point or C library. It's about 6 KB of code with under 250 bytes of stack frames, and a cycle took about 30 ns on an x86-64 server, or 100 ns when saturated. A speed adds about 10 ns. So does a dead time, or up to about 80 ns where its move is cut short. **It only builds for 64-bit processors,** so not for a Cortex-M.
+
+Except where they speak of a dead time, the figures on this page are for an ideal bridge and a dead time of 0.
 
 ## Try it
 This builds the library, and runs a small caller that spins up a simulated fan:
@@ -53,6 +55,7 @@ int main(void) {
 | Gains | `foc_unit_gain` (2²⁴) is one count of voltage per count of error, so gains go up to 256. The integral gain is per cycle. `tuned_state` in hosts/c/bench.h works them out from a motor's data. |
 | Delay | 256ths of a cycle, from 0 to 65535. |
 | Flux and inductances | Counts of voltage that each induces per count of speed, times 65536, up to 2³² - 1. An inductance's is for a full-scale current. |
+| Dead time | Timer ticks, from 0 to 65535. |
 | Duty cycles | Timer ticks for which the high side is on, from 0 to `period`. |
 
 Change the state only between cycles, so mask the interrupt while you do. To preset an integral, write `(int64_t)voltage * foc_unit_gain`. The constant is an `int`, so without the cast a voltage or a gain of 128 or more overflows.
@@ -98,6 +101,22 @@ The currents are measured at the given angle, and the voltage is applied speed �
 - Pass a smooth speed, since its noise goes straight into the voltage. On the fan, one count of speed is 36 counts of voltage.
 - Changing a setting doesn't move the integrals. If you turn the feed-forward on while the motor spins, they still hold the voltage that it now adds, so take that off them.
 
+## Make up for the dead time
+A real bridge leaves both of a phase's switches off for a moment at each edge. A phase whose current flows into the motor loses that time from its duty cycle, and one whose current flows out gains it.
+
+Set `state.dead_time` to **D / P × `period`,** to the nearest tick, where D is the seconds that both are off at one edge, and P is the seconds in a PWM period. Half a microsecond, in a period of 25 µs and 1,000 ticks, is 20. `seconds_to_ticks` in hosts/c/bench.h does this sum. A timer that counts up and down takes two clocks for each tick of `period`, so don't just copy its dead time in clocks.
+
+Each duty cycle is then moved by that many ticks: up if its phase's reading is above the exact mean of the three, down if it's below, and not at all if it's equal. Then the three are centered in the period again. The dead time changes neither the integrals nor the faults.
+
+| Rms error of a simulated robot's joint at 5 A, on a bridge that loses 20 ticks | `dead_time` of 0 | `dead_time` of 20 |
+|-|-|-|
+| At 200 rad/s | About 0.10 A | Under 0.025 A |
+| At 1000 rad/s | About 0.15 A | Under 0.05 A |
+
+**Near zero current, the setting can add ripple.** The readings alone give the direction, however small they are. So noise, one sensor's offset, or a current that changes sign before the duty cycles apply, can move a phase the wrong way by the whole dead time. Asked for 0.1 A at 200 rad/s with a late timer, the joint's error goes from 0.06 A to 0.11 A.
+
+**The duty cycles still never leave the bus circle.** Where the whole move would take them out, the cycle uses the most ticks that fit, which may be none. So the setting doesn't win back the edge of the bus, and up to 2.31 × `dead_time` / `period` of the circle can be out of reach, which is 4.6% on the joint. While it's driving, it holds a target that needs 94% of the circle, but falls 0.7 A short of one that needs 97%, with the setting or without.
+
 ## Limits
 The simulated motor is the fan. **Its figures here are for a loop with no speed,** and a timer that applies the duty cycles at once, unless they say otherwise. The rules for when the bus runs out are the same with a speed.
 
@@ -126,6 +145,7 @@ Whatever numbers are in the state, the inputs and the sine table:
 - A cycle that isn't refused has the same duty cycles and integrals as with no trip level.
 - Two cycles that differ only in their delay, and aren't refused, grant each axis the same voltage and end with the same integrals.
 - With a speed of 0, or with the delay, the flux and both inductances at 0 and a speed in range, a cycle has the same duty cycles or fault, and the same integrals, as with all five at 0.
+- A cycle with a dead time has the same fault, if any, and the same integrals as with a dead time of 0.
 - If each sensor reads true until it clips, and none ends below a trip level that's set, no cycle gives duty cycles while a phase's true current is at or beyond that level. That holds with three sensors, or with two and phase C worked out from them.
 
 A cycle that isn't refused is also proved from the inputs of `foc_step` to its results:
@@ -133,8 +153,9 @@ A cycle that isn't refused is also proved from the inputs of `foc_step` to its r
 2. **The measured currents** are within 1.5 counts of the exact Clarke and Park transforms, with the table's sine and cosine at the given angle. An offset that the three sensors share changes neither.
 3. **Each regulator asks for** its proportional gain times its error, plus its integral with that error added, to the nearest count. The error is its target minus its measured current, and a larger one never makes the regulator ask for less. Its axis asks for that plus the feed-forward above, which is rounded once, with halves away from zero, and then limited.
 4. **A request that fits is granted** unchanged. Any other is brought to within 3 counts of the edge, and neither axis is reversed or gets more than it asked for. With `cuts_quadrature_first`, a direct axis that asks for a negative voltage, or none, gets all of it, up to the whole circle. Otherwise the direction is kept to within one count.
-5. **The duty cycles apply what was granted.** Each line-to-line voltage is within 2 ticks plus 3 counts of the exact inverse transforms, with the table's sine and cosine at the angle ahead. If the request didn't fit, and the period is at least 1,000 ticks, they apply at least 98% of the bus circle.
+5. **The duty cycles apply what was granted,** before the dead time moves them. With a dead time of 0, they're the result. Each line-to-line voltage is within 2 ticks plus 3 counts of the exact inverse transforms, with the table's sine and cosine at the angle ahead. If the request didn't fit, and the period is at least 1,000 ticks, they apply at least 98% of the bus circle.
 6. **Each integrator adds** exactly its gain times its error, up to its clamp, if the request fits. So does the direct one while its axis asks for a negative voltage, or none, of no more than the whole circle. With `cuts_quadrature_first`, the direct one also adds beyond that, but nothing that would take that request further outside the circle. Otherwise an integrator closes a share of the gap to the voltage that its axis was granted minus its feed-forward, and never passes that. The share is its integral gain over the sum of its gains. It may fall short by less than one count of error would add, or stop at its clamp. In every case, an integral that was outside its clamp starts from the clamp.
+7. **The dead time moves those duty cycles** up for a reading above the exact mean of the three, and down for one below it, and then shifts all three together. The move is the whole dead time if that stays inside the bus circle, and otherwise the most ticks that do.
 
 The proofs stop at the table, and at one cycle. They don't say that the table's entries are true sines, or how a motor responds. They're about the Stet source, and assume that the state's bool is 0 or 1. The generated C wrapper is trusted, and it stops the program if the state overlaps another argument.
 
@@ -146,6 +167,7 @@ Currents and targets have to be within full scale, currents under any trip level
 - **That it agrees with a floating-point model.** On the runs in test/runs/, each cycle's duty cycles are within 3 ticks in 2100 of a model that starts from the same state. Its integrals are within 1 count, or 4.35 for the direct one where `cuts_quadrature_first` gives it the whole circle. With a trip level, both refuse the same cycles. In closed loop, the library's motor stays within 0.03 A of the model's, of a full scale of 20 A. That's 0.05 A with a late timer, and 0.1 A in the one case where the direct axis takes the whole circle, or 0.15 A with both.
 - **That it also agrees with the speed and all four settings.** The tolerances are the same, except where `cuts_quadrature_first` gives the direct axis over 99.5% of the circle. There, the recorded runs are within 5 ticks, 6.25 counts for the direct integral and 3 for the quadrature one, and the closed loop with a late timer is within 0.3 A.
 - **What the speed does for a motor,** as in the table above, from 64 angles and whichever axis is cut first. The stall with the flux alone is tested too.
+- **What the dead time does for a motor,** as its section says, on the joint with its speed and data, from 64 angles. The table holds with either timer, and for the model too. On each recorded cycle, the move of 21 ticks is the model's. The simulated bridge takes off or adds the whole dead time, by the sign of the true current as each period starts.
 - **That the motor returns after hard driving or braking.** At up to 3000 rad/s either way, after any targets within full scale, it's within 0.1 A of new ones in 50 ms, unless a cycle is refused. Those are at most 17 A, with a direct part of -13 A or more, and need at most 98% of the bus. Up to 2200 rad/s, a target with no torque and a direct part of -12 A or more may need 99.5%. The test draws 6,000 trials, and runs them with the setting on and off. With a late timer it draws 3,000 more each way, at up to 98%, and with the setting on their direct part is -12 A or more. Those are all with no speed. With the true speed and delay, and the flux and each inductance up to 20% off, it draws 3,000 for each timer and setting, at up to 98% and down to -13 A.
 - **That overshoot isn't refused,** with no trip level and within the limits above, on 1,500 drawn runs of five targets, with the setting on and off, and with each timer. A search for the worst three targets, in each band of 100 rad/s, reaches 19.8 A. Both also run with the true speed and all four settings, where the search reaches 19.3 A.
 - **That the trip level stops a motor whose sensors clip,** in just the cycle where a phase reaches it. The test draws 2,000 runs on each of three motors, with two or three sensors whose ends differ, and with either timer and setting.
