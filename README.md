@@ -134,30 +134,43 @@ The simulated motor is the fan. **Its figures here are for a loop with no speed,
 **Leave room for overshoot,** since a reading at the trip level or beyond full scale is refused. These figures are for no trip level, so a level under the simulated motor's full scale of 20 A needs smaller targets. Up to 2200 rad/s, the motor stays within full scale if each target is held for 3 ms, and is at most 16 A, or 15 A with a late timer. The same limits hold with the true speed and all four settings. With no speed, large steps in quicker succession can pass it, mostly with the setting on. From rest at 2200 rad/s, (5, -15) A for 13 cycles and then (-16, 0) can be refused, and the worst that was seen is about 22.4 A.
 
 ## What's proved
-Whatever numbers are in the state, the inputs and the sine table:
-- The voltage that the three duty cycles apply is inside the bus circle, after all rounding.
+These hold whatever numbers are in the state, the inputs and the sine table.
+
+**A cycle stays within its limits.**
+- The voltage that the three duty cycles apply is inside the bus circle, after all rounding and the dead time's move.
 - Every duty cycle is between zero and the period, and the highest and lowest are centered in it.
 - Nothing overflows. A cycle always returns, and never allocates or frees.
 - After each cycle that isn't refused, both integrators are inside their clamps.
-- With an integral gain of 0, an integral that's inside its clamp never moves.
-- If the request fits, or the direct axis asks for a positive voltage, `cuts_quadrature_first` changes neither a cycle's integrals nor its duty cycles.
-- A cycle is refused exactly when a current is beyond full scale or has reached a trip level above 0, a target is beyond full scale, the speed is beyond ±16384, or the sine table fails the check that NOTES.md gives, at the given angle or the one ahead. The fault names the first of those. A refused cycle changes nothing, and any other changes only the integrals.
-- A cycle that isn't refused has the same duty cycles and integrals as with no trip level.
-- Two cycles that differ only in their delay, and aren't refused, grant each axis the same voltage and end with the same integrals.
-- With a speed of 0, or with the delay, the flux and both inductances at 0 and a speed in range, a cycle has the same duty cycles or fault, and the same integrals, as with all five at 0.
-- A cycle with a dead time has the same fault, if any, and the same integrals as with a dead time of 0.
+- A refused cycle changes nothing, and any other changes only the integrals.
 - If each sensor reads true until it clips, and none ends below a trip level that's set, no cycle gives duty cycles while a phase's true current is at or beyond that level. That holds with three sensors, or with two and phase C worked out from them.
 
-A cycle that isn't refused is also proved from the inputs of `foc_step` to its results:
-1. **The sine and cosine** are the table's, interpolated to the nearest count. They're read at the given angle, and at the one ahead, which is speed × delay / 256 counts further on, rounded with halves away from zero.
-2. **The measured currents** are within 1.5 counts of the exact Clarke and Park transforms, with the table's sine and cosine at the given angle. An offset that the three sensors share changes neither.
-3. **Each regulator asks for** its proportional gain times its error, plus its integral with that error added, to the nearest count. The error is its target minus its measured current, and a larger one never makes the regulator ask for less. Its axis asks for that plus the feed-forward above, which is rounded once, with halves away from zero, and then limited.
-4. **A request that fits is granted** unchanged. Any other is brought to within 3 counts of the edge, and neither axis is reversed or gets more than it asked for. With `cuts_quadrature_first`, a direct axis that asks for a negative voltage, or none, gets all of it, up to the whole circle. Otherwise the direction is kept to within one count.
-5. **The duty cycles apply what was granted,** before the dead time moves them. With a dead time of 0, they're the result. Each line-to-line voltage is within 2 ticks plus 3 counts of the exact inverse transforms, with the table's sine and cosine at the angle ahead. If the request didn't fit, and the period is at least 1,000 ticks, they apply at least 98% of the bus circle.
-6. **Each integrator adds** exactly its gain times its error, up to its clamp, if the request fits. So does the direct one while its axis asks for a negative voltage, or none, of no more than the whole circle. With `cuts_quadrature_first`, the direct one also adds beyond that, but nothing that would take that request further outside the circle. Otherwise an integrator closes a share of the gap to the voltage that its axis was granted minus its feed-forward, and never passes that. The share is its integral gain over the sum of its gains. It may fall short by less than one count of error would add, or stop at its clamp. In every case, an integral that was outside its clamp starts from the clamp.
-7. **The dead time moves those duty cycles** up for a reading above the exact mean of the three, and down for one below it, and then shifts all three together. The move is the whole dead time if that stays inside the bus circle, and otherwise the most ticks that do.
+**A cycle is refused exactly when one of these holds,** and the fault names the first that does:
+1. A current is beyond full scale, or has reached a trip level above 0.
+2. A target is beyond full scale.
+3. The speed is beyond ±16384.
+4. The sine table fails the check that NOTES.md gives, at the given angle or at the angle ahead. That's speed × delay / 256 counts further on, rounded with halves away from zero.
 
-The proofs stop at the table, and at one cycle. They don't say that the table's entries are true sines, or how a motor responds. They're about the Stet source, and assume that the state's bool is 0 or 1. The generated C wrapper is trusted, and it stops the program if the state overlaps another argument.
+**Each setting leaves the rest of a cycle alone.**
+- With an integral gain of 0, an integral that's inside its clamp never moves.
+- `cuts_quadrature_first` changes nothing if the axes' request fits the circle, or the direct axis asks for a positive voltage.
+- A cycle that isn't refused is the same as with no trip level.
+- The delay changes neither the integrals nor the voltage that each axis is granted, unless the cycle is refused.
+- With a speed of 0, the delay, the flux and the inductances change nothing. With those four at 0, a speed that's in range changes nothing.
+- The dead time changes neither the integrals, nor whether a cycle is refused, nor its fault.
+
+**A cycle that isn't refused does just this,** from the inputs of `foc_step` to its results:
+1. **The sine and cosine** are the table's, interpolated to the nearest count, at the given angle and at the angle ahead.
+2. **The measured currents** are within 1.5 counts of the exact Clarke and Park transforms, with the table's sine and cosine at the given angle. An offset that the three sensors share changes neither current.
+3. **Each regulator asks for** its proportional gain times its error, plus its integral with that error added, to the nearest count. The error is its target minus its measured current, and a larger one never makes the regulator ask for less. Its axis asks for that plus the feed-forward above, which is rounded once, with halves away from zero, and then limited.
+4. **A request that fits is granted** unchanged. It fits if its length is at most 32764, and any other is cut to within 3 counts of that. Neither axis is reversed or gets more than it asked for. With `cuts_quadrature_first`, a direct axis that asks for a negative voltage, or none, gets all of it, up to the whole circle. Otherwise the direction is kept to within one count.
+5. **The duty cycles apply what was granted.** Each difference between two of them is within 2 ticks, plus 0.01% of the period, of the exact inverse transforms, with the table's sine and cosine at the angle ahead. If the request didn't fit, and the period is at least 1,000 ticks, they apply at least 98% of the bus circle. Both are true of the duty cycles before step 6, so they're only proved of the result with a dead time of 0.
+6. **The dead time moves each duty cycle** up for a reading above the exact mean of the three, and down for one below it, and then shifts all three together. The move is the whole dead time if that stays inside the bus circle, and otherwise the most ticks that do.
+7. **Each integrator adds** exactly its gain times its error, if the request fits. It stops at its clamp, and starts from the clamp if it was outside.
+8. **If the request doesn't fit, each integrator moves toward** what its axis was granted, minus its feed-forward, and never past that. It closes a share of the gap, which is its integral gain over the sum of its gains. It may stop at its clamp, or fall short by less than one count of error would add. The direct one has two exceptions, both while its axis asks for a negative voltage, or none:
+   - If that's no more than the whole circle, it adds as in step 7.
+   - If it's more, and `cuts_quadrature_first` is set, it adds as in step 7, but leaves out any part that would take its axis further beyond the circle.
+
+**The proofs stop at the table, and at one cycle.** They don't say that the table's entries are true sines, or how a motor responds, or that its currents settle. The voltages are those of an ideal bridge, and a real one's dead time can add to them or take from them. The proofs are about the Stet source, and assume that the state's bool is 0 or 1. The generated C wrapper is trusted, and it stops the program if the state overlaps another argument.
 
 ## What's checked in each cycle
 Currents and targets have to be within full scale, currents under any trip level, and the speed within ±16384. The sine table has to have the right values at five fixed entries, and sin² + cos² has to be near 1 at the rotor's angle and at the one ahead. The other entries aren't read, so a table that's only wrong in places may be refused at just some angles, or at none.
