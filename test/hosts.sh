@@ -42,6 +42,9 @@ dist/test_direct_limit
 compile test_trip_level
 dist/test_trip_level
 
+compile test_restart
+dist/test_restart
+
 compile test_speed
 dist/test_speed
 

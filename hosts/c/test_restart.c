@@ -1,0 +1,67 @@
+// Turns the bridge off, and starts the motor again as README.md advises.
+#include <assert.h>
+#include <stdio.h>
+#include <stdlib.h>
+
+#include "bench.h"
+
+#define QUIET_AMPS 0.05
+
+static foc_I16Array256 sines;
+
+// Returns false if the cycle is refused.
+static bool run_cycle(foc_State *state, Motor *motor, Amps target) {
+  foc_Inputs inputs = motor_sense(motor, target.d, target.q);
+  foc_DutiesOrFault result = foc_step(state, &inputs, &sines);
+  if (result.kind != foc_DutiesOrFault_ok) return false;
+  motor_drive(motor, result.ok.a, result.ok.b, result.ok.c);
+  return true;
+}
+
+// The most current that a motor draws when it's asked for none.
+static double peak_amps(foc_State state, Motor motor) {
+  double peak = 0;
+  for (int cycle = 0; cycle < 500; cycle++) {
+    bool has_run = run_cycle(&state, &motor, (Amps){0, 0});
+    peak = fmax(peak, hypot(motor.amps_d, motor.amps_q));
+    if (!has_run) break;
+  }
+  return peak;
+}
+
+static void expect_quiet_start(foc_State state, Motor motor) {
+  double amps = peak_amps(state, motor);
+  if (amps < QUIET_AMPS) return;
+  fprintf(stderr, "%s motor: started again at rest, and asked for nothing, it drew %.2f A\n",
+          motor.drive->name, amps);
+  exit(1);
+}
+
+static Motor small_motor(double speed) {
+  return (Motor){.drive = &fast, .angle = 1, .speed = speed, .is_late = true};
+}
+
+// Takes the small motor up to 7000 rad/s, and has a cycle refused there.
+static foc_State state_after_fault(bool uses_speed) {
+  foc_State state = tuned_state(&fast);
+  if (uses_speed) use_speed(&state, &fast, true);
+  Motor motor = small_motor(0);
+  for (int cycle = 1; cycle <= 22000; cycle++) {
+    motor.speed = 7000 * fmin(cycle / 20000.0, 1);
+    assert(run_cycle(&state, &motor, (Amps){0, 2}));
+  }
+
+  foc_Inputs glitch = {.current_a = foc_full_scale + 1};
+  assert(foc_step(&state, &glitch, &sines).kind != foc_DutiesOrFault_ok);
+  return state;
+}
+
+static void test_starting_at_rest(void) {
+  expect_quiet_start(state_after_fault(false), small_motor(0));
+}
+
+int main(void) {
+  fill_sine_table(&sines);
+  test_starting_at_rest();
+  puts("restart: passed");
+}
