@@ -5,9 +5,12 @@
 
 #include "bench.h"
 
+#define DRAWS 2000
 #define QUIET_AMPS 0.05
 
 static foc_I16Array256 sines;
+
+static double between(double low, double high) { return low + (high - low) * drand48(); }
 
 // Returns false if the cycle is refused.
 static bool run_cycle(foc_State *state, Motor *motor, Amps target) {
@@ -60,8 +63,29 @@ static void test_starting_at_rest(void) {
   expect_quiet_start(state_after_fault(false), small_motor(0));
 }
 
+// The motor runs until a cycle is refused, or the firmware turns the bridge off. Half of the time, the
+// loop then goes on running while no current can flow.
+static void test_starting_after_any_run(const Drive *drive) {
+  Motor still = {.drive = drive, .angle = between(0, TAU), .is_late = drand48() < 0.5}, motor = still;
+  foc_State state = tuned_state(drive);
+  state.cuts_quadrature_first = drand48() < 0.5;
+  if (drand48() < 0.5) use_speed(&state, drive, motor.is_late);
+
+  motor.speed = between(-0.4, 0.4) / drive->cycle_seconds;
+  Amps target = {between(-1, 1) * drive->full_scale_amps, between(-1, 1) * drive->full_scale_amps};
+  int cycles = (int)between(1, 500);
+  while (cycles > 0 && run_cycle(&state, &motor, target)) cycles--;
+
+  foc_Inputs no_current = motor_sense(&still, target.d, target.q);
+  for (int cycle = drand48() < 0.5 ? 0 : 100; cycle > 0; cycle--) foc_step(&state, &no_current, &sines);
+  expect_quiet_start(state, still);
+}
+
 int main(void) {
   fill_sine_table(&sines);
+  srand48(1);
+  const Drive *drives[] = {&fan, &pump, &joint, &fast};
+  for (int draw = 0; draw < DRAWS; draw++) test_starting_after_any_run(drives[draw % 4]);
   test_starting_at_rest();
   puts("restart: passed");
 }
