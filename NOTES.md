@@ -22,6 +22,7 @@
 ## Other rules
 - A speed beyond ±16384 is refused, whatever the settings.
 - The turn ahead and each feed-forward are rounded once, to the nearest count, with halves away from zero. A feed-forward is limited to ±1,048,576 counts, and the clamps don't bound it.
+- The loop never clears its integrals, since one cycle can't know how long the bridge was off. That's the caller's job, as README.md says.
 - If the caller lowers a clamp, or presets an integral outside it, the next cycle starts from the clamp.
 - In each saturated cycle, an integrator closes integral gain / (proportional gain + integral gain) of the gap to its axis's voltage minus its feed-forward, and stops once that's less than one count of error would ask for. So an integral gain of 0 moves nothing. README.md says when the direct one goes on, or stops, instead.
 - The dead time moves each duty cycle up if its phase's reading is above the exact mean of the three, down if it's below, and not at all if it's equal. Then the three are centered again. Only the readings give the direction, however small they are.

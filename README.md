@@ -66,6 +66,15 @@ Change the state only between cycles, so mask the interrupt while you do. To pre
 - The fault is `foc_Fault_current_out_of_range`. It isn't latched, and the next cycle may give duty cycles again, so keep the bridge off yourself.
 - The level is checked once a cycle, so the current can pass it by what it gains in one.
 
+## Start it again
+**Whenever the bridge has been off, after a fault or not, set both integrals to 0 before starting again.** `start_bridge` in hosts/c/fan.c does this, and also replaces the timer's old duty cycles with three equal ones.
+
+    state.d.integral = state.q.integral = 0;
+
+They still hold the voltage that the motor last needed, since a refused cycle changes nothing. With no speed, a small motor that was stopped at 7000 rad/s draws 23 A when it's started at rest and asked for nothing. With the integrals at 0, it draws under 0.05 A.
+
+**With no speed, a rotor that's still turning fast surges from that start,** since nothing opposes its magnets' voltage until the integrals have built up. So give the loop the speed, or wait until the rotor has slowed, and set a trip level. The small motor draws about 21 A at 7000 rad/s, and 2.3 A at 700. Given the speed, it draws about 8.4 A at 7000 rad/s, because a late timer applies no voltage in the first period.
+
 ## Give it the speed
 Without the speed, the loop only learns of it from errors that have already happened. Pass `inputs.speed` in each cycle, and set four fields of the state. With a speed of 0, or all four at 0, the cycle is that of a loop with no speed.
 
@@ -184,6 +193,7 @@ Currents and targets have to be within full scale, currents under any trip level
 - **That the motor returns after hard driving or braking.** At up to 3000 rad/s either way, after any targets within full scale, it's within 0.1 A of new ones in 50 ms, unless a cycle is refused. Those are at most 17 A, with a direct part of -13 A or more, and need at most 98% of the bus. Up to 2200 rad/s, a target with no torque and a direct part of -12 A or more may need 99.5%. The test draws 6,000 trials, and runs them with the setting on and off. With a late timer it draws 3,000 more each way, at up to 98%, and with the setting on their direct part is -12 A or more. Those are all with no speed. With the true speed and delay, and the flux and each inductance up to 20% off, it draws 3,000 for each timer and setting, at up to 98% and down to -13 A.
 - **That overshoot isn't refused,** with no trip level and within the limits above, on 1,500 drawn runs of five targets, with the setting on and off, and with each timer. A search for the worst three targets, in each band of 100 rad/s, reaches 19.8 A. Both also run with the true speed and all four settings, where the search reaches 19.3 A.
 - **That the trip level stops a motor whose sensors clip,** in just the cycle where a phase reaches it. The test draws 2,000 runs on each of three motors, with two or three sensors whose ends differ, and with either timer and setting.
+- **That a motor draws nothing when it's started again at rest,** with its integrals at 0, after 2,000 drawn runs. The surges from a rotor that's still turning are tested too.
 - **Three other motors:** a pump whose axes have different inductances, a robot's joint with a fast loop, and the small, fast motor, which needs the speed and stays within 0.35 A of the model. In closed loop, with the speed or without, the pump stays within 0.1 A of the model, and the joint, whose ticks are coarse, within 0.3 A. With a late timer and no speed, those two also go through those drawn trials, within limits of their own that hosts/c/test_recovery.c gives. The pump gets 100 ms to return, since 50 aren't always enough.
 - **The limits on the direct target and on the bus at speed,** on 1,500 drawn motors, with either timer and setting, and on 1,500 more with the true speed and all four settings. Their rotors turn by up to a quarter of a radian in a cycle, and they get 3,000 cycles to return, unless one is refused.
 - **That motors don't disturb each other,** with three in their own threads that share one table.

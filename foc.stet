@@ -89,7 +89,7 @@ pub data Inputs {
 pub type Fault = current_out_of_range | target_out_of_range | bad_sine_table | speed_out_of_range
 
 // Runs one cycle of the current loop. After a fault there are no duty cycles, so turn the bridge
-// off.
+// off. Whenever it has been off, set both integrals to 0 before starting again.
 export fn step(edit state: State, inputs: Inputs, sines: SineTable) -> Duties fails Fault {
   claim never allocates
   claim never frees

@@ -103,6 +103,9 @@ static inline void use_speed(foc_State *state, const Drive *drive, bool is_late)
   state->inductance_q = webers_to_setting(drive, drive->henries_q * drive->full_scale_amps);
 }
 
+// Do this before starting again, whenever the bridge has been off.
+static inline void clear_integrals(foc_State *state) { state->d.integral = state->q.integral = 0; }
+
 static inline int32_t speed_to_counts(const Drive *drive, double radians_a_second) {
   return (int32_t)lround(radians_a_second * drive->cycle_seconds / TAU * 65536);
 }
@@ -185,6 +188,14 @@ static inline void motor_drive(Motor *motor, double a, double b, double c) {
   if (motor->is_late) motor_apply(motor, waiting[0], waiting[1], waiting[2]);
   waiting[0] = a, waiting[1] = b, waiting[2] = c;
   if (!motor->is_late) motor_apply(motor, a, b, c);
+}
+
+// Lets one cycle pass with the bridge off, and equal duty cycles waiting in the timer. No current
+// flows, which is true while the magnets induce less than the bus's voltage.
+static inline void motor_coast(Motor *motor) {
+  motor->amps_d = motor->amps_q = 0;
+  motor->waiting[0] = motor->waiting[1] = motor->waiting[2] = 0;
+  motor->angle = fmod(motor->angle + motor->speed * motor->drive->cycle_seconds, TAU);
 }
 
 typedef struct {

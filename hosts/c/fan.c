@@ -1,4 +1,5 @@
 // A small caller. It spins up a simulated fan until the bus runs out of voltage, and then brakes it.
+// Last, it lets the fan coast with the bridge off, and starts it again.
 #include <stdio.h>
 
 #include "bench.h"
@@ -17,10 +18,12 @@ static foc_I16Array256 sines;
 // These stand for the hardware's registers, and for a speed loop's output.
 static Motor motor = {.drive = &fan, .is_late = true};
 static foc_Duties compare_registers;
-static bool is_bridge_on = true;
+static bool is_bridge_on, has_fault;
 static double wanted_amps;
 
 static void timer_interrupt(void) {
+  if (!is_bridge_on) return;
+
   // These are the phase currents, the rotor's angle and speed, and the targets.
   foc_Inputs inputs = through_two_sensors(motor_sense(&motor, 0, wanted_amps), amplifier, amplifier);
   foc_DutiesOrFault result = foc_step(&state, &inputs, &sines);
@@ -28,12 +31,25 @@ static void timer_interrupt(void) {
     compare_registers = result.ok;
   } else {
     is_bridge_on = false;
+    has_fault = true;
   }
+}
+
+// Every start goes through here, after a fault or not. Real firmware masks the interrupt for it.
+static void start_bridge(void) {
+  // The integrals still hold the voltage that the motor last needed, and would drive a current.
+  clear_integrals(&state);
+  compare_registers = (foc_Duties){state.period / 2, state.period / 2, state.period / 2};
+  is_bridge_on = true;
 }
 
 // Lets one cycle pass. The torque speeds the fan up, and the air slows it down.
 static void turn_fan(void) {
-  motor_drive(&motor, compare_registers.a, compare_registers.b, compare_registers.c);
+  if (is_bridge_on) {
+    motor_drive(&motor, compare_registers.a, compare_registers.b, compare_registers.c);
+  } else {
+    motor_coast(&motor);
+  }
   motor.speed += (3000 * motor.amps_q - 0.004 * motor.speed * fabs(motor.speed)) * fan.cycle_seconds;
 }
 
@@ -48,10 +64,13 @@ int main(void) {
   motor.dead_ticks = state.dead_time = seconds_to_ticks(&fan, dead_seconds);
 
   puts(" ms  wanted q  amps q  amps d  rad/s  duty cycles");
-  for (int cycle = 1; cycle <= 3200; cycle++) {
-    wanted_amps = cycle <= 2400 ? 6 : -4;
+  start_bridge();
+  for (int cycle = 1; cycle <= 4000; cycle++) {
+    wanted_amps = cycle <= 2400 ? 6 : cycle <= 3200 ? -4 : cycle <= 3600 ? 0 : 2;
+    if (cycle == 3201) is_bridge_on = false;
+    if (cycle == 3601) start_bridge();
     timer_interrupt();
-    if (!is_bridge_on) {
+    if (has_fault) {
       fprintf(stderr, "fault in cycle %d\n", cycle);
       return 1;
     }

@@ -33,6 +33,7 @@ static double peak_amps(foc_State state, Motor motor) {
 }
 
 static void expect_quiet_start(foc_State state, Motor motor) {
+  clear_integrals(&state);
   double amps = peak_amps(state, motor);
   if (amps < QUIET_AMPS) return;
   fprintf(stderr, "%s motor: started again at rest, and asked for nothing, it drew %.2f A\n",
@@ -60,7 +61,16 @@ static foc_State state_after_fault(bool uses_speed) {
 }
 
 static void test_starting_at_rest(void) {
-  expect_quiet_start(state_after_fault(false), small_motor(0));
+  foc_State state = state_after_fault(false);
+  assert(fabs(peak_amps(state, small_motor(0)) - 23) < 0.5);
+  expect_quiet_start(state, small_motor(0));
+}
+
+// README.md warns of this surge, which shrinks with the speed.
+static void test_starting_while_turning(bool uses_speed, double speed, double amps) {
+  foc_State state = state_after_fault(uses_speed);
+  clear_integrals(&state);
+  assert(fabs(peak_amps(state, small_motor(speed)) - amps) < 0.03 * amps);
 }
 
 // The motor runs until a cycle is refused, or the firmware turns the bridge off. Half of the time, the
@@ -87,5 +97,8 @@ int main(void) {
   const Drive *drives[] = {&fan, &pump, &joint, &fast};
   for (int draw = 0; draw < DRAWS; draw++) test_starting_after_any_run(drives[draw % 4]);
   test_starting_at_rest();
+  test_starting_while_turning(false, 7000, 21);
+  test_starting_while_turning(false, 700, 2.3);
+  test_starting_while_turning(true, 7000, 8.4);
   puts("restart: passed");
 }
