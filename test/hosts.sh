@@ -39,6 +39,9 @@ dist/test_recovery && wait $overshoot && wait $with_speed || { wait; exit 1; }
 compile test_direct_limit
 dist/test_direct_limit
 
+compile test_limits
+dist/test_limits
+
 compile test_trip_level
 dist/test_trip_level
 
