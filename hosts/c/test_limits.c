@@ -1,9 +1,13 @@
 // Checks that a motor that's set up as README.md advises settles on a target within all of its limits.
+//
+//     test_limits [DRAWS SEED]
 #include <assert.h>
 #include <stdio.h>
 #include <stdlib.h>
 
 #include "advice.h"
+
+#define DRAWS 6000
 
 typedef struct {
   foc_State state;
@@ -91,8 +95,147 @@ static void test_allowed_speed(Setup setup, double speed, Amps target) {
   expect_reached(setup, spin_up(setup, speed, 20000, target), target, 0.1);
 }
 
-int main(void) {
+static double between(double low, double high) { return low + (high - low) * drand48(); }
+
+// Draws evenly on a log scale, but gives each end one time in seven.
+static double spread(double low, double high) {
+  return low * pow(high / low, fmax(0, fmin(between(-0.2, 1.2), 1)));
+}
+
+// These are the motors and tunings for which README.md says that its limits hold.
+static Drive any_drive(void) {
+  for (;;) {
+    Drive drive = {.name = "drawn", .bus_volts = between(12, 48), .full_scale_amps = spread(2, 50)};
+    drive.cycle_seconds = spread(25e-6, 100e-6);
+    drive.period_ticks = lround(spread(2000, 8400));
+    drive.bandwidth_hertz = spread(0.007, 0.05) / drive.cycle_seconds;
+    drive.ohms = spread(0.05, 2.5) * circle_volts(&drive) / drive.full_scale_amps;
+    drive.henries_d = spread(3, 100) * drive.cycle_seconds * drive.ohms;
+    drive.henries_q = spread(1, 2) * drive.henries_d;
+    drive.webers = spread(0.4, 4) * drive.full_scale_amps * drive.henries_d;
+
+    double gain = TAU * drive.bandwidth_hertz * drive.henries_q * drive.full_scale_amps / circle_volts(&drive);
+    if (gain < 256) return drive;
+  }
+}
+
+typedef struct {
+  double speed;
+  Amps target;
+} Point;
+
+static Amps any_target(const Drive *drive) {
+  return (Amps){between(-1, 1) * drive->full_scale_amps, between(-1, 1) * drive->full_scale_amps};
+}
+
+// Motors differ so much that the speed is drawn on a log scale, up to nearly the most that's accepted.
+static Point any_point(const Drive *drive) {
+  return (Point){between(-1, 1) * spread(0.005, 1.57) / drive->cycle_seconds, any_target(drive)};
+}
+
+static bool is_allowed(Setup setup, Point point) {
+  return is_within_limits(setup, point.speed, point.target) &&
+         hypot(point.target.d, point.target.q) <= 0.8 * setup.drive->full_scale_amps;
+}
+
+// Goes from an allowed point toward another, and stops at the edge of any limit on the way.
+static Point walk(Setup setup, Point from, Point to) {
+  for (int step = 0; step < 20; step++) {
+    Amps target = {(from.target.d + to.target.d) / 2, (from.target.q + to.target.q) / 2};
+    Point middle = {(from.speed + to.speed) / 2, target};
+    *(is_allowed(setup, middle) ? &from : &to) = middle;
+  }
+  return from;
+}
+
+// Most of these are at the edge of a limit, and many where two meet. Returns false if it finds none,
+// since a loop with no speed can't run every motor.
+static bool find_allowed_point(Setup setup, Point *point) {
+  const Drive *drive = setup.drive;
+  int tries = 0;
+  do {
+    if (++tries > 1000) return false;
+    *point = any_point(drive);
+  } while (!is_allowed(setup, *point));
+
+  for (int walks = lrand48() % 6; walks > 0; walks--) {
+    Point goal = *point;
+    switch (lrand48() % 4) {
+      case 0: goal.speed = copysign(1.57 / drive->cycle_seconds, goal.speed); break;
+      case 1: goal.target.d = -drive->full_scale_amps; break;
+      case 2: goal.target.q = copysign(drive->full_scale_amps, between(-1, 1)); break;
+      default: goal = any_point(drive);
+    }
+    *point = walk(setup, *point, goal);
+  }
+  return true;
+}
+
+// Whether a motor sticks depends on the way there. This one is at its speed from the start, and is first
+// asked for up to three targets that the limits needn't allow. Half differ only in their torque.
+static Rig after_other_targets(Setup setup, Point point) {
+  Rig rig = start(setup, point.speed);
+  for (int targets = lrand48() % 4; targets > 0; targets--) {
+    Amps target = any_target(setup.drive);
+    if (drand48() < 0.5) target.d = point.target.d;
+    run(&rig, (int)spread(10, 2000), target);
+  }
+  return rig;
+}
+
+static void report(Setup setup, Point point, const Motor *motor, double error) {
+  const Drive *drive = setup.drive;
+  fprintf(stderr, "%g ohms, %g and %g H, %g Wb, %g V, %g A, %g s, %u ticks, %g Hz, ", drive->ohms,
+          drive->henries_d, drive->henries_q, drive->webers, drive->bus_volts, drive->full_scale_amps,
+          drive->cycle_seconds, drive->period_ticks, drive->bandwidth_hertz);
+  fprintf(stderr, "%s timer, %s, %s, ", setup.is_late ? "late" : "prompt",
+          setup.cuts_quadrature_first ? "quadrature cut" : "angle kept",
+          setup.uses_speed ? "with speed" : "no speed");
+  fprintf(stderr, "%g rad/s: asked for (%g, %g) A, it ended at (%g, %g), and missed by %g rms\n", point.speed,
+          point.target.d, point.target.q, motor->amps_d, motor->amps_q, error);
+}
+
+// Each motor has 10,000 cycles to settle. Over the next 1,000, it has to be within 1% of full scale, rms.
+static void test_drawn_motors_settle(int draws) {
+  int missed = 0, refused_rising = 0, refused_otherwise = 0;
+  for (int draw = 0; draw < draws; draw++) {
+    Setup setup;
+    Drive drive;
+    Point point;
+    do {
+      drive = any_drive();
+      setup = (Setup){&drive, .is_late = draw & 1, .cuts_quadrature_first = draw & 2, .uses_speed = draw & 4};
+    } while (!find_allowed_point(setup, &point));
+
+    bool is_rising = draw & 8;
+    Rig rig = is_rising ? spin_up(setup, point.speed, 2000, point.target) : after_other_targets(setup, point);
+    run(&rig, 10000, point.target);
+    double error = run(&rig, 1000, point.target);
+    if (rig.is_refused) {
+      ++*(is_rising ? &refused_rising : &refused_otherwise);
+    } else if (!(error <= 0.01 * drive.full_scale_amps)) {
+      missed++;
+      report(setup, point, &rig.motor, error);
+    }
+  }
+
+  fprintf(stderr, "%d of %d drawn motors missed. %d were refused as they rose from rest, and %d otherwise\n",
+          missed, draws, refused_rising, refused_otherwise);
+  if (missed > 0) exit(1);
+
+  // Refusing is no way to pass. Half of the draws rise from rest, and the others may be asked for too much.
+  assert(refused_rising < 0.1 * draws / 2 && refused_otherwise < 0.4 * draws / 2);
+}
+
+int main(int argc, char **argv) {
+  if (argc != 1 && argc != 3) {
+    fputs("usage: test_limits [DRAWS SEED]\n", stderr);
+    return 2;
+  }
+
   fill_sine_table(&sines);
+  srand48(argc == 3 ? atoi(argv[2]) : 1);
+  test_drawn_motors_settle(argc == 3 ? atoi(argv[1]) : DRAWS);
   test_swings_with_no_speed();
   test_allowed_speed(no_speed(&fan), 3000, (Amps){-11, 1});
   test_allowed_speed(no_speed(&pump), 1500, (Amps){-15, 2});
