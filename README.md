@@ -133,6 +133,8 @@ The simulated motor is the fan. **Its figures here are for a loop with no speed,
 - **Negative or none, as when driving:** the direct axis comes first, and the quadrature axis gets what's left, so the angle may turn. Less quadrature voltage means less torque, which needs less direct voltage, so the loop settles with the direct current held. The direct integrator stops once its axis asks for the whole circle, so that it gives voltage back sooner. Asked for 18 A where the bus can drive 5, the simulated motor gets 5.0 A, against 3.9 A and 1.0 A of stray direct current by default.
 - **Positive, as when braking:** the cycle is exactly the default's. Here less quadrature voltage means harder braking, which needs more direct voltage still, so serving the direct axis first would make the current run away.
 
+**With no speed, keep ω at or under √(B / t),** where B is the bandwidth in hertz. Well beyond that, the current swings without end. With a late timer, that allows the fan 3266 rad/s.
+
 **Keep the direct target above -(ψ - V t) / L.** Much lower, it reverses the magnets' field. The direct axis can then take the whole circle, and the motor sticks, with no fault, until you raise that target. It may go on driving when it's asked to brake. That starts near the limit with the setting on, and further past it with the setting off.
 - The letters are as above, and L is the direct axis's. The rotor turns during t, so the stall starts before the field reverses at -ψ / L.
 - That allowance is for a loop with no speed. With the true speed and all four settings, the limit is -ψ / L.

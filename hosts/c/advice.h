@@ -25,6 +25,10 @@ static inline double lag_seconds(Setup setup) {
   return setup.uses_speed ? 0 : (setup.is_late ? 1.5 : 0.5) * setup.drive->cycle_seconds;
 }
 
+static inline double top_speed(Setup setup) {
+  return setup.uses_speed ? INFINITY : sqrt(setup.drive->bandwidth_hertz / lag_seconds(setup));
+}
+
 static inline double most_bus_share(Setup setup, double speed) {
   return 0.98 * cos(speed * lag_seconds(setup));
 }
@@ -35,7 +39,8 @@ static inline double lowest_direct_for_field(Setup setup) {
 }
 
 static inline bool is_within_limits(Setup setup, double speed, Amps target) {
-  return bus_share(setup.drive, speed, target) <= most_bus_share(setup, speed) &&
+  return fabs(speed) <= top_speed(setup) &&
+         bus_share(setup.drive, speed, target) <= most_bus_share(setup, speed) &&
          target.d >= lowest_direct_for_field(setup);
 }
 

@@ -234,11 +234,12 @@ int main(int argc, char **argv) {
   }
 
   fill_sine_table(&sines);
-  srand48(argc == 3 ? atoi(argv[2]) : 1);
-  test_drawn_motors_settle(argc == 3 ? atoi(argv[1]) : DRAWS);
   test_swings_with_no_speed();
   test_allowed_speed(no_speed(&fan), 3000, (Amps){-11, 1});
   test_allowed_speed(no_speed(&pump), 1500, (Amps){-15, 2});
   test_allowed_speed(no_speed(&joint), 6000, (Amps){-10, 2});
+
+  srand48(argc == 3 ? atoi(argv[2]) : 1);
+  test_drawn_motors_settle(argc == 3 ? atoi(argv[1]) : DRAWS);
   puts("limits: passed");
 }
