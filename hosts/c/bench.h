@@ -50,6 +50,14 @@ static const Drive fast = {
     .cycle_seconds = 50e-6, .period_ticks = 2100, .bandwidth_hertz = 800,
 };
 
+// A gimbal's motor has so much resistance that the bus can't drive its full scale at rest.
+static const Drive gimbal = {
+    .name = "gimbal",
+    .ohms = 5, .henries_d = 1e-3, .henries_q = 1e-3, .webers = 0.008,
+    .bus_volts = 12, .full_scale_amps = 3,
+    .cycle_seconds = 50e-6, .period_ticks = 2100, .bandwidth_hertz = 800,
+};
+
 typedef struct {
   const Drive *drive;
   double amps_d, amps_q;

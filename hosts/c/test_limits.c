@@ -95,6 +95,15 @@ static void test_allowed_speed(Setup setup, double speed, Amps target) {
   expect_reached(setup, spin_up(setup, speed, 20000, target), target, 0.1);
 }
 
+// The integrals have to hold the voltage across the winding's resistance, which is beyond the bus here.
+static void test_gimbal_brakes(bool is_late, bool cuts_quadrature_first) {
+  Setup setup = {&gimbal, is_late, cuts_quadrature_first, .uses_speed = true};
+  expect_reached(setup, start(setup, 800), (Amps){0, -2}, 0.03);
+  expect_reached(setup, start(setup, 800), (Amps){0, -2.4}, 0.03);
+  expect_reached(setup, start(setup, -800), (Amps){0, 2.4}, 0.03);
+  expect_ruled_out(setup, start(setup, 1150), (Amps){0, -2.95}, 2.95 - 2.86);
+}
+
 static double between(double low, double high) { return low + (high - low) * drand48(); }
 
 // Draws evenly on a log scale, but gives each end one time in seven.
@@ -238,6 +247,7 @@ int main(int argc, char **argv) {
   test_allowed_speed(no_speed(&fan), 3000, (Amps){-11, 1});
   test_allowed_speed(no_speed(&pump), 1500, (Amps){-15, 2});
   test_allowed_speed(no_speed(&joint), 6000, (Amps){-10, 2});
+  for (int i = 0; i < 4; i++) test_gimbal_brakes(i & 1, i & 2);
 
   srand48(argc == 3 ? atoi(argv[2]) : 1);
   test_drawn_motors_settle(argc == 3 ? atoi(argv[1]) : DRAWS);
