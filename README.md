@@ -51,7 +51,7 @@ int main(void) {
 | Trip level | Counts of current, from 0 to 65535, where 0 is no trip level. A cycle is refused if any phase current is at or beyond it, in either direction. Targets aren't compared with it. |
 | Angle | 65536 is one electrical turn, from phase A toward phase B. |
 | Speed | Counts that the angle gains in each cycle, from -16384 to 16384. Any other is refused with `foc_Fault_speed_out_of_range`, whatever the settings. |
-| Voltages and clamps | 32768 is the bus voltage / √3. The loop uses up to 32764. |
+| Voltages and clamps | 32768 is the bus voltage / √3. The loop applies up to 32764, which is `foc_max_voltage`. Set both clamps to that, or to 65535 if you give it the speed. |
 | Gains | `foc_unit_gain` (2²⁴) is one count of voltage per count of error, so gains go up to 256. The integral gain is per cycle. `tuned_state` in hosts/c/bench.h works them out from a motor's data. |
 | Delay | 256ths of a cycle, from 0 to 65535. |
 | Flux and inductances | Counts of voltage that each induces per count of speed, times 65536, up to 2³² - 1. An inductance's is for a full-scale current. |
@@ -93,6 +93,8 @@ Without the speed, the loop only learns of it from errors that have already happ
 
 The fan has T = 50 µs, ψ = 0.008 Wb, L = 0.6 mH, I = 20 A and a 24 V bus. `use_speed` and `speed_to_counts` in hosts/c/bench.h do these sums.
 
+**With the speed, set both clamps to 65535,** as `use_speed` does. Each integral then holds the voltage across the winding's resistance, which in braking can be well beyond the bus circle. With clamps of `foc_max_voltage`, a gimbal motor of 5 ohms that's asked for -2.4 A stays at -1.89 A.
+
 The currents are measured at the given angle, and the voltage is applied speed × delay / 256 counts further on. Each axis asks for its regulator's voltage plus a feed-forward of up to ±1,048,576 counts. With d and q as the measured currents, that's:
 - **Direct:** -speed × (inductance_q × q / 32768) / 65536.
 - **Quadrature:** speed × (flux + inductance_d × d / 32768) / 65536.
@@ -104,9 +106,9 @@ The currents are measured at the given angle, and the voltage is applied speed �
 | Peak current when starting on a fan that turns at 1500 rad/s | 3.25 A | Under 1.1 A |
 | A small motor at 12,000 rad/s, asked for 5 A | Sticks at about 28 A | Within 0.2 A in 40 cycles |
 
-**Don't set the flux without the inductances, since that can stall a motor whose field is weakened.** The feed-forward then asks for far more than the weakened field induces, and the quadrature integrator reaches its clamp before it has made up for that. At 3000 rad/s, asked for (direct, quadrature) currents of (-12, 0) A, the fan goes on driving at 2.25 A, with no fault.
+**Don't set the flux without the inductances, since that can stall a motor whose field is weakened.** The feed-forward then asks for far more than the weakened field induces, and the quadrature integrator reaches its clamp before it has made up for that. At 5000 rad/s, asked for (direct, quadrature) currents of (-12, 0) A, the fan goes on driving at 2.4 A, with no fault.
 
-- The integrators make up for data that's off, so keep their clamps at `foc_max_voltage`. With the flux and each inductance up to 20% off, the fan still returns in 50 ms, as NOTES.md's rule 7 says, but it can need nearly the whole clamp.
+- The integrators make up for data that's off, as far as their clamps allow. With the flux and each inductance up to 20% off, the fan still returns in 50 ms, as NOTES.md's rule 7 says. Other motors may have less margin.
 - Pass a smooth speed, since its noise goes straight into the voltage. On the fan, one count of speed is 36 counts of voltage.
 - Changing a setting doesn't move the integrals. If you turn the feed-forward on while the motor spins, they still hold the voltage that it now adds, so take that off them.
 
@@ -134,6 +136,8 @@ The simulated motor is the fan. **Its figures here are for a loop with no speed,
 - **Positive, as when braking:** the cycle is exactly the default's. Here less quadrature voltage means harder braking, which needs more direct voltage still, so serving the direct axis first would make the current run away.
 
 **With no speed, keep ω at or under √(B / t),** where B is the bandwidth in hertz. Well beyond that, the current swings without end. With a late timer, that allows the fan 3266 rad/s.
+
+**With the speed, keep the target at or under 1.9 V / R,** where R is one phase's resistance. Not far beyond that, even a clamp of 65535 falls short.
 
 **Keep the direct target above -(ψ - V t) / L.** Much lower, it reverses the magnets' field. The direct axis can then take the whole circle, and the motor sticks, with no fault, until you raise that target. It may go on driving when it's asked to brake. That starts near the limit with the setting on, and further past it with the setting off.
 - The letters are as above, and L is the direct axis's. The rotor turns during t, so the stall starts before the field reverses at -ψ / L.

@@ -23,7 +23,8 @@ pub data Regulator {
   proportional_gain: u32,
   // Counts of voltage that each cycle adds for each count of error, times `unit_gain`.
   integral_gain: u32,
-  // The most voltage that the integrator may hold, in either direction.
+  // The most voltage that the integrator may hold, in either direction. Set it to `max_voltage`, or
+  // to 65535 in a loop that uses the speed.
   clamp: u16,
   // The integrator's voltage, times `unit_gain`. Start it at 0. To preset it, multiply in 64 bits.
   integral: Int = 0,

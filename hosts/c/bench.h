@@ -104,7 +104,9 @@ static inline uint32_t webers_to_setting(const Drive *drive, double webers) {
 }
 
 // Gives the loop its timer's delay and the motor's data. Without them, it makes no use of the speed.
+// The integrals then hold the voltage across the resistance, which in braking can be beyond the bus.
 static inline void use_speed(foc_State *state, const Drive *drive, bool is_late) {
+  state->d.clamp = state->q.clamp = UINT16_MAX;
   state->delay = is_late ? 384 : 128;
   state->flux = webers_to_setting(drive, drive->webers);
   state->inductance_d = webers_to_setting(drive, drive->henries_d * drive->full_scale_amps);

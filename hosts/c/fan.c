@@ -58,7 +58,7 @@ int main(void) {
   state = tuned_state(&fan);
   // Without this, a current beyond the amplifiers' ends could run away unseen.
   state.trip_level = fmin(-amplifier.low, amplifier.high);
-  // This sets the delay of a late timer, the fan's flux and both of its inductances.
+  // This sets the delay of a late timer, the fan's flux and inductances, and clamps of 65535.
   use_speed(&state, &fan, motor.is_late);
   // The simulated bridge loses that many ticks, and the loop makes up for them.
   motor.dead_ticks = state.dead_time = seconds_to_ticks(&fan, dead_seconds);

@@ -102,6 +102,11 @@ static void test_gimbal_brakes(bool is_late, bool cuts_quadrature_first) {
   expect_reached(setup, start(setup, 800), (Amps){0, -2.4}, 0.03);
   expect_reached(setup, start(setup, -800), (Amps){0, 2.4}, 0.03);
   expect_ruled_out(setup, start(setup, 1150), (Amps){0, -2.95}, 2.95 - 2.86);
+
+  // This is why README.md advises the largest clamps.
+  Rig rig = start(setup, 800);
+  rig.state.d.clamp = rig.state.q.clamp = foc_max_voltage;
+  assert(fabs(lasting_error(&rig, (Amps){0, -2.4}) - (2.4 - 1.89)) < 0.01);
 }
 
 static double between(double low, double high) { return low + (high - low) * drand48(); }

@@ -205,8 +205,8 @@ static void test_rules(const Rig *rig, bool cuts_quadrature_first) {
 }
 
 // The integrators have to make up for data that's off. At the rule's top speed and lowest direct
-// target, hard braking takes the quadrature one to within 3% of its clamp.
-static void test_worst_data(const Rig *rig, bool cuts_quadrature_first) {
+// target, hard braking takes the quadrature one to within 3% of `foc_max_voltage`.
+static void test_worst_data(const Rig *rig, bool cuts_quadrature_first, uint16_t clamp) {
   static const double factors[] = {1 - DATA_ERROR, 1 + DATA_ERROR};
   static const Trial trials[] = {
       {3000, {-13, 10}, 4000, {-13, -10.15}},
@@ -219,6 +219,7 @@ static void test_worst_data(const Rig *rig, bool cuts_quadrature_first) {
     assert(bus_share(&fan, trial.speed, trial.then) <= RULE_SHARE);
     for (int corner = 0; corner < 8; corner++) {
       foc_State state = state_for(rig, cuts_quadrature_first);
+      state.d.clamp = state.q.clamp = clamp;
       state.flux *= factors[corner & 1];
       state.inductance_d *= factors[corner >> 1 & 1];
       state.inductance_q *= factors[corner >> 2];
@@ -328,8 +329,10 @@ static void test_with_speed(void) {
     srand48(1);
     test_rules(&prompt_fan_with_speed, cuts_quadrature_first);
     test_rules(&late_fan_with_speed, cuts_quadrature_first);
-    test_worst_data(&prompt_fan_with_speed, cuts_quadrature_first);
-    test_worst_data(&late_fan_with_speed, cuts_quadrature_first);
+    test_worst_data(&prompt_fan_with_speed, cuts_quadrature_first, UINT16_MAX);
+    test_worst_data(&late_fan_with_speed, cuts_quadrature_first, UINT16_MAX);
+    test_worst_data(&prompt_fan_with_speed, cuts_quadrature_first, foc_max_voltage);
+    test_worst_data(&late_fan_with_speed, cuts_quadrature_first, foc_max_voltage);
   }
 }
 

@@ -61,6 +61,7 @@ static void test_fans_settings(void) {
   use_speed(&state, &fan, true);
   assert(state.delay == 384 && state.flux == 2377383);
   assert(state.inductance_d == 3566075 && state.inductance_q == 3566075);
+  assert(state.d.clamp == 65535 && state.q.clamp == 65535);
   assert(speed_to_counts(&fan, 1200) == 626);
 }
 
@@ -100,13 +101,15 @@ static void test_fast_motor(Setup setup) {
 
 // README.md warns of this stall. The weakened field induces far less than the flux alone says, and
 // the quadrature integrator reaches its clamp before it has made up for that.
-static void test_flux_without_inductances(Setup setup) {
+static void test_flux_without_inductances(Setup setup, uint16_t clamp, double speed, double stuck_amps_q) {
   Amps target = {-12, 0};
-  Rig rig = with_speed(without_speed(&fan, 3000, true, setup)), flux_only = rig;
+  Rig rig = with_speed(without_speed(&fan, speed, true, setup));
+  rig.state.d.clamp = rig.state.q.clamp = clamp;
+  Rig flux_only = rig;
   flux_only.state.inductance_d = flux_only.state.inductance_q = 0;
   run(&flux_only, 2000, target);
-  assert(is_at(&flux_only.motor, (Amps){-12, 2.25}, 0.05));
-  assert(flux_only.state.q.integral == -(int64_t)foc_max_voltage * foc_unit_gain);
+  assert(is_at(&flux_only.motor, (Amps){-12, stuck_amps_q}, 0.05));
+  assert(flux_only.state.q.integral == -(int64_t)clamp * foc_unit_gain);
 
   run(&rig, 1000, target);
   assert(is_at(&rig.motor, target, 0.05));
@@ -123,7 +126,8 @@ int main(void) {
       test_starting_on_a_spinning_fan(false, setup);
       test_starting_on_a_spinning_fan(true, setup);
       test_fast_motor(setup);
-      test_flux_without_inductances(setup);
+      test_flux_without_inductances(setup, foc_max_voltage, 3000, 2.25);
+      test_flux_without_inductances(setup, UINT16_MAX, 5000, 2.39);
     }
   }
   puts("speed: passed");
