@@ -76,6 +76,8 @@ static void expect_reached(Setup setup, Rig rig, Amps target, double amps) {
 
 static Setup no_speed(const Drive *drive) { return (Setup){drive, .is_late = true}; }
 
+static Setup with_speed(const Drive *drive) { return (Setup){drive, .is_late = true, .uses_speed = true}; }
+
 static void test_swings_with_no_speed(void) {
   Setup setup = no_speed(&fast);
   expect_ruled_out(setup, start(setup, 9000), (Amps){1.5, 2}, 10.8);
@@ -89,6 +91,16 @@ static void test_swings_with_no_speed(void) {
   setup = no_speed(&slow_fan);
   target = (Amps){-11, 1};
   expect_ruled_out(setup, spin_up(setup, 5000, 20000, target), target, 1.45);
+}
+
+static void test_swings_with_speed(void) {
+  Setup setup = with_speed(&fast);
+  Amps target = {-15, 2};
+  expect_ruled_out(setup, spin_up(setup, 19000, 20000, target), target, 12.1);
+
+  setup = with_speed(&fan);
+  target = (Amps){-12.5, 0};
+  expect_ruled_out(setup, spin_up(setup, 22000, 20000, target), target, 1.8);
 }
 
 static void test_allowed_speed(Setup setup, double speed, Amps target) {
@@ -252,6 +264,8 @@ int main(int argc, char **argv) {
   test_allowed_speed(no_speed(&fan), 3000, (Amps){-11, 1});
   test_allowed_speed(no_speed(&pump), 1500, (Amps){-15, 2});
   test_allowed_speed(no_speed(&joint), 6000, (Amps){-10, 2});
+  test_swings_with_speed();
+  test_allowed_speed(with_speed(&fast), 12000, (Amps){0, 5});
   for (int i = 0; i < 4; i++) test_gimbal_brakes(i & 1, i & 2);
 
   srand48(argc == 3 ? atoi(argv[2]) : 1);
