@@ -137,6 +137,8 @@ The simulated motor is the fan. **Its figures here are for a loop with no speed,
 
 **With no speed, keep ω at or under √(B / t),** where B is the bandwidth in hertz. Well beyond that, the current swings without end. With a late timer, that allows the fan 3266 rad/s.
 
+**With the speed, keep ω at or under 2π / (10 T),** which leaves ten cycles in each electrical turn. Well beyond that, the current swings without end.
+
 **With the speed, keep the target at or under 1.9 V / R,** where R is one phase's resistance. Not far beyond that, even a clamp of 65535 falls short.
 
 **Keep the direct target above -(ψ - V t) / L.** Much lower, it reverses the magnets' field. The direct axis can then take the whole circle, and the motor sticks, with no fault, until you raise that target. It may go on driving when it's asked to brake. That starts near the limit with the setting on, and further past it with the setting off.

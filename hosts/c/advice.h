@@ -26,7 +26,8 @@ static inline double lag_seconds(Setup setup) {
 }
 
 static inline double top_speed(Setup setup) {
-  return setup.uses_speed ? INFINITY : sqrt(setup.drive->bandwidth_hertz / lag_seconds(setup));
+  if (setup.uses_speed) return TAU / 10 / setup.drive->cycle_seconds;
+  return sqrt(setup.drive->bandwidth_hertz / lag_seconds(setup));
 }
 
 static inline double most_bus_share(Setup setup, double speed) {
