@@ -121,6 +121,30 @@ static void test_gimbal_brakes(bool is_late, bool cuts_quadrature_first) {
   assert(fabs(lasting_error(&rig, (Amps){0, -2.4}) - (2.4 - 1.89)) < 0.01);
 }
 
+static void test_gimbal_sticks(void) {
+  Setup setup = {&gimbal, .is_late = true, .cuts_quadrature_first = true};
+  Rig rig = start(setup, 1150);
+  run(&rig, 2000, (Amps){-1.7, 0});
+  expect_ruled_out(setup, rig, (Amps){-1.7, -1.9}, 1.9 - 1.33);
+
+  rig = start(setup, 1150);
+  run(&rig, 2000, (Amps){-1, 0});
+  expect_reached(setup, rig, (Amps){-1, -2}, 0.03);
+}
+
+// That kind of stall needs neither the setting, nor a loop with no speed.
+static void test_sticks_with_angle_kept(void) {
+  Drive drive = {
+      .name = "17 ohm",
+      .ohms = 17, .henries_d = 10e-3, .henries_q = 15e-3, .webers = 0.013,
+      .bus_volts = 24, .full_scale_amps = 2,
+      .cycle_seconds = 50e-6, .period_ticks = 2100, .bandwidth_hertz = 140,
+  };
+  Setup setup = with_speed(&drive);
+  Amps target = {-1.25, -0.6};
+  expect_ruled_out(setup, spin_up(setup, 1300, 2000, target), target, 0.106);
+}
+
 static double between(double low, double high) { return low + (high - low) * drand48(); }
 
 // Draws evenly on a log scale, but gives each end one time in seven.
@@ -267,6 +291,8 @@ int main(int argc, char **argv) {
   test_swings_with_speed();
   test_allowed_speed(with_speed(&fast), 12000, (Amps){0, 5});
   for (int i = 0; i < 4; i++) test_gimbal_brakes(i & 1, i & 2);
+  test_gimbal_sticks();
+  test_sticks_with_angle_kept();
 
   srand48(argc == 3 ? atoi(argv[2]) : 1);
   test_drawn_motors_settle(argc == 3 ? atoi(argv[1]) : DRAWS);
