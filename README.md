@@ -141,6 +141,8 @@ The simulated motor is the fan. **Its figures here are for a loop with no speed,
 
 **With the speed, keep the target at or under 1.9 V / R,** where R is one phase's resistance. Not far beyond that, even a clamp of 65535 falls short.
 
+**Keep the direct target at or above -0.9 V / R,** with either setting, and with the speed or without. Lower than that, the direct axis can take the whole circle, and the motor sticks short of its torque.
+
 **Keep the direct target above -(ψ - V t) / L.** Much lower, it reverses the magnets' field. The direct axis can then take the whole circle, and the motor sticks, with no fault, until you raise that target. It may go on driving when it's asked to brake. That starts near the limit with the setting on, and further past it with the setting off.
 - The letters are as above, and L is the direct axis's. The rotor turns during t, so the stall starts before the field reverses at -ψ / L.
 - That allowance is for a loop with no speed. With the true speed and all four settings, the limit is -ψ / L.

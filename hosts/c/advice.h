@@ -39,6 +39,10 @@ static inline double lowest_direct_for_field(Setup setup) {
   return -(drive->webers - circle_volts(drive) * lag_seconds(setup)) / drive->henries_d;
 }
 
+static inline double lowest_direct_for_resistance(const Drive *drive) {
+  return -0.9 * circle_volts(drive) / drive->ohms;
+}
+
 static inline double most_amps_for_clamps(Setup setup) {
   return setup.uses_speed ? 1.9 * circle_volts(setup.drive) / setup.drive->ohms : INFINITY;
 }
@@ -47,6 +51,7 @@ static inline bool is_within_limits(Setup setup, double speed, Amps target) {
   return fabs(speed) <= top_speed(setup) &&
          bus_share(setup.drive, speed, target) <= most_bus_share(setup, speed) &&
          target.d >= lowest_direct_for_field(setup) &&
+         target.d >= lowest_direct_for_resistance(setup.drive) &&
          hypot(target.d, target.q) <= most_amps_for_clamps(setup);
 }
 
