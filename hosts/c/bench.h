@@ -67,6 +67,8 @@ typedef struct {
   bool is_late;
   double waiting[3];
   double dead_ticks;  // The bridge's dead time, which is 0 on an ideal one.
+  // Simulates a cycle in 100 steps, and not 10. That's slower, but truer at high speed.
+  bool is_fine;
 } Motor;
 
 static inline int32_t amps_to_counts(const Drive *drive, double amps) {
@@ -178,8 +180,9 @@ static inline void motor_apply(Motor *motor, double a, double b, double c) {
   a -= lost_ticks(motor, 0), b -= lost_ticks(motor, 1), c -= lost_ticks(motor, 2);
   double alpha = (2 * a - b - c) / 3 * drive->bus_volts / drive->period_ticks;
   double beta = (b - c) / sqrt(3) * drive->bus_volts / drive->period_ticks;
-  double seconds = drive->cycle_seconds / 10;
-  for (int i = 0; i < 10; i++) {
+  int steps = motor->is_fine ? 100 : 10;
+  double seconds = drive->cycle_seconds / steps;
+  for (int i = 0; i < steps; i++) {
     double volts_d = alpha * cos(motor->angle) + beta * sin(motor->angle);
     double volts_q = beta * cos(motor->angle) - alpha * sin(motor->angle);
     double flux_d = drive->henries_d * motor->amps_d + drive->webers;

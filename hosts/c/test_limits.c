@@ -145,6 +145,23 @@ static void test_sticks_with_angle_kept(void) {
   expect_ruled_out(setup, spin_up(setup, 1300, 2000, target), target, 0.106);
 }
 
+// At -ψ / L itself, a motor whose field has been reversed can take seconds to leave saturation. The
+// usual steps hide that, since they apply the voltage a little early.
+static void test_sticks_where_the_field_reverses(void) {
+  Drive drive = {
+      .name = "1 mH",
+      .ohms = 0.2, .henries_d = 1e-3, .henries_q = 1.1e-3, .webers = 0.008,
+      .bus_volts = 24, .full_scale_amps = 20,
+      .cycle_seconds = 50e-6, .period_ticks = 2100, .bandwidth_hertz = 200,
+  };
+  Setup setup = {&drive, .cuts_quadrature_first = true, .uses_speed = true};
+  Rig rig = start(setup, 12000);
+  rig.motor.is_fine = true;
+  run(&rig, 500, (Amps){-11, -14});
+  expect_ruled_out(setup, rig, (Amps){-8, -0.5}, 1.44);
+  expect_reached(setup, rig, (Amps){lowest_direct_for_field(setup), -0.5}, 0.03);
+}
+
 static double between(double low, double high) { return low + (high - low) * drand48(); }
 
 // Draws evenly on a log scale, but gives each end one time in seven.
@@ -293,6 +310,7 @@ int main(int argc, char **argv) {
   for (int i = 0; i < 4; i++) test_gimbal_brakes(i & 1, i & 2);
   test_gimbal_sticks();
   test_sticks_with_angle_kept();
+  test_sticks_where_the_field_reverses();
 
   srand48(argc == 3 ? atoi(argv[2]) : 1);
   test_drawn_motors_settle(argc == 3 ? atoi(argv[1]) : DRAWS);
