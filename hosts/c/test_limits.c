@@ -7,7 +7,7 @@
 
 #include "advice.h"
 
-#define DRAWS 6000
+#define DRAWS 3000
 
 typedef struct {
   foc_State state;
@@ -238,60 +238,76 @@ static bool find_allowed_point(Setup setup, Point *point) {
   return true;
 }
 
-// Whether a motor sticks depends on the way there. This one is at its speed from the start, and is first
-// asked for up to three targets that the limits needn't allow. Half differ only in their torque.
-static Rig after_other_targets(Setup setup, Point point) {
-  Rig rig = start(setup, point.speed);
-  for (int targets = lrand48() % 4; targets > 0; targets--) {
-    Amps target = any_target(setup.drive);
-    if (drand48() < 0.5) target.d = point.target.d;
-    run(&rig, (int)spread(10, 2000), target);
-  }
-  return rig;
+// The top speed and the lowest direct target, with little torque, is where a reversed field holds longest.
+static bool find_weakest_field(Setup setup, Point *point) {
+  double amps_q = between(-0.1, 0.1) * setup.drive->full_scale_amps;
+  *point = (Point){top_speed(setup), {lowest_direct_for_field(setup), amps_q}};
+  return is_allowed(setup, *point);
 }
 
-static void report(Setup setup, Point point, const Motor *motor, double error) {
+typedef enum { SETTLED, REFUSED, MISSED } Outcome;
+
+// The motor has 10,000 cycles to settle. Over the next 1,000, it has to be within 1% of full scale, rms.
+static Outcome settle(Setup setup, Rig rig, Amps target) {
   const Drive *drive = setup.drive;
+  run(&rig, 10000, target);
+  double error = run(&rig, 1000, target);
+  if (rig.is_refused) return REFUSED;
+  if (error <= 0.01 * drive->full_scale_amps) return SETTLED;
+
   fprintf(stderr, "%g ohms, %g and %g H, %g Wb, %g V, %g A, %g s, %u ticks, %g Hz, ", drive->ohms,
           drive->henries_d, drive->henries_q, drive->webers, drive->bus_volts, drive->full_scale_amps,
           drive->cycle_seconds, drive->period_ticks, drive->bandwidth_hertz);
   fprintf(stderr, "%s timer, %s, %s, ", setup.is_late ? "late" : "prompt",
           setup.cuts_quadrature_first ? "quadrature cut" : "angle kept",
           setup.uses_speed ? "with speed" : "no speed");
-  fprintf(stderr, "%g rad/s: asked for (%g, %g) A, it ended at (%g, %g), and missed by %g rms\n", point.speed,
-          point.target.d, point.target.q, motor->amps_d, motor->amps_q, error);
+  fprintf(stderr, "%g rad/s: asked for (%g, %g) A, it ended at (%g, %g), and missed by %g rms\n",
+          rig.motor.speed, target.d, target.q, rig.motor.amps_d, rig.motor.amps_q, error);
+  return MISSED;
 }
 
-// Each motor has 10,000 cycles to settle. Over the next 1,000, it has to be within 1% of full scale, rms.
-static void test_drawn_motors_settle(int draws) {
-  int missed = 0, refused_rising = 0, refused_otherwise = 0;
-  for (int draw = 0; draw < draws; draw++) {
-    Setup setup;
-    Drive drive;
-    Point point;
-    do {
-      drive = any_drive();
-      setup = (Setup){&drive, .is_late = draw & 1, .cuts_quadrature_first = draw & 2, .uses_speed = draw & 4};
-    } while (!find_allowed_point(setup, &point));
+static Outcome rise_from_rest(Setup setup, Point point) {
+  return settle(setup, spin_up(setup, point.speed, 2000, point.target), point.target);
+}
 
-    bool is_rising = draw & 8;
-    Rig rig = is_rising ? spin_up(setup, point.speed, 2000, point.target) : after_other_targets(setup, point);
-    run(&rig, 10000, point.target);
-    double error = run(&rig, 1000, point.target);
-    if (rig.is_refused) {
-      ++*(is_rising ? &refused_rising : &refused_otherwise);
-    } else if (!(error <= 0.01 * drive.full_scale_amps)) {
-      missed++;
-      report(setup, point, &rig.motor, error);
-    }
+// Whether a motor sticks depends on the way there. This one is at its speed from the start, and is first
+// asked for up to three targets that the limits needn't allow. Half differ only in their torque.
+static Outcome follow_other_targets(Setup setup, Point point) {
+  Rig rig = start(setup, point.speed);
+  for (int targets = lrand48() % 4; targets > 0; targets--) {
+    Amps target = any_target(setup.drive);
+    if (drand48() < 0.5) target.d = point.target.d;
+    run(&rig, (int)spread(10, 2000), target);
+  }
+  return settle(setup, rig, point.target);
+}
+
+// This one is simulated finely, and is first asked for a lower direct current.
+static Outcome follow_a_weaker_field(Setup setup, Point point) {
+  Rig rig = start(setup, point.speed);
+  rig.motor.is_fine = true;
+  double full_scale = setup.drive->full_scale_amps;
+  run(&rig, 500, (Amps){point.target.d - between(0, 0.2) * full_scale, between(-0.8, 0.8) * full_scale});
+  return settle(setup, rig, point.target);
+}
+
+// Draws motors, with every setup in turn, and takes each to a point that `find` gives it.
+static void test_drawn_motors(const char *name, int draws, bool find(Setup, Point *), Outcome go(Setup, Point),
+                              double most_refused) {
+  int outcomes[3] = {0};
+  for (int draw = 0; draw < draws; draw++) {
+    Drive drive;
+    Setup setup = {&drive, .is_late = draw & 1, .cuts_quadrature_first = draw & 2, .uses_speed = draw & 4};
+    Point point;
+    do drive = any_drive();
+    while (!find(setup, &point));
+    outcomes[go(setup, point)]++;
   }
 
-  fprintf(stderr, "%d of %d drawn motors missed. %d were refused as they rose from rest, and %d otherwise\n",
-          missed, draws, refused_rising, refused_otherwise);
-  if (missed > 0) exit(1);
-
-  // Refusing is no way to pass. Half of the draws rise from rest, and the others may be asked for too much.
-  assert(refused_rising < 0.1 * draws / 2 && refused_otherwise < 0.4 * draws / 2);
+  printf("%s: of %d drawn motors, %d missed and %d were refused\n", name, draws, outcomes[MISSED],
+         outcomes[REFUSED]);
+  // Refusing is no way to pass.
+  if (outcomes[MISSED] > 0 || outcomes[REFUSED] >= most_refused * draws) exit(1);
 }
 
 int main(int argc, char **argv) {
@@ -313,6 +329,9 @@ int main(int argc, char **argv) {
   test_sticks_where_the_field_reverses();
 
   srand48(argc == 3 ? atoi(argv[2]) : 1);
-  test_drawn_motors_settle(argc == 3 ? atoi(argv[1]) : DRAWS);
+  int draws = argc == 3 ? atoi(argv[1]) : DRAWS;
+  test_drawn_motors("rising from rest", draws, find_allowed_point, rise_from_rest, 0.1);
+  test_drawn_motors("after other targets", draws, find_allowed_point, follow_other_targets, 0.4);
+  test_drawn_motors("after a weaker field", draws / 5, find_weakest_field, follow_a_weaker_field, 0.4);
   puts("limits: passed");
 }
