@@ -145,7 +145,7 @@ The simulated motor is the fan. **Its figures here are for a loop with no speed,
 
 **Keep the direct target above -(ψ - V t) / L.** Much lower, it reverses the magnets' field. The direct axis can then take the whole circle, and the motor sticks, with no fault, until you raise that target. It may go on driving when it's asked to brake. That starts near the limit with the setting on, and further past it with the setting off.
 - The letters are as above, and L is the direct axis's. The rotor turns during t, so the stall starts before the field reverses at -ψ / L.
-- That allowance is for a loop with no speed. With the true speed and all four settings, the limit is -ψ / L.
+- That allowance is for a loop with no speed. With the true speed and all four settings, the limit is -0.98 ψ / L.
 - The simulated motor's field reverses at -0.008 / 0.0006, or -13.3 A. Its limit is -12.8 A, or -11.6 A with a late timer. At 2200 rad/s with the setting on, after (direct, quadrature) targets of (-15, 10) A, asking for (-15, 0) leaves it driving at 6 A.
 
 **At high speed, leave some of the bus spare.** With either setting, the motor can also stick short of a target that needs more than 98% × cos(ω t) of the bus circle in a loop with no speed. With the true speed and all four settings, the limit is 98%.

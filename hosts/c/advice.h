@@ -36,6 +36,7 @@ static inline double most_bus_share(Setup setup, double speed) {
 
 static inline double lowest_direct_for_field(Setup setup) {
   const Drive *drive = setup.drive;
+  if (setup.uses_speed) return -0.98 * drive->webers / drive->henries_d;
   return -(drive->webers - circle_volts(drive) * lag_seconds(setup)) / drive->henries_d;
 }
 
