@@ -1,10 +1,10 @@
 # Notes
 
 ## Open questions about the spec
-1. May the dead time take the duty cycles outside the bus circle? The ticket's move does that near the edge, or with a large setting, and can leave the period too. Rules 1 and 5 forbid both, so there the move is cut short, as below. A real bridge takes the move back, so rule 1 could allow it wherever it fits the period. That would give a motor that's driving up to 2.31 × dead time / period more of the bus.
+None.
 
 ## What must always hold
-1. The voltage that the three duty cycles put on the motor never leaves the bus circle.
+1. The voltage that the three duty cycles put on the motor never leaves the bus circle, even to make up for the dead time.
 2. Each axis asks for its regulator's voltage plus its feed-forward. When the axes ask for too much, I get the whole circle. By default the angle is kept, and the direct axis comes first only between the integrators. With `cuts_quadrature_first`, a direct voltage that's negative or zero is served first, and a positive one gets exactly the default's cycle. When they don't ask for too much, I get what they ask for. All this is about the duty cycles before the dead time moves them, since the bridge takes that move back.
 3. No current within the sensor's full scale overflows anything, and nor does any speed or setting.
 4. Each integrator stays inside its clamp. While the output is saturated, it only moves toward the voltage that its axis really gets, minus its feed-forward, and never past that. The direct one is excused while its axis asks for no more than the whole circle.

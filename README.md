@@ -128,6 +128,8 @@ Each duty cycle is then moved by that many ticks: up if its phase's reading is a
 
 **The duty cycles still never leave the bus circle.** Where the whole move would take them out, the cycle uses the most ticks that fit, which may be none. So the setting doesn't win back the edge of the bus, and up to 2.31 × `dead_time` / `period` of the circle can be out of reach, which is 4.6% on the joint. While it's driving, it holds a target that needs 94% of the circle, but falls 0.7 A short of one that needs 97%, with the setting or without.
 
+**At the very edge of the bus, the setting can do worse than none,** since the move is cut short in some cycles and not in others. Asked for (direct, quadrature) currents of (-5, 0) A at 99% of the bus, with a late timer, the joint's error goes from 0.06 A rms to 0.18 A.
+
 ## Limits
 The simulated motor is the fan. **Its figures here are for a loop with no speed,** and a timer that applies the duty cycles at once, unless they say otherwise. The rules for when the bus runs out are the same with a speed.
 

@@ -70,6 +70,15 @@ static void test_edge_of_the_bus(Motor motor) {
   assert(ripple_amps(LIBRARY, motor, DEAD_TICKS, braking) < 0.06);
 }
 
+// README.md warns of this too. The move is cut short in some cycles, and not in others.
+static void test_ripple_at_the_very_edge(Motor motor) {
+  Amps target = {-5, 0};
+  motor.speed = 7200;
+  assert(fabs(bus_share(&joint, motor.speed, target) - 0.99) < 0.001);
+  assert(fabs(ripple_amps(LIBRARY, motor, 0, target) - 0.06) < 0.01);
+  assert(fabs(ripple_amps(LIBRARY, motor, DEAD_TICKS, target) - 0.18) < 0.01);
+}
+
 int main(void) {
   fill_sine_table(&sines);
   assert(seconds_to_ticks(&joint, 0.5e-6) == DEAD_TICKS);
@@ -77,6 +86,7 @@ int main(void) {
     for (int i = 0; i < ANGLES; i++) {
       Motor motor = {.drive = &joint, .angle = TAU * i / ANGLES, .is_late = is_late, .dead_ticks = DEAD_TICKS};
       test_edge_of_the_bus(motor);
+      if (is_late) test_ripple_at_the_very_edge(motor);
       for (Loop loop = LIBRARY; loop <= MODEL; loop++) {
         test_ripple(loop, motor, 200, 0.10, 0.025);
         test_ripple(loop, motor, 1000, 0.15, 0.05);
