@@ -52,11 +52,13 @@ int main(void) {
 | Angle | 65536 is one electrical turn, from phase A toward phase B. |
 | Speed | Counts that the angle gains in each cycle, from -16384 to 16384. Any other is refused with `foc_Fault_speed_out_of_range`, whatever the settings. |
 | Voltages and clamps | 32768 is the bus voltage / √3. The loop applies up to 32764, which is `foc_max_voltage`. Set both clamps to that, or to 65535 if you give it the speed. |
-| Gains | `foc_unit_gain` (2²⁴) is one count of voltage per count of error, so gains go up to 256. The integral gain is per cycle. `tuned_state` in hosts/c/bench.h works them out from a motor's data. |
+| Gains | `foc_unit_gain` (2²⁴) is one count of voltage per count of error, so gains go up to 256. The integral gain is per cycle. |
 | Delay | 256ths of a cycle, from 0 to 65535. |
 | Flux and inductances | Counts of voltage that each induces per count of speed, times 65536, up to 2³² - 1. An inductance's is for a full-scale current. |
 | Dead time | Timer ticks, from 0 to 65535. |
 | Duty cycles | Timer ticks for which the high side is on, from 0 to `period`. |
+
+Tune each axis for a bandwidth of B hertz, with a proportional gain of 2π B L I / V and an integral gain of 2π B R T I / V, each times `foc_unit_gain`. R is one phase's resistance, L is that axis's inductance, and the other letters are as in "Give it the speed". `tuned_state` in hosts/c/bench.h does these sums.
 
 Change the state only between cycles, so mask the interrupt while you do. To preset an integral, write `(int64_t)voltage * foc_unit_gain`. The constant is an `int`, so without the cast a voltage or a gain of 128 or more overflows.
 
@@ -71,12 +73,12 @@ Change the state only between cycles, so mask the interrupt while you do. To pre
 
     state.d.integral = state.q.integral = 0;
 
-They still hold the voltage that the motor last needed, since a refused cycle changes nothing. With no speed, a small motor that was stopped at 7000 rad/s draws 23 A when it's started at rest and asked for nothing. With the integrals at 0, it draws under 0.05 A.
+They still hold the voltage that the motor last needed, since a refused cycle changes nothing. With no speed and a late timer, a small motor that was stopped at 7000 rad/s draws 23 A when it's started at rest and asked for nothing. With the integrals at 0, it draws under 0.05 A.
 
 **With no speed, a rotor that's still turning fast surges from that start,** since nothing opposes its magnets' voltage until the integrals have built up. So give the loop the speed, or wait until the rotor has slowed, and set a trip level. The small motor draws about 21 A at 7000 rad/s, and 2.3 A at 700. Given the speed, it draws about 8.4 A at 7000 rad/s, because a late timer applies no voltage in the first period.
 
 ## Give it the speed
-Without the speed, the loop only learns of it from errors that have already happened. Pass `inputs.speed` in each cycle, and set four fields of the state. With a speed of 0, or all four at 0, the cycle is that of a loop with no speed.
+Without the speed, the loop only learns of it from errors that have already happened. Pass `inputs.speed` in each cycle, set four fields of the state, and raise its clamps. With a speed of 0, or all four fields at 0, the cycle is that of a loop with no speed.
 
 | Field | Work it out as | For the simulated fan |
 |-|-|-|
@@ -130,27 +132,43 @@ Each duty cycle is then moved by that many ticks: up if its phase's reading is a
 
 **At the very edge of the bus, the setting can do worse than none,** since the move is cut short in some cycles and not in others. Asked for (direct, quadrature) currents of (-5, 0) A at 99% of the bus, with a late timer, the joint's error goes from 0.06 A rms to 0.18 A.
 
-## Limits
+## Limits on targets and speed
+**A simulated motor that's set up as this page advises, and asked for a target within all of these limits, settles on it unless a cycle is refused.** Beyond limits 1 to 5, it can miss with no fault. They hold with either timer, and whichever axis is cut first. Check them at each speed that you'll run at.
+
+| | Keep | With no speed | With the speed | Beyond it |
+|-|-|-|-|-|
+| 1 | The speed, either way, at most | √(B / t) | 2π / (10 T) | The current can swing without end. |
+| 2 | The target's share of the bus at most | 98% × cos(ω t) | 98% | The motor can stick short. |
+| 3 | The direct target at least | -(ψ - V t) / Ld | -0.98 ψ / Ld | The field can reverse, and the motor stick. |
+| 4 | The direct target also at least | -0.9 V / R | -0.9 V / R | The motor can stick short of its torque. |
+| 5 | The target's size at most | No limit | 1.9 V / R | The motor can brake too weakly, even with clamps of 65535. |
+| 6 | The target's size also at most | 0.8 I | 0.8 I | An overshoot is likelier to be refused. |
+
+- "With the speed" means the true speed, all four settings from the motor's true data, and clamps of 65535.
+- R is one phase's resistance in ohms, Ld and Lq are the two axes' inductances, and B is the bandwidth in hertz that the gains are tuned for. The other letters are as in "Give it the speed", so ω and limit 1 are in electrical rad/s.
+- A target of (d, q) amps has a size of √(d² + q²). Its share of the bus is √((R d - ω Lq q)² + (R q + ω (ψ + Ld d))²) / V. On a bridge with a dead time, leave another 2.31 × `dead_time` / `period` of the bus spare.
+- With no speed, limit 3 can be above zero. Such a motor should be given the speed.
+- With a late timer and no speed, limit 1 allows the fan about 3266 rad/s, and limit 3 allows it -11.6 A. With the speed, those are 12,566 rad/s and -13.07 A. A gimbal motor of 5 ohms on a 12 V bus gets -1.25 A from limit 4, and 2.63 A from limit 5.
+
+The limits are cautious, and NOTES.md's rule 7 promises the fan a little more. hosts/c/advice.h does the sums. **They're tested on the motors and tunings below, and beyond those they're only a guide.**
+
+| Quantity | Range |
+|-|-|
+| Resistance, as R I / V | 0.05 to 2.5 |
+| Ld / R | 3 to 100 cycles |
+| Lq / Ld | 1 to 2 |
+| Flux, as ψ / (Ld I) | 0.4 to 4 |
+| Bandwidth, as B T | 0.7% to 5%, where the gains stay under 256 |
+| Hardware | An ideal bridge, 2,000 to 8,400 ticks in a period, and 12-bit sensors |
+
+## At the edge of the bus and of full scale
 The simulated motor is the fan. **Its figures here are for a loop with no speed,** and a timer that applies the duty cycles at once, unless they say otherwise. The rules for when the bus runs out are the same with a speed.
 
 **When the bus runs out,** the vector is scaled down with its angle kept. Each integrator moves toward the voltage that its axis really gets, minus its feed-forward, so the loop is ready for the next target. But while the direct axis asks for a negative voltage, or none, of no more than the whole circle, its integrator goes on as usual, to win its voltage back. If your speed loop can ask for far more current than the bus can drive, or you weaken the field, set `state.cuts_quadrature_first`. What happens then depends on the voltage that the direct axis asks for, and is the same in either direction of turning:
 - **Negative or none, as when driving:** the direct axis comes first, and the quadrature axis gets what's left, so the angle may turn. Less quadrature voltage means less torque, which needs less direct voltage, so the loop settles with the direct current held. The direct integrator stops once its axis asks for the whole circle, so that it gives voltage back sooner. Asked for 18 A where the bus can drive 5, the simulated motor gets 5.0 A, against 3.9 A and 1.0 A of stray direct current by default.
 - **Positive, as when braking:** the cycle is exactly the default's. Here less quadrature voltage means harder braking, which needs more direct voltage still, so serving the direct axis first would make the current run away.
 
-**With no speed, keep ω at or under √(B / t),** where B is the bandwidth in hertz. Well beyond that, the current swings without end. With a late timer, that allows the fan 3266 rad/s.
-
-**With the speed, keep ω at or under 2π / (10 T),** which leaves ten cycles in each electrical turn. Well beyond that, the current swings without end.
-
-**With the speed, keep the target at or under 1.9 V / R,** where R is one phase's resistance. Not far beyond that, even a clamp of 65535 falls short.
-
-**Keep the direct target at or above -0.9 V / R,** with either setting, and with the speed or without. Lower than that, the direct axis can take the whole circle, and the motor sticks short of its torque.
-
-**Keep the direct target above -(ψ - V t) / L.** Much lower, it reverses the magnets' field. The direct axis can then take the whole circle, and the motor sticks, with no fault, until you raise that target. It may go on driving when it's asked to brake. That starts near the limit with the setting on, and further past it with the setting off.
-- The letters are as above, and L is the direct axis's. The rotor turns during t, so the stall starts before the field reverses at -ψ / L.
-- That allowance is for a loop with no speed. With the true speed and all four settings, the limit is -0.98 ψ / L.
-- The simulated motor's field reverses at -0.008 / 0.0006, or -13.3 A. Its limit is -12.8 A, or -11.6 A with a late timer. At 2200 rad/s with the setting on, after (direct, quadrature) targets of (-15, 10) A, asking for (-15, 0) leaves it driving at 6 A.
-
-**At high speed, leave some of the bus spare.** With either setting, the motor can also stick short of a target that needs more than 98% × cos(ω t) of the bus circle in a loop with no speed. With the true speed and all four settings, the limit is 98%.
+**A direct target that's too low reverses the magnets' field,** at -ψ / Ld. The direct axis can then take the whole circle, and the motor sticks, with no fault, until you raise that target. It may go on driving when it's asked to brake. That starts near limit 3 with the setting on, and further past it with the setting off. The simulated motor's field reverses at -0.008 / 0.0006, or -13.3 A. At 2200 rad/s with the setting on, after (direct, quadrature) targets of (-15, 10) A, asking for (-15, 0) leaves it driving at 6 A.
 
 **Leave room for overshoot,** since a reading at the trip level or beyond full scale is refused. These figures are for no trip level, so a level under the simulated motor's full scale of 20 A needs smaller targets. Up to 2200 rad/s, the motor stays within full scale if each target is held for 3 ms, and is at most 16 A, or 15 A with a late timer. The same limits hold with the true speed and all four settings. With no speed, large steps in quicker succession can pass it, mostly with the setting on. From rest at 2200 rad/s, (5, -15) A for 13 cycles and then (-16, 0) can be refused, and the worst that was seen is about 22.4 A.
 
@@ -203,11 +221,12 @@ Currents and targets have to be within full scale, currents under any trip level
 - **What the speed does for a motor,** as in the table above, from 64 angles and whichever axis is cut first. The stall with the flux alone is tested too.
 - **What the dead time does for a motor,** as its section says, on the joint with its speed and data, from 64 angles. The table holds with either timer, and for the model too. On each recorded cycle, the move of 21 ticks is the model's. The simulated bridge takes off or adds the whole dead time, by the sign of the true current as each period starts.
 - **That the motor returns after hard driving or braking.** At up to 3000 rad/s either way, after any targets within full scale, it's within 0.1 A of new ones in 50 ms, unless a cycle is refused. Those are at most 17 A, with a direct part of -13 A or more, and need at most 98% of the bus. Up to 2200 rad/s, a target with no torque and a direct part of -12 A or more may need 99.5%. The test draws 6,000 trials, and runs them with the setting on and off. With a late timer it draws 3,000 more each way, at up to 98%, and with the setting on their direct part is -12 A or more. Those are all with no speed. With the true speed and delay, and the flux and each inductance up to 20% off, it draws 3,000 for each timer and setting, at up to 98% and down to -13 A.
-- **That overshoot isn't refused,** with no trip level and within the limits above, on 1,500 drawn runs of five targets, with the setting on and off, and with each timer. A search for the worst three targets, in each band of 100 rad/s, reaches 19.8 A. Both also run with the true speed and all four settings, where the search reaches 19.3 A.
+- **That overshoot isn't refused,** with no trip level and within the fan's figures above, on 1,500 drawn runs of five targets, with the setting on and off, and with each timer. A search for the worst three targets, in each band of 100 rad/s, reaches 19.8 A. Both also run with the true speed and all four settings, where the search reaches 19.3 A.
 - **That the trip level stops a motor whose sensors clip,** in just the cycle where a phase reaches it. The test draws 2,000 runs on each of three motors, with two or three sensors whose ends differ, and with either timer and setting.
 - **That a motor draws nothing when it's started again at rest,** with its integrals at 0, after 2,000 drawn runs. The surges from a rotor that's still turning are tested too.
 - **Three other motors:** a pump whose axes have different inductances, a robot's joint with a fast loop, and the small, fast motor, which needs the speed and stays within 0.35 A of the model. In closed loop, with the speed or without, the pump stays within 0.1 A of the model, and the joint, whose ticks are coarse, within 0.3 A. With a late timer and no speed, those two also go through those drawn trials, within limits of their own that hosts/c/test_recovery.c gives. The pump gets 100 ms to return, since 50 aren't always enough.
-- **The limits on the direct target and on the bus at speed,** on 1,500 drawn motors, with either timer and setting, and on 1,500 more with the true speed and all four settings. Their rotors turn by up to a quarter of a radian in a cycle, and they get 3,000 cycles to return, unless one is refused.
+- **That a motor settles within the six limits,** to 1% of full scale, rms, in 10,000 cycles, unless a cycle is refused. The test draws 6,600 motors from the ranges above, with the speed and without, with either timer and setting, and mostly at the edge of a limit. Of those, 3,000 rise from rest to their speed over 2,000 cycles, and fewer than one in ten of them may be refused. Another 3,000 start at their speed, and are first asked for up to three targets of any size. The rest are simulated more finely at limits 1 and 3, after a lower direct target. For each of limits 1, 3, 4 and 5, it also shows a motor that misses a target beyond it.
+- **Limits 2 and 3 alone,** on 1,500 drawn motors from narrower ranges, with either timer and setting, and on 1,500 more with the true speed and all four settings. Their rotors turn by up to a quarter of a radian in a cycle, and they get 3,000 cycles to return, unless one is refused.
 - **That motors don't disturb each other,** with three in their own threads that share one table.
 
 The runs were recorded from a simulated motor by hosts/c/record.c, and the tests check that it still writes the same ones. Nothing has run on a real motor, and the Arm build has only been compiled.

@@ -1,5 +1,5 @@
-// Checks that README.md's limits on the targets keep a motor from sticking. Users work those out for
-// motors of their own, so they have to hold for more than the fan.
+// Checks that README.md's limits 2 and 3 alone keep ordinary motors from sticking. These need less
+// caution than those of test_limits.c, so they're tried beyond limits 1 and 6.
 #include <assert.h>
 #include <stdio.h>
 #include <stdlib.h>
@@ -18,7 +18,8 @@ typedef struct {
 
 static foc_I16Array256 sines;
 
-// These three are README.md's formulas. A loop that uses the speed makes up for its delay.
+// These three are README.md's formulas, without limit 3's margin of 2%. A loop that uses the speed makes
+// up for its delay.
 static double delay_seconds(Trial trial) {
   return trial.uses_speed ? 0 : (trial.is_late ? 1.5 : 0.5) * trial.drive->cycle_seconds;
 }

@@ -78,6 +78,16 @@ static Setup no_speed(const Drive *drive) { return (Setup){drive, .is_late = tru
 
 static Setup with_speed(const Drive *drive) { return (Setup){drive, .is_late = true, .uses_speed = true}; }
 
+// Limit 6 also rules out two of the gimbal motor's targets below, so these show that limits 4 and 5 do.
+static void test_readmes_figures(void) {
+  assert(fabs(top_speed(no_speed(&fan)) - 3266) < 0.5);
+  assert(fabs(top_speed(with_speed(&fan)) - 12566) < 0.5);
+  assert(fabs(lowest_direct_for_field(no_speed(&fan)) - -11.6) < 0.05);
+  assert(fabs(lowest_direct_for_field(with_speed(&fan)) - -13.07) < 0.005);
+  assert(fabs(lowest_direct_for_resistance(&gimbal) - -1.25) < 0.005);
+  assert(fabs(most_amps_for_clamps(with_speed(&gimbal)) - 2.63) < 0.005);
+}
+
 static void test_swings_with_no_speed(void) {
   Setup setup = no_speed(&fast);
   expect_ruled_out(setup, start(setup, 9000), (Amps){1.5, 2}, 10.8);
@@ -200,10 +210,7 @@ static Point any_point(const Drive *drive) {
   return (Point){between(-1, 1) * spread(0.005, 1.57) / drive->cycle_seconds, any_target(drive)};
 }
 
-static bool is_allowed(Setup setup, Point point) {
-  return is_within_limits(setup, point.speed, point.target) &&
-         hypot(point.target.d, point.target.q) <= 0.8 * setup.drive->full_scale_amps;
-}
+static bool is_allowed(Setup setup, Point point) { return is_within_limits(setup, point.speed, point.target); }
 
 // Goes from an allowed point toward another, and stops at the edge of any limit on the way.
 static Point walk(Setup setup, Point from, Point to) {
@@ -317,6 +324,7 @@ int main(int argc, char **argv) {
   }
 
   fill_sine_table(&sines);
+  test_readmes_figures();
   test_swings_with_no_speed();
   test_allowed_speed(no_speed(&fan), 3000, (Amps){-11, 1});
   test_allowed_speed(no_speed(&pump), 1500, (Amps){-15, 2});
