@@ -13,7 +13,7 @@ This builds the library, and runs a small caller that spins up a simulated fan:
     cc -O2 -iquote dist/c hosts/c/fan.c dist/c/foc_rt.c dist/c/libfoc.a -lm -o dist/fan
     dist/fan
 
-For 64-bit Arm, add `--target aarch64-linux-gnu` to the first line. `test/hosts.sh` runs the C tests.
+For 64-bit Arm, add `--target aarch64-linux-gnu` to the first line. `test/hosts.sh` and `test/limits.sh` run the C tests.
 
 ## Call it
 You own the state and the sine table. dist/c/foc.h describes each field. Start the state from zeros, as an initializer does, so that a setting that you leave out is off.

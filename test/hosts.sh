@@ -27,17 +27,14 @@ done
 compile test_replay
 dist/test_replay test/runs/*.csv
 
-# These four are slow, so they run side by side.
-compile test_limits
+# These three are slow, so they run side by side.
 compile test_overshoot
 compile test_recovery
-dist/test_limits &
-limits=$!
 dist/test_overshoot &
 overshoot=$!
 dist/test_recovery --with-speed &
 with_speed=$!
-dist/test_recovery && wait $limits && wait $overshoot && wait $with_speed || { wait; exit 1; }
+dist/test_recovery && wait $overshoot && wait $with_speed || { wait; exit 1; }
 
 compile test_direct_limit
 dist/test_direct_limit
