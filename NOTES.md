@@ -4,25 +4,23 @@
 None.
 
 ## What must always hold
+README.md explains the terms, and describes the simulated motors. The tests cite these rules by number.
+
 1. The voltage that the three duty cycles put on the motor never leaves the bus circle, even to make up for the dead time.
 2. Each axis asks for its regulator's voltage plus its feed-forward. When the axes ask for too much, I get the whole circle. By default the angle is kept, and the direct axis comes first only between the integrators. With `cuts_quadrature_first`, a direct voltage that's negative or zero is served first, and a positive one gets exactly the default's cycle. When they don't ask for too much, I get what they ask for. All this is about the duty cycles before the dead time moves them, since the bridge takes that move back.
 3. No current within the sensor's full scale overflows anything, and nor does any speed or setting.
 4. Each integrator stays inside its clamp. While the output is saturated, it only moves toward the voltage that its axis really gets, minus its feed-forward, and never past that. The direct one is excused while its axis asks for no more than the whole circle.
 5. Every duty cycle lies between zero and the timer period.
 6. My interrupt always returns, and never allocates or frees.
-7. On the simulated motor, up to 3000 rad/s either way, with `cuts_quadrature_first` on or off, and whatever I asked before, the currents come within 0.1 A of a new target in 50 ms, unless a cycle is refused. That covers targets of at most 17 A, with a direct part of -13 A or more, that need at most 98% of the bus. With a timer that applies the duty cycles a cycle late, and the setting on, the direct part has to be -12 A or more, unless I give the loop the speed. All this holds with no speed, or with the true speed and delay, and the flux and each inductance up to 20% off. It's for a loop that's set up as README.md advises, an ideal bridge and a dead time of 0.
-8. On the simulated motor with no trip level, up to 2200 rad/s, targets that are each held for at least 3 ms never get a cycle refused. That covers targets of at most 16 A, or 15 A with a late timer. It holds with no speed, or with the true speed, delay, flux and inductances. It's for a loop that's set up as README.md advises, an ideal bridge and a dead time of 0.
-9. With a trip level set, I never get duty cycles from a cycle in which a phase current is at or beyond it.
-10. The trip level refuses nothing else, and changes nothing else.
-11. The delay only turns the voltage. In a cycle that isn't refused, it changes neither the integrals nor what each axis is granted.
-12. With a speed of 0, or with the delay, the flux and both inductances at 0 and a speed in range, every cycle is exactly that of a loop that has no speed.
-13. With a dead time of 0, every cycle is exactly that of a loop that has no such setting.
-14. The dead time changes neither the integrals, nor whether a cycle is refused, nor its fault.
-15. A simulated motor that's set up as README.md advises, and asked for a target within all of its limits, settles on it unless a cycle is refused. That's to within 1% of full scale, rms, for the motors and tunings that README.md lists.
-16. A motor that's started again at rest as README.md advises, and asked for nothing, draws nothing.
+7. A simulated motor that's set up as README.md advises settles on its target, unless a cycle is refused. That's on an ideal bridge with a dead time of 0, with `cuts_quadrature_first` on or off.
+   - Any motor in README.md's ranges comes within 1% of full scale, rms, of a target that's within all of README.md's limits.
+   - The fan comes within 0.1 A in 50 ms, whatever I asked before. That covers up to 3000 rad/s either way, and targets of at most 17 A, with a direct part of -13 A or more, that need at most 98% of the bus. With no speed, a late timer and `cuts_quadrature_first`, the direct part has to be -12 A or more. With the true speed and delay, the flux and each inductance may be up to 20% off.
+8. On the fan with no trip level, up to 2200 rad/s, targets that are each held for at least 3 ms never get a cycle refused. That covers targets of at most 16 A, or 15 A with a late timer. It holds with no speed, or with the true speed, delay, flux and inductances. It's for a loop that's set up as README.md advises, an ideal bridge and a dead time of 0.
+9. With a trip level set, I never get duty cycles from a cycle in which a phase current is at or beyond it. The level refuses nothing else, and changes nothing else.
+10. The delay and the dead time only move the duty cycles. In a cycle that isn't refused, they change neither the integrals nor what each axis is granted. The dead time also changes neither whether a cycle is refused, nor its fault.
+11. A motor that's started again at rest as README.md advises, and asked for nothing, draws nothing.
 
 ## Other rules
-- A speed beyond ±16384 is refused, whatever the settings.
 - The turn ahead and each feed-forward are rounded once, to the nearest count, with halves away from zero. A feed-forward is limited to ±1,048,576 counts, and the clamps don't bound it.
 - The loop never clears its integrals, since one cycle can't know how long the bridge was off. That's the caller's job, as README.md says.
 - If the caller lowers a clamp, or presets an integral outside it, the next cycle starts from the clamp.
@@ -30,7 +28,7 @@ None.
 - The dead time moves each duty cycle up if its phase's reading is above the exact mean of the three, down if it's below, and not at all if it's equal. Then the three are centered again. Only the readings give the direction, however small they are.
 - If that move would leave the bus circle, the cycle uses the largest whole number of ticks that doesn't, which may be 0. It's the same number for all three phases.
 - The highest and lowest duty cycles are centered in the period, with an odd tick above the highest, so no voltage is half the period on every phase. Line-to-line voltages are rounded toward zero.
-- Outside rules 7 and 15, a motor may swing, or stick short of a target that the bus can hold, with no fault. The loop doesn't check README.md's limits, since one cycle can't know whether a motor will settle.
+- Outside rule 7, a motor may swing, or stick short of a target that the bus can hold, with no fault. The loop doesn't check README.md's limits, since one cycle can't know whether a motor will settle.
 - An offset that all three current sensors share doesn't change the duty cycles, but it counts toward the trip level and full scale.
 - A sine table is refused at every angle unless entries 0, 1 and 128 are within 32 of 0, 804 and 0, and entries 64 and 192 are within 1% of the two peaks. So an encoder's offset goes in the angle, and not in the table.
 - A sine table is also refused at an angle where the length of (cos, sin) is over 32772, or more than 1% under 32768. It has to pass both at the given angle and at the one where the voltage is applied.
