@@ -1,11 +1,22 @@
 import ./src/helpers { good_sines }
 
+const ordinary_axis = Regulator {
+  proportional_gain: 2 * unit_gain,
+  integral_gain: unit_gain / 8,
+  clamp: max_voltage,
+}
+
+// A test starts from this state, and changes just the fields that it's about.
+const ordinary = State { d: ordinary_axis, q: ordinary_axis, period: 2000, trip_level: 28_800 }
+
 const idle = Inputs { current_a: 0, current_b: 0, current_c: 0, angle: 0, target_d: 0, target_q: 0 }
 
-// Both regulators have gains of 2 and 1/8.
-fn fresh(cuts_quadrature_first: Bool = false) -> State {
-  axis = Regulator { proportional_gain: 2 * unit_gain, integral_gain: unit_gain / 8, clamp: 30_000 }
-  State { d: axis, q: axis, period: 2000, cuts_quadrature_first }
+fn reading(current_a: i32, current_b: i32, current_c: i32) -> Inputs {
+  Inputs { ..idle, current_a, current_b, current_c }
+}
+
+fn Inputs.asking(self, target_d: i32, target_q: i32) -> Inputs {
+  Inputs { ..self, target_d, target_q }
 }
 
 fn integrals(state: State) -> (Int, Int) {
@@ -13,15 +24,15 @@ fn integrals(state: State) -> (Int, Int) {
 }
 
 test "with no error, every phase is at half the period" {
-  var state = fresh()
+  var state = ordinary
   expect step(edit state, idle, good_sines()) == Duties { a: 1000, b: 1000, c: 1000 }
-  expect state == fresh()
+  expect state == ordinary
 }
 
 test "torque is asked of the phases a quarter turn ahead of the rotor" {
   // 8,000 counts of error ask for 17,000 of voltage, which is 1,037.6 ticks from B to C.
-  var state = fresh()
-  duties = step(edit state, Inputs { ..idle, target_q: 8000 }, good_sines())
+  var state = ordinary
+  duties = step(edit state, idle.asking(0, 8000), good_sines())
   expect duties == Duties { a: 1000, b: 1518, c: 482 }
   expect integrals(state) == (0, 1000)
 }
@@ -34,38 +45,22 @@ test "each axis uses its own regulator, and adds up its own error" {
   }
 
   // The errors are (3000, 4000), so the request is (3000 + 1500, 12,000 + 700).
-  inputs = Inputs {
-    ..idle,
-    current_a: 1000,
-    current_b: -500,
-    current_c: -500,
-    target_d: 4000,
-    target_q: 4000,
-  }
-
-  expect step(edit state, inputs, good_sines()) == duties_for(4500, 12_700, false)
+  inputs = reading(1000, -500, -500).asking(4000, 4000)
+  expect step(edit state, inputs, good_sines()) == duties_of_request(4500, 12_700, false)
   expect integrals(state) == (1500, 700)
 }
 
 test "a current that's on target leaves the integrators alone" {
-  var state = fresh()
-  inputs = Inputs {
-    ..idle,
-    current_a: -8000,
-    current_b: 4000,
-    current_c: 4000,
-    angle: 16_384,
-    target_q: 8000,
-  }
-
+  var state = ordinary
+  inputs = Inputs { ..reading(-8000, 4000, 4000).asking(0, 8000), angle: 16_384 }
   _ = step(edit state, inputs, good_sines())
-  expect state == fresh()
+  expect state == ordinary
 }
 
 test "in saturation, a negative direct integrator goes on, and the other follows its voltage" {
-  var state = fresh(each(false, true))
+  var state = State { ..ordinary, cuts_quadrature_first: each(false, true) }
   for _ in 0..10 {
-    _ = step(edit state, Inputs { ..idle, target_d: -800, target_q: 30_000 }, good_sines())
+    _ = step(edit state, idle.asking(-800, 30_000), good_sines())
   }
 
   // Each cycle closes 1/17 of the gap to about 32,700, which makes 45.5% in ten.
@@ -74,18 +69,18 @@ test "in saturation, a negative direct integrator goes on, and the other follows
 }
 
 // One cycle from rest, in which the regulators ask for exactly this voltage.
-fn duties_for(d: i32, q: i32, cuts_quadrature_first: Bool) -> Duties {
+fn duties_of_request(d: i32, q: i32, cuts_quadrature_first: Bool) -> Duties {
   axis = Regulator { proportional_gain: unit_gain, integral_gain: 0, clamp: 30_000 }
   var state = State { d: axis, q: axis, period: 2000, cuts_quadrature_first }
-  step(edit state, Inputs { ..idle, target_d: d, target_q: q }, good_sines())
+  step(edit state, idle.asking(d, q), good_sines())
 }
 
 test "a positive direct voltage keeps its angle, whatever the setting" {
-  expect duties_for(24_000, 32_000, each(false, true)) == Duties { a: 1919, b: 1680, c: 81 }
+  expect duties_of_request(24_000, 32_000, each(false, true)) == Duties { a: 1919, b: 1680, c: 81 }
 }
 
 test "with the setting on, a negative direct voltage is served first" {
-  expect duties_for(-24_000, 32_000, true) == Duties { a: 26, b: 1974, c: 613 }
+  expect duties_of_request(-24_000, 32_000, true) == Duties { a: 26, b: 1974, c: 613 }
 }
 
 test "with no integral gain, saturation moves neither integral" {
@@ -97,7 +92,7 @@ test "with no integral gain, saturation moves neither integral" {
   }
 
   var state = State { d: axis, q: axis, period: 2000, cuts_quadrature_first: each(false, true) }
-  duties = step(edit state, Inputs { ..idle, target_d: 23_000, target_q: 31_000 }, good_sines())
+  duties = step(edit state, idle.asking(23_000, 31_000), good_sines())
   expect duties == Duties { a: 1919, b: 1680, c: 81 }
   expect state.d == axis and state.q == axis
 }
@@ -109,10 +104,10 @@ test "a long saturation leaves the integrators with just the voltage that was ap
     (false, -18_000, (-19_658, -26_211)),
   )
 
-  var state = fresh(cuts_quadrature_first)
+  var state = State { ..ordinary, cuts_quadrature_first }
   sines = good_sines()
   for _ in 0..10_000 {
-    _ = step(edit state, Inputs { ..idle, target_d: i32(target_d), target_q: -24_000 }, sines)
+    _ = step(edit state, idle.asking(i32(target_d), -24_000), sines)
   }
 
   // They stop within one count of error, which asks for 2.125 counts of voltage.
@@ -123,61 +118,50 @@ test "a long saturation leaves the integrators with just the voltage that was ap
 test "a direct integrator that's served first stops once it asks for the whole circle" {
   // The proportional part asks for twice the error, which may be more than the circle by itself.
   (target_d, stopped_at) = each((-18_000, 0), (-8000, 16_000 - max_voltage))
-  var state = fresh(true)
+  var state = State { ..ordinary, cuts_quadrature_first: true }
   sines = good_sines()
   for _ in 0..10_000 {
-    _ = step(edit state, Inputs { ..idle, target_d: i32(target_d), target_q: -24_000 }, sines)
+    _ = step(edit state, idle.asking(i32(target_d), -24_000), sines)
   }
 
   expect integrals(state).0 == stopped_at and integrals(state).1.abs() <= 3
 }
 
 test "a direct integral that was preset beyond the circle still adds up a positive error" {
-  var state = fresh(true)
+  var state = State { ..ordinary, cuts_quadrature_first: true }
   state.d = Regulator { ..state.d, clamp: 60_000, integral: -60_000 * unit_gain }
   sines = good_sines()
-  for _ in 0..100 {
-    _ = step(edit state, Inputs { ..idle, target_d: 100 }, sines)
-  }
+  for _ in 0..100 { _ = step(edit state, idle.asking(100, 0), sines) }
 
   expect integrals(state).0 == -60_000 + 100 * 100 / 8
 }
 
 test "a fault says what's wrong, and changes nothing" {
   bad = each(i32(full_scale + 1), -full_scale - 1, i32.max_value(), i32.min_value())
-  busy = Inputs { ..idle, target_d: 500, target_q: 500 }
+  busy = idle.asking(500, 500)
   sines = good_sines()
-  var state = fresh()
+  before = State { ..ordinary, trip_level: 0 }
+  var state = copy before
   expect step(edit state, Inputs { ..busy, current_a: bad }, sines) fails :current_out_of_range
   expect step(edit state, Inputs { ..busy, current_b: bad }, sines) fails :current_out_of_range
   expect step(edit state, Inputs { ..busy, current_c: bad }, sines) fails :current_out_of_range
   expect step(edit state, Inputs { ..busy, target_d: bad }, sines) fails :target_out_of_range
   expect step(edit state, Inputs { ..busy, target_q: bad }, sines) fails :target_out_of_range
   expect step(edit state, busy, [0; sine_table_size]) fails :bad_sine_table
-  expect state == fresh()
+  expect state == before
 }
 
 test "a current is reported before a target, and a target before the table" {
-  var state = fresh()
+  var state = State { ..ordinary, trip_level: 0 }
   empty = [i16(0); sine_table_size]
-  inputs = Inputs { ..idle, target_d: 40_000 }
+  inputs = idle.asking(40_000, 0)
   expect step(edit state, Inputs { ..inputs, current_c: 40_000 }, empty) fails :current_out_of_range
   expect step(edit state, inputs, empty) fails :target_out_of_range
 }
 
-// The state in README.md's example, with this trip level.
-fn with_level(trip_level: u16) -> State {
-  axis = Regulator { ..fresh().d, clamp: max_voltage }
-  State { d: axis, q: axis, period: 2000, trip_level }
-}
-
-fn reading(current_a: i32, current_b: i32, current_c: i32) -> Inputs {
-  Inputs { ..idle, current_a, current_b, current_c, target_q: 8000 }
-}
-
 test "a current just under the trip level is driven" {
-  var state = with_level(30_000)
-  duties = step(edit state, reading(29_999, -15_000, -14_999), good_sines())
+  var state = State { ..ordinary, trip_level: 30_000 }
+  duties = step(edit state, reading(29_999, -15_000, -14_999).asking(0, 8000), good_sines())
   expect duties == Duties { a: 35, b: 1965, c: 1450 }
 }
 
@@ -187,18 +171,18 @@ test "any phase at the trip level is refused, in either direction, even by a sha
     reading(15_000, -30_000, 15_000),
     reading(-15_000, -15_000, 30_000),
     reading(30_000, 30_000, 30_000),
-  )
+  ).asking(0, 8000)
 
-  var state = with_level(30_000)
+  var state = State { ..ordinary, trip_level: 30_000 }
   expect step(edit state, inputs, good_sines()) fails :current_out_of_range
 }
 
 test "a trip changes nothing, and is reported before a target or the table" {
-  var state = with_level(30_000)
+  var state = State { ..ordinary, trip_level: 30_000 }
   state.d.integral = 1000 * unit_gain
   state.q.integral = 1000 * unit_gain
   before = state
-  inputs = reading(30_000, -15_000, -15_000)
+  inputs = reading(30_000, -15_000, -15_000).asking(0, 8000)
   expect step(edit state, inputs, good_sines()) fails :current_out_of_range
   expect state == before
 
@@ -208,41 +192,42 @@ test "a trip changes nothing, and is reported before a target or the table" {
 }
 
 test "a trip isn't latched" {
-  var state = with_level(30_000)
+  var state = State { ..ordinary, trip_level: 30_000 }
   sines = good_sines()
-  expect step(edit state, reading(30_000, -15_000, -15_000), sines) fails :current_out_of_range
-  expect step(edit state, reading(0, 0, 0), sines) == Duties { a: 1000, b: 1518, c: 482 }
+  tripping = reading(30_000, -15_000, -15_000).asking(0, 8000)
+  expect step(edit state, tripping, sines) fails :current_out_of_range
+  expect step(edit state, idle.asking(0, 8000), sines) == Duties { a: 1000, b: 1518, c: 482 }
 }
 
 test "targets aren't compared with the trip level" {
-  var state = with_level(1)
+  var state = State { ..ordinary, trip_level: 1 }
   sines = good_sines()
-  duties = step(edit state, Inputs { ..idle, target_q: 32_768 }, sines)
+  duties = step(edit state, idle.asking(0, 32_768), sines)
   expect duties == Duties { a: 1000, b: 1999, c: 1 }
-  expect step(edit state, reading(0, 0, -1), sines) fails :current_out_of_range
+  expect step(edit state, reading(0, 0, -1).asking(0, 8000), sines) fails :current_out_of_range
 }
 
 test "full scale is driven with no trip level, or one above it" {
-  var state = with_level(each(u16(0), 32_769, 65_535))
-  duties = step(edit state, reading(32_768, -16_384, -16_384), good_sines())
+  var state = State { ..ordinary, trip_level: each(u16(0), 32_769, 65_535) }
+  duties = step(edit state, reading(32_768, -16_384, -16_384).asking(0, 8000), good_sines())
   expect duties == Duties { a: 40, b: 1959, c: 1485 }
 }
 
 test "a trip level of full scale refuses full scale" {
-  var state = with_level(32_768)
-  inputs = reading(32_768, -16_384, -16_384)
+  var state = State { ..ordinary, trip_level: 32_768 }
+  inputs = reading(32_768, -16_384, -16_384).asking(0, 8000)
   expect step(edit state, inputs, good_sines()) fails :current_out_of_range
 }
 
 test "a current beyond full scale is refused whatever the trip level" {
-  var state = with_level(each(u16(0), 32_768, 32_769, 65_535))
-  inputs = reading(32_769, -16_384, -16_385)
+  var state = State { ..ordinary, trip_level: each(u16(0), 32_768, 32_769, 65_535) }
+  inputs = reading(32_769, -16_384, -16_385).asking(0, 8000)
   expect step(edit state, inputs, good_sines()) fails :current_out_of_range
 }
 
 test "the trip level may change between cycles" {
-  var state = with_level(30_000)
-  inputs = reading(20_000, -10_000, -10_000)
+  var state = State { ..ordinary, trip_level: 30_000 }
+  inputs = reading(20_000, -10_000, -10_000).asking(0, 8000)
   sines = good_sines()
   _ = step(edit state, inputs, sines)
   state.trip_level = 20_000
@@ -252,18 +237,19 @@ test "the trip level may change between cycles" {
 }
 
 test "a speed beyond a quarter turn is refused, after a target and before the table" {
-  inputs = Inputs { ..reading(0, 0, 0), speed: each(i32(16_385), -16_385, i32.min_value()) }
+  inputs = Inputs { ..idle.asking(0, 8000), speed: each(i32(16_385), -16_385, i32.min_value()) }
   sines = each(good_sines(), [i16(0); sine_table_size])
-  var state = with_level(0)
+  before = State { ..ordinary, trip_level: 0 }
+  var state = copy before
   expect step(edit state, inputs, sines) fails :speed_out_of_range
   expect step(edit state, Inputs { ..inputs, target_q: 40_000 }, sines) fails :target_out_of_range
   expect step(edit state, Inputs { ..inputs, current_a: 40_000 }, sines) fails :current_out_of_range
-  expect state == with_level(0)
+  expect state == before
 }
 
 test "with no settings for it, a speed in range changes nothing" {
-  inputs = Inputs { ..reading(0, 0, 0), speed: each(i32(16_384), -16_384, 1) }
-  var state = with_level(0)
+  inputs = Inputs { ..idle.asking(0, 8000), speed: each(i32(16_384), -16_384, 1) }
+  var state = ordinary
   expect step(edit state, inputs, good_sines()) == Duties { a: 1000, b: 1518, c: 482 }
   expect integrals(state) == (0, 1000)
 }
@@ -276,8 +262,8 @@ test "the voltage is applied as far ahead as the rotor turns in the delay" {
     (-4000, 0, Duties { a: 551, b: 1518, c: 482 }),
   )
 
-  var state = State { ..with_level(0), delay: u16(delay) }
-  inputs = Inputs { ..reading(4000, -2000, -2000), speed: i32(speed) }
+  var state = State { ..ordinary, delay: u16(delay) }
+  inputs = Inputs { ..reading(4000, -2000, -2000).asking(0, 8000), speed: i32(speed) }
   expect step(edit state, inputs, good_sines()) == duties
   expect integrals(state) == (-500, 1000)
 }
@@ -286,8 +272,8 @@ test "the table has to pass its check at both angles" {
   // This is the sine at an angle of 8192.
   var sines = good_sines()
   sines[32] = 0
-  inputs = Inputs { ..reading(0, 0, 0), speed: 8192 }
-  var state = with_level(0)
+  inputs = Inputs { ..idle.asking(0, 8000), speed: 8192 }
+  var state = ordinary
   expect step(edit state, inputs, sines) == Duties { a: 1000, b: 1518, c: 482 }
 
   state.delay = 256
@@ -297,9 +283,11 @@ test "the table has to pass its check at both angles" {
   expect state == before
 }
 
-// The state in README.md's example, with a motor's data.
-fn with_motor() -> State {
-  State { ..with_level(0), flux: 20 * 65_536, inductance_d: 16 * 65_536, inductance_q: 32 * 65_536 }
+const with_motor_data = State {
+  ..ordinary,
+  flux: 20 * 65_536,
+  inductance_d: 16 * 65_536,
+  inductance_q: 32 * 65_536,
 }
 
 // Whether the integrals are within a count of these.
@@ -316,8 +304,8 @@ test "each axis asks for its regulator's voltage plus its feed-forward" {
     (0, 0, Duties { a: 764, b: 1211, c: 1235 }),
   )
 
-  var state = State { ..with_motor(), delay: u16(delay) }
-  inputs = Inputs { ..reading(4096, 5047, -9143), speed: i32(speed) }
+  var state = State { ..with_motor_data, delay: u16(delay) }
+  inputs = Inputs { ..reading(4096, 5047, -9143).asking(0, 8000), speed: i32(speed) }
   expect step(edit state, inputs, good_sines()) == duties
   expect has_integrals(state, -512.0, -24.0)
 }
@@ -326,16 +314,16 @@ test "a saturated integrator follows its voltage minus its feed-forward, up to i
   (speed, clamp, integral) =
     each((1500, max_voltage, 162.6), (3000, max_voltage, -1602.0), (3000, 1000, -1000.0))
 
-  var state = with_motor()
+  var state = with_motor_data
   state.q.clamp = u16(clamp)
-  inputs = Inputs { ..reading(0, 0, 0), speed: i32(speed) }
+  inputs = Inputs { ..idle.asking(0, 8000), speed: i32(speed) }
   expect step(edit state, inputs, good_sines()) == Duties { a: 1000, b: 1999, c: 1 }
   expect has_integrals(state, 0.0, integral)
 }
 
 test "a direct integrator that's served first stops once the sum asks for the whole circle" {
-  var state = State { ..with_motor(), cuts_quadrature_first: true }
-  inputs = Inputs { ..reading(0, 7094, -7094), target_d: -12_000, target_q: 8192, speed: 1000 }
+  var state = State { ..with_motor_data, cuts_quadrature_first: true }
+  inputs = Inputs { ..reading(0, 7094, -7094).asking(-12_000, 8192), speed: 1000 }
   expect step(edit state, inputs, good_sines()) == Duties { a: 134, b: 1865, c: 1865 }
   expect has_integrals(state, -765.0, -1176.5)
 }
@@ -346,14 +334,14 @@ test "the largest speed and settings use the whole bus, and take the integrals t
 
   most = u32.max_value()
   var state = State {
-    ..with_level(0),
+    ..ordinary,
     delay: 65_535,
     flux: most,
     inductance_d: most,
     inductance_q: most,
   }
 
-  inputs = Inputs { ..reading(0, 16_384, -16_384), speed: i32(sign * 16_384) }
+  inputs = Inputs { ..reading(0, 16_384, -16_384).asking(0, 8000), speed: i32(sign * 16_384) }
   expect step(edit state, inputs, good_sines()) == duties
   expect integrals(state) == (sign * 32_764, sign * -32_764)
 }
@@ -365,15 +353,7 @@ test "the largest gains and errors use the whole bus" {
   (high, low) = each((i32(full_scale), i32(-full_scale)), (-full_scale, full_scale))
   sines = good_sines()
   for angle in 0..65_536 by 251 {
-    inputs = Inputs {
-      current_a: high,
-      current_b: low,
-      current_c: low,
-      angle: u16(angle),
-      target_d: low,
-      target_q: high,
-    }
-
+    inputs = Inputs { ..reading(high, low, low).asking(low, high), angle: u16(angle) }
     duties = step(edit state, inputs, sines)
     widest = max(duties.a, max(duties.b, duties.c)) - min(duties.a, min(duties.b, duties.c))
 
@@ -383,7 +363,7 @@ test "the largest gains and errors use the whole bus" {
 }
 
 // One cycle from this state with a dead time, which has to leave the same integrals as with none.
-fn duties_with(dead_time: u16, inputs: Inputs, state: State = with_level(28_800)) -> Duties {
+fn step_with_dead_time(dead_time: u16, inputs: Inputs, state: State = ordinary) -> Duties {
   var plain = state, given = State { ..state, dead_time }
   _ = step(edit plain, inputs, good_sines())
   duties = step(edit given, inputs, good_sines())
@@ -392,63 +372,71 @@ fn duties_with(dead_time: u16, inputs: Inputs, state: State = with_level(28_800)
 }
 
 test "the dead time moves each duty cycle with its current, whatever offset the sensors share" {
-  inputs = each(reading(4000, -2000, -2000), reading(4300, -1700, -1700))
-  expect duties_with(0, inputs) == Duties { a: 551, b: 1518, c: 482 }
-  expect duties_with(20, inputs) == Duties { a: 591, b: 1518, c: 482 }
+  inputs = each(reading(4000, -2000, -2000), reading(4300, -1700, -1700)).asking(0, 8000)
+  expect step_with_dead_time(0, inputs) == Duties { a: 551, b: 1518, c: 482 }
+  expect step_with_dead_time(20, inputs) == Duties { a: 591, b: 1518, c: 482 }
 
-  var state = State { ..with_level(28_800), dead_time: 20 }
+  var state = State { ..ordinary, dead_time: 20 }
   _ = step(edit state, inputs, good_sines())
   expect integrals(state) == (-500, 1000)
 }
 
 test "a phase whose current flows out is moved down" {
-  expect duties_with(0, reading(-4000, 2000, 2000)) == Duties { a: 1449, b: 1518, c: 482 }
-  expect duties_with(20, reading(-4000, 2000, 2000)) == Duties { a: 1409, b: 1518, c: 482 }
+  inputs = reading(-4000, 2000, 2000).asking(0, 8000)
+  expect step_with_dead_time(0, inputs) == Duties { a: 1449, b: 1518, c: 482 }
+  expect step_with_dead_time(20, inputs) == Duties { a: 1409, b: 1518, c: 482 }
 }
 
 test "a phase whose reading is the mean isn't moved" {
-  expect duties_with(0, reading(0, 2000, -2000)) == Duties { a: 1000, b: 1369, c: 631 }
-  expect duties_with(20, reading(0, 2000, -2000)) == Duties { a: 1000, b: 1389, c: 611 }
-  expect duties_with(0, reading(0, -2000, 2000)) == Duties { a: 1000, b: 1668, c: 332 }
-  expect duties_with(20, reading(0, -2000, 2000)) == Duties { a: 1000, b: 1648, c: 352 }
+  into_b = reading(0, 2000, -2000).asking(0, 8000)
+  expect step_with_dead_time(0, into_b) == Duties { a: 1000, b: 1369, c: 631 }
+  expect step_with_dead_time(20, into_b) == Duties { a: 1000, b: 1389, c: 611 }
+
+  into_c = reading(0, -2000, 2000).asking(0, 8000)
+  expect step_with_dead_time(0, into_c) == Duties { a: 1000, b: 1668, c: 332 }
+  expect step_with_dead_time(20, into_c) == Duties { a: 1000, b: 1648, c: 352 }
 }
 
 test "equal readings move nothing, whatever the dead time" {
-  inputs = each(reading(0, 0, 0), reading(300, 300, 300))
-  expect duties_with(each(u16(0), 20, 65_535), inputs) == Duties { a: 1000, b: 1518, c: 482 }
+  inputs = each(idle, reading(300, 300, 300)).asking(0, 8000)
+  dead_time = each(u16(0), 20, 65_535)
+  expect step_with_dead_time(dead_time, inputs) == Duties { a: 1000, b: 1518, c: 482 }
 }
 
 test "a reading that's less than a count from the mean gets the whole dead time" {
-  expect duties_with(20, reading(1, 0, 0)) == Duties { a: 1040, b: 1518, c: 482 }
-  expect duties_with(20, reading(300, 301, 301)) == Duties { a: 960, b: 1518, c: 482 }
+  above = reading(1, 0, 0).asking(0, 8000)
+  below = reading(300, 301, 301).asking(0, 8000)
+  expect step_with_dead_time(20, above) == Duties { a: 1040, b: 1518, c: 482 }
+  expect step_with_dead_time(20, below) == Duties { a: 960, b: 1518, c: 482 }
 }
 
 test "the speed and the delay have no part in the dead time's direction" {
-  inputs = Inputs { ..reading(4000, -2000, -2000), speed: 4000 }
-  state = State { ..with_level(28_800), delay: 384 }
-  expect duties_with(0, inputs, state) == Duties { a: 420, b: 1579, c: 991 }
-  expect duties_with(20, inputs, state) == Duties { a: 440, b: 1559, c: 971 }
+  inputs = Inputs { ..reading(4000, -2000, -2000).asking(0, 8000), speed: 4000 }
+  state = State { ..ordinary, delay: 384 }
+  expect step_with_dead_time(0, inputs, state) == Duties { a: 420, b: 1579, c: 991 }
+  expect step_with_dead_time(20, inputs, state) == Duties { a: 440, b: 1559, c: 971 }
 }
 
 test "after the dead time's move, an odd tick still goes above the highest" {
-  inputs = Inputs { ..reading(4000, -2000, -2000), target_d: 8000, target_q: 0 }
-  expect duties_with(0, inputs) == Duties { a: 1224, b: 775, c: 775 }
-  expect duties_with(21, inputs) == Duties { a: 1245, b: 754, c: 754 }
+  inputs = reading(4000, -2000, -2000).asking(8000, 0)
+  expect step_with_dead_time(0, inputs) == Duties { a: 1224, b: 775, c: 775 }
+  expect step_with_dead_time(21, inputs) == Duties { a: 1245, b: 754, c: 754 }
 }
 
 test "with a dead time, a cycle is refused as before, and changes nothing" {
-  before = State { ..with_level(28_800), dead_time: 20 }
+  before = State { ..ordinary, dead_time: 20 }
   var state = copy before
   sines = good_sines()
-  expect step(edit state, reading(28_800, -14_400, -14_400), sines) fails :current_out_of_range
-  inputs = Inputs { ..reading(4000, -2000, -2000), target_q: 40_000 }
+  tripping = reading(28_800, -14_400, -14_400).asking(0, 8000)
+  expect step(edit state, tripping, sines) fails :current_out_of_range
+  inputs = reading(4000, -2000, -2000).asking(0, 40_000)
   expect step(edit state, inputs, sines) fails :target_out_of_range
   expect state == before
 }
 
 test "the dead time may change between cycles" {
-  var state = with_level(28_800)
-  inputs = Inputs { ..reading(1, 0, 0), target_q: 0 }
+  var state = ordinary
+  inputs = reading(1, 0, 0)
   for dead_time in [u16(20), 5, 0] {
     state.dead_time = dead_time
     (high, low) = (1000 + u32(dead_time), 1000 - u32(dead_time))
@@ -457,16 +445,17 @@ test "the dead time may change between cycles" {
 }
 
 test "on the bus circle, the dead time moves the duty cycles inward but not outward" {
-  driving = Inputs { ..reading(0, 2000, -2000), target_q: 32_768 }
-  expect duties_with(0, driving) == Duties { a: 1000, b: 1999, c: 1 }
-  expect duties_with(20, driving) == Duties { a: 1000, b: 2000, c: 0 }
+  driving = reading(0, 2000, -2000).asking(0, 32_768)
+  expect step_with_dead_time(0, driving) == Duties { a: 1000, b: 1999, c: 1 }
+  expect step_with_dead_time(20, driving) == Duties { a: 1000, b: 2000, c: 0 }
 
-  braking = Inputs { ..reading(0, -2000, 2000), target_q: 32_768 }
-  expect duties_with(0, braking) == Duties { a: 1000, b: 1999, c: 1 }
-  expect duties_with(20, braking) == Duties { a: 1000, b: 1979, c: 21 }
+  braking = reading(0, -2000, 2000).asking(0, 32_768)
+  expect step_with_dead_time(0, braking) == Duties { a: 1000, b: 1999, c: 1 }
+  expect step_with_dead_time(20, braking) == Duties { a: 1000, b: 1979, c: 21 }
 }
 
 test "the largest dead time stops at the bus circle" {
   // With B 1,036 ticks above C, A can be 1,481 above their mean. Each tick of the move adds two.
-  expect duties_with(65_535, reading(1, 0, 0)) == Duties { a: 1999, b: 1037, c: 1 }
+  inputs = reading(1, 0, 0).asking(0, 8000)
+  expect step_with_dead_time(65_535, inputs) == Duties { a: 1999, b: 1037, c: 1 }
 }
