@@ -1,3 +1,5 @@
+// Tests of whole cycles, by topic. Each stage's own tests are beside it in src/.
+
 import ./src/helpers { good_sines }
 
 const ordinary_axis = Regulator {
@@ -8,6 +10,13 @@ const ordinary_axis = Regulator {
 
 // A test starts from this state, and changes just the fields that it's about.
 const ordinary = State { d: ordinary_axis, q: ordinary_axis, period: 2000, trip_level: 28_800 }
+
+const with_motor_data = State {
+  ..ordinary,
+  flux: 20 * 65_536,
+  inductance_d: 16 * 65_536,
+  inductance_q: 32 * 65_536,
+}
 
 const idle = Inputs { current_a: 0, current_b: 0, current_c: 0, angle: 0, target_d: 0, target_q: 0 }
 
@@ -22,6 +31,21 @@ fn Inputs.asking(self, target_d: i32, target_q: i32) -> Inputs {
 fn integrals(state: State) -> (Int, Int) {
   (state.d.integral / unit_gain, state.q.integral / unit_gain)
 }
+
+// Whether the integrals are within a count of these.
+fn has_integrals(state: State, d: F64, q: F64) -> Bool {
+  (F64(state.d.integral) / F64(unit_gain) - d).abs() <= 1.0
+    and (F64(state.q.integral) / F64(unit_gain) - q).abs() <= 1.0
+}
+
+// One cycle from rest, in which the regulators ask for exactly this voltage.
+fn duties_of_request(d: i32, q: i32, cuts_quadrature_first: Bool) -> Duties {
+  axis = Regulator { proportional_gain: unit_gain, integral_gain: 0, clamp: 30_000 }
+  var state = State { d: axis, q: axis, period: 2000, cuts_quadrature_first }
+  step(edit state, idle.asking(d, q), good_sines())
+}
+
+// ---- The regulators ----
 
 test "with no error, every phase is at half the period" {
   var state = ordinary
@@ -57,6 +81,16 @@ test "a current that's on target leaves the integrators alone" {
   expect state == ordinary
 }
 
+// ---- Saturation ----
+
+test "a positive direct voltage keeps its angle, whichever axis is cut first" {
+  expect duties_of_request(24_000, 32_000, each(false, true)) == Duties { a: 1919, b: 1680, c: 81 }
+}
+
+test "with the quadrature axis cut first, a negative direct voltage is served first" {
+  expect duties_of_request(-24_000, 32_000, true) == Duties { a: 26, b: 1974, c: 613 }
+}
+
 test "in saturation, a negative direct integrator goes on, and the other follows its voltage" {
   var state = State { ..ordinary, cuts_quadrature_first: each(false, true) }
   for _ in 0..10 {
@@ -66,21 +100,6 @@ test "in saturation, a negative direct integrator goes on, and the other follows
   // Each cycle closes 1/17 of the gap to about 32,700, which makes 45.5% in ten.
   expect integrals(state).0 == -1000
   expect 14_850 <= integrals(state).1 <= 14_900
-}
-
-// One cycle from rest, in which the regulators ask for exactly this voltage.
-fn duties_of_request(d: i32, q: i32, cuts_quadrature_first: Bool) -> Duties {
-  axis = Regulator { proportional_gain: unit_gain, integral_gain: 0, clamp: 30_000 }
-  var state = State { d: axis, q: axis, period: 2000, cuts_quadrature_first }
-  step(edit state, idle.asking(d, q), good_sines())
-}
-
-test "a positive direct voltage keeps its angle, whatever the setting" {
-  expect duties_of_request(24_000, 32_000, each(false, true)) == Duties { a: 1919, b: 1680, c: 81 }
-}
-
-test "with the setting on, a negative direct voltage is served first" {
-  expect duties_of_request(-24_000, 32_000, true) == Duties { a: 26, b: 1974, c: 613 }
 }
 
 test "with no integral gain, saturation moves neither integral" {
@@ -136,6 +155,24 @@ test "a direct integral that was preset beyond the circle still adds up a positi
   expect integrals(state).0 == -60_000 + 100 * 100 / 8
 }
 
+test "the largest gains and errors use the whole bus" {
+  most = u32.max_value()
+  axis = Regulator { proportional_gain: most, integral_gain: most, clamp: u16.max_value() }
+  var state = State { d: axis, q: axis, period: most, cuts_quadrature_first: each(false, true) }
+  (high, low) = each((i32(full_scale), i32(-full_scale)), (-full_scale, full_scale))
+  sines = good_sines()
+  for angle in 0..65_536 by 251 {
+    inputs = Inputs { ..reading(high, low, low).asking(low, high), angle: u16(angle) }
+    duties = step(edit state, inputs, sines)
+    widest = max(duties.a, max(duties.b, duties.c)) - min(duties.a, min(duties.b, duties.c))
+
+    // On the circle, the widest line-to-line voltage is at least sqrt(3) / 2 of the bus.
+    expect F64(widest) / F64(most) > 0.865
+  }
+}
+
+// ---- Faults ----
+
 test "a fault says what's wrong, and changes nothing" {
   bad = each(i32(full_scale + 1), -full_scale - 1, i32.max_value(), i32.min_value())
   busy = idle.asking(500, 500)
@@ -158,6 +195,34 @@ test "a current is reported before a target, and a target before the table" {
   expect step(edit state, Inputs { ..inputs, current_c: 40_000 }, empty) fails :current_out_of_range
   expect step(edit state, inputs, empty) fails :target_out_of_range
 }
+
+test "a speed beyond a quarter turn is refused, after a target and before the table" {
+  inputs = Inputs { ..idle.asking(0, 8000), speed: each(i32(16_385), -16_385, i32.min_value()) }
+  sines = each(good_sines(), [i16(0); sine_table_size])
+  before = State { ..ordinary, trip_level: 0 }
+  var state = copy before
+  expect step(edit state, inputs, sines) fails :speed_out_of_range
+  expect step(edit state, Inputs { ..inputs, target_q: 40_000 }, sines) fails :target_out_of_range
+  expect step(edit state, Inputs { ..inputs, current_a: 40_000 }, sines) fails :current_out_of_range
+  expect state == before
+}
+
+test "the table has to pass its check at both angles" {
+  // This is the sine at an angle of 8192.
+  var sines = good_sines()
+  sines[32] = 0
+  inputs = Inputs { ..idle.asking(0, 8000), speed: 8192 }
+  var state = ordinary
+  expect step(edit state, inputs, sines) == Duties { a: 1000, b: 1518, c: 482 }
+
+  state.delay = 256
+  before = state
+  expect step(edit state, inputs, sines) fails :bad_sine_table
+  expect step(edit state, Inputs { ..inputs, angle: 8192 }, sines) fails :bad_sine_table
+  expect state == before
+}
+
+// ---- The trip level ----
 
 test "a current just under the trip level is driven" {
   var state = State { ..ordinary, trip_level: 30_000 }
@@ -236,18 +301,9 @@ test "the trip level may change between cycles" {
   _ = step(edit state, inputs, sines)
 }
 
-test "a speed beyond a quarter turn is refused, after a target and before the table" {
-  inputs = Inputs { ..idle.asking(0, 8000), speed: each(i32(16_385), -16_385, i32.min_value()) }
-  sines = each(good_sines(), [i16(0); sine_table_size])
-  before = State { ..ordinary, trip_level: 0 }
-  var state = copy before
-  expect step(edit state, inputs, sines) fails :speed_out_of_range
-  expect step(edit state, Inputs { ..inputs, target_q: 40_000 }, sines) fails :target_out_of_range
-  expect step(edit state, Inputs { ..inputs, current_a: 40_000 }, sines) fails :current_out_of_range
-  expect state == before
-}
+// ---- The speed ----
 
-test "with no settings for it, a speed in range changes nothing" {
+test "with no delay or motor data, a speed in range changes nothing" {
   inputs = Inputs { ..idle.asking(0, 8000), speed: each(i32(16_384), -16_384, 1) }
   var state = ordinary
   expect step(edit state, inputs, good_sines()) == Duties { a: 1000, b: 1518, c: 482 }
@@ -266,34 +322,6 @@ test "the voltage is applied as far ahead as the rotor turns in the delay" {
   inputs = Inputs { ..reading(4000, -2000, -2000).asking(0, 8000), speed: i32(speed) }
   expect step(edit state, inputs, good_sines()) == duties
   expect integrals(state) == (-500, 1000)
-}
-
-test "the table has to pass its check at both angles" {
-  // This is the sine at an angle of 8192.
-  var sines = good_sines()
-  sines[32] = 0
-  inputs = Inputs { ..idle.asking(0, 8000), speed: 8192 }
-  var state = ordinary
-  expect step(edit state, inputs, sines) == Duties { a: 1000, b: 1518, c: 482 }
-
-  state.delay = 256
-  before = state
-  expect step(edit state, inputs, sines) fails :bad_sine_table
-  expect step(edit state, Inputs { ..inputs, angle: 8192 }, sines) fails :bad_sine_table
-  expect state == before
-}
-
-const with_motor_data = State {
-  ..ordinary,
-  flux: 20 * 65_536,
-  inductance_d: 16 * 65_536,
-  inductance_q: 32 * 65_536,
-}
-
-// Whether the integrals are within a count of these.
-fn has_integrals(state: State, d: F64, q: F64) -> Bool {
-  (F64(state.d.integral) / F64(unit_gain) - d).abs() <= 1.0
-    and (F64(state.q.integral) / F64(unit_gain) - q).abs() <= 1.0
 }
 
 test "each axis asks for its regulator's voltage plus its feed-forward" {
@@ -346,21 +374,7 @@ test "the largest speed and settings use the whole bus, and take the integrals t
   expect integrals(state) == (sign * 32_764, sign * -32_764)
 }
 
-test "the largest gains and errors use the whole bus" {
-  most = u32.max_value()
-  axis = Regulator { proportional_gain: most, integral_gain: most, clamp: u16.max_value() }
-  var state = State { d: axis, q: axis, period: most, cuts_quadrature_first: each(false, true) }
-  (high, low) = each((i32(full_scale), i32(-full_scale)), (-full_scale, full_scale))
-  sines = good_sines()
-  for angle in 0..65_536 by 251 {
-    inputs = Inputs { ..reading(high, low, low).asking(low, high), angle: u16(angle) }
-    duties = step(edit state, inputs, sines)
-    widest = max(duties.a, max(duties.b, duties.c)) - min(duties.a, min(duties.b, duties.c))
-
-    // On the circle, the widest line-to-line voltage is at least sqrt(3) / 2 of the bus.
-    expect F64(widest) / F64(most) > 0.865
-  }
-}
+// ---- The dead time ----
 
 // One cycle from this state with a dead time, which has to leave the same integrals as with none.
 fn step_with_dead_time(dead_time: u16, inputs: Inputs, state: State = ordinary) -> Duties {
@@ -423,6 +437,22 @@ test "after the dead time's move, an odd tick still goes above the highest" {
   expect step_with_dead_time(21, inputs) == Duties { a: 1245, b: 754, c: 754 }
 }
 
+test "on the bus circle, the dead time moves the duty cycles inward but not outward" {
+  driving = reading(0, 2000, -2000).asking(0, 32_768)
+  expect step_with_dead_time(0, driving) == Duties { a: 1000, b: 1999, c: 1 }
+  expect step_with_dead_time(20, driving) == Duties { a: 1000, b: 2000, c: 0 }
+
+  braking = reading(0, -2000, 2000).asking(0, 32_768)
+  expect step_with_dead_time(0, braking) == Duties { a: 1000, b: 1999, c: 1 }
+  expect step_with_dead_time(20, braking) == Duties { a: 1000, b: 1979, c: 21 }
+}
+
+test "the largest dead time stops at the bus circle" {
+  // With B 1,036 ticks above C, A can be 1,481 above their mean. Each tick of the move adds two.
+  inputs = reading(1, 0, 0).asking(0, 8000)
+  expect step_with_dead_time(65_535, inputs) == Duties { a: 1999, b: 1037, c: 1 }
+}
+
 test "with a dead time, a cycle is refused as before, and changes nothing" {
   before = State { ..ordinary, dead_time: 20 }
   var state = copy before
@@ -442,20 +472,4 @@ test "the dead time may change between cycles" {
     (high, low) = (1000 + u32(dead_time), 1000 - u32(dead_time))
     expect step(edit state, inputs, good_sines()) == Duties { a: high, b: low, c: low }
   }
-}
-
-test "on the bus circle, the dead time moves the duty cycles inward but not outward" {
-  driving = reading(0, 2000, -2000).asking(0, 32_768)
-  expect step_with_dead_time(0, driving) == Duties { a: 1000, b: 1999, c: 1 }
-  expect step_with_dead_time(20, driving) == Duties { a: 1000, b: 2000, c: 0 }
-
-  braking = reading(0, -2000, 2000).asking(0, 32_768)
-  expect step_with_dead_time(0, braking) == Duties { a: 1000, b: 1999, c: 1 }
-  expect step_with_dead_time(20, braking) == Duties { a: 1000, b: 1979, c: 21 }
-}
-
-test "the largest dead time stops at the bus circle" {
-  // With B 1,036 ticks above C, A can be 1,481 above their mean. Each tick of the move adds two.
-  inputs = reading(1, 0, 0).asking(0, 8000)
-  expect step_with_dead_time(65_535, inputs) == Duties { a: 1999, b: 1037, c: 1 }
 }
