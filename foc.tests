@@ -32,10 +32,13 @@ fn integrals(state: State) -> (Int, Int) {
   (state.d.integral / unit_gain, state.q.integral / unit_gain)
 }
 
-// Whether the integrals are within a count of these.
-fn has_integrals(state: State, d: F64, q: F64) -> Bool {
-  (F64(state.d.integral) / F64(unit_gain) - d).abs() <= 1.0
-    and (F64(state.q.integral) / F64(unit_gain) - q).abs() <= 1.0
+fn exact_integrals(state: State) -> (F64, F64) {
+  (F64(state.d.integral) / F64(unit_gain), F64(state.q.integral) / F64(unit_gain))
+}
+
+fn has_integrals_near(state: State, d: F64, q: F64) -> Bool {
+  (exact_d, exact_q) = exact_integrals(state)
+  (exact_d - d).abs() <= 1.0 and (exact_q - q).abs() <= 1.0
 }
 
 // One cycle from rest, in which the regulators ask for exactly this voltage.
@@ -81,7 +84,40 @@ test "a current that's on target leaves the integrators alone" {
   expect state == ordinary
 }
 
+test "an odd or tiny period changes the duty cycles, and not the integrals" {
+  (period, duties) = each(
+    (2001, Duties { a: 1000, b: 1519, c: 481 }),
+    (1, Duties { a: 0, b: 0, c: 0 }),
+    (0, Duties { a: 0, b: 0, c: 0 }),
+  )
+
+  var state = State { ..ordinary, period: u32(period) }
+  expect step(edit state, idle.asking(0, 8000), good_sines()) == duties
+  expect exact_integrals(state) == (0.0, 1000.0)
+}
+
+test "a cycle starts from a clamp that was lowered under its integral" {
+  (clamp, target_q, duties, integral) = each(
+    (500, -800, Duties { a: 1000, b: 964, c: 1036 }, 400.0),
+    (0, 8000, Duties { a: 1000, b: 1488, c: 512 }, 0.0),
+  )
+
+  var state = ordinary
+  state.q = Regulator { ..state.q, clamp: u16(clamp), integral: 10_000 * unit_gain }
+  expect step(edit state, idle.asking(0, i32(target_q)), good_sines()) == duties
+  expect exact_integrals(state) == (0.0, integral)
+}
+
 // ---- Saturation ----
+
+test "a request exactly on the circle fits, and one that's a count beyond it doesn't" {
+  // The error asks for 17,000 counts more than the integral holds.
+  (before, after) = each((15_764, 16_764.0), (15_765, 16_764.875))
+  var state = ordinary
+  state.q.integral = before * unit_gain
+  expect step(edit state, idle.asking(0, 8000), good_sines()) == Duties { a: 1000, b: 1999, c: 1 }
+  expect exact_integrals(state) == (0.0, after)
+}
 
 test "a positive direct voltage keeps its angle, whichever axis is cut first" {
   expect duties_of_request(24_000, 32_000, each(false, true)) == Duties { a: 1919, b: 1680, c: 81 }
@@ -100,6 +136,20 @@ test "in saturation, a negative direct integrator goes on, and the other follows
   // Each cycle closes 1/17 of the gap to about 32,700, which makes 45.5% in ten.
   expect integrals(state).0 == -1000
   expect 14_850 <= integrals(state).1 <= 14_900
+}
+
+test "the direct integrator goes on while it asks for the whole circle, but not for a count more" {
+  (cuts_quadrature_first, before, after, duties) = each(
+    (false, -15_764, (-16_764.0, 887.5), Duties { a: 2, b: 1998, c: 1078 }),
+    (false, -15_765, (-16_548.25, 887.5), Duties { a: 2, b: 1998, c: 1078 }),
+    (true, -15_764, (-16_764.0, 0.0), Duties { a: 134, b: 1865, c: 1865 }),
+    (true, -15_765, (-16_764.0, 0.0), Duties { a: 134, b: 1865, c: 1865 }),
+  )
+
+  var state = State { ..ordinary, cuts_quadrature_first }
+  state.d.integral = before * unit_gain
+  expect step(edit state, idle.asking(-8000, 8000), good_sines()) == duties
+  expect exact_integrals(state) == after
 }
 
 test "with no integral gain, saturation moves neither integral" {
@@ -324,6 +374,21 @@ test "the voltage is applied as far ahead as the rotor turns in the delay" {
   expect integrals(state) == (-500, 1000)
 }
 
+test "turning ahead goes across the end of a turn, in either direction" {
+  (angle, speed, ahead, duties) = each(
+    (64_000, 4000, 4464, Duties { a: 627, b: 1471, c: 528 }),
+    (1000, -4000, 60_536, Duties { a: 1414, b: 1459, c: 540 }),
+  )
+
+  inputs = each(
+    Inputs { ..idle, angle: u16(angle), speed: i32(speed) },
+    Inputs { ..idle, angle: u16(ahead) },
+  )
+
+  var state = State { ..ordinary, delay: 384 }
+  expect step(edit state, inputs.asking(0, 8000), good_sines()) == duties
+}
+
 test "each axis asks for its regulator's voltage plus its feed-forward" {
   (speed, delay, duties) = each(
     (500, 0, Duties { a: 503, b: 1497, c: 851 }),
@@ -335,7 +400,7 @@ test "each axis asks for its regulator's voltage plus its feed-forward" {
   var state = State { ..with_motor_data, delay: u16(delay) }
   inputs = Inputs { ..reading(4096, 5047, -9143).asking(0, 8000), speed: i32(speed) }
   expect step(edit state, inputs, good_sines()) == duties
-  expect has_integrals(state, -512.0, -24.0)
+  expect has_integrals_near(state, -512.0, -24.0)
 }
 
 test "a saturated integrator follows its voltage minus its feed-forward, up to its clamp" {
@@ -346,14 +411,14 @@ test "a saturated integrator follows its voltage minus its feed-forward, up to i
   state.q.clamp = u16(clamp)
   inputs = Inputs { ..idle.asking(0, 8000), speed: i32(speed) }
   expect step(edit state, inputs, good_sines()) == Duties { a: 1000, b: 1999, c: 1 }
-  expect has_integrals(state, 0.0, integral)
+  expect has_integrals_near(state, 0.0, integral)
 }
 
 test "a direct integrator that's served first stops once the sum asks for the whole circle" {
   var state = State { ..with_motor_data, cuts_quadrature_first: true }
   inputs = Inputs { ..reading(0, 7094, -7094).asking(-12_000, 8192), speed: 1000 }
   expect step(edit state, inputs, good_sines()) == Duties { a: 134, b: 1865, c: 1865 }
-  expect has_integrals(state, -765.0, -1176.5)
+  expect has_integrals_near(state, -765.0, -1176.5)
 }
 
 test "the largest speed and settings use the whole bus, and take the integrals to their clamps" {
@@ -472,4 +537,22 @@ test "the dead time may change between cycles" {
     (high, low) = (1000 + u32(dead_time), 1000 - u32(dead_time))
     expect step(edit state, inputs, good_sines()) == Duties { a: high, b: low, c: low }
   }
+}
+
+// ---- Everything at once ----
+
+test "a saturated cycle uses every field of the state" {
+  (dead_time, duties) =
+    each((20, Duties { a: 68, b: 1932, c: 453 }), (0, Duties { a: 58, b: 1942, c: 423 }))
+
+  var state = State {
+    ..with_motor_data,
+    cuts_quadrature_first: true,
+    delay: 384,
+    dead_time: u16(dead_time),
+  }
+
+  inputs = Inputs { ..reading(0, -7094, 7094).asking(-12_000, 8000), speed: 1000 }
+  expect step(edit state, inputs, good_sines()) == duties
+  expect exact_integrals(state) == (-1500.0, 452.75)
 }
