@@ -4,7 +4,7 @@
 must not panic
 
 import ./src/bridge { Duties, inverse_park, modulate }
-import ./src/circle { Limiting, Request, Voltage }
+import ./src/circle { Request, Voltage }
 import ./src/currents { RotorCurrents, Sensed, clarke, park }
 import ./src/dead_time { Flows, is_made_up, make_up }
 import ./src/motion { FeedForward, Speed }
@@ -208,7 +208,7 @@ fn State.regulate(
 ) -> Voltage {
   spec asked = Request { d: (old @d).demand(error_d) + fed.d, q: (old @q).demand(error_q) + fed.q }
   spec is_direct_first = (old @cuts_quadrature_first) and asked.d <= 0
-  claim result == circle.limit(asked, if is_direct_first { :direct_first } else { :keep_angle })
+  claim result == circle.limit(asked, old @cuts_quadrature_first)
 
   // `step` makes the same claims of its own inputs.
   spec is_direct_excused = -max_voltage <= asked.d <= 0
@@ -229,13 +229,13 @@ fn State.regulate(
   }
 
   request = Request { d: @d.demand(error_d) + fed.d, q: @q.demand(error_q) + fed.q }
-  voltage = circle.limit(request, @limiting())
+  voltage = circle.limit(request, @cuts_quadrature_first)
 
   if request.fits() or -max_voltage <= request.d <= 0 {
     // While the motor drives, the direct integrator goes on, to win its voltage from the quadrature
     // axis. While it brakes, that would make it brake harder, and hold the loop in saturation.
     @d.integrate(error_d)
-  } else if @cuts_quadrature_first and request.d < 0 {
+  } else if request.is_direct_first(@cuts_quadrature_first) {
     // The direct axis has the whole circle, so nothing holds the quadrature current. Following that
     // voltage would keep the circle for longer, while the current runs toward full scale.
     @d.integrate_down_to(error_d, -max_voltage - fed.d)
@@ -245,11 +245,6 @@ fn State.regulate(
 
   if request.fits() { @q.integrate(error_q) } else { @q.track(voltage.q - fed.q) }
   voltage
-}
-
-// State holds a Bool in place of this, since a bad tag from C would stop the processor.
-fn State.limiting(self) -> Limiting {
-  if @cuts_quadrature_first { :direct_first } else { :keep_angle }
 }
 
 // The values that pass between a cycle's stages, which C never sees.
@@ -319,7 +314,7 @@ pub spec fn State.stages(self, inputs: Inputs, sines: SineTable) -> Stages? {
     q: @q.demand(inputs.target_q - measured.q) + fed.q,
   }
 
-  granted = circle.limit(asked, @limiting())
+  granted = circle.limit(asked, @cuts_quadrature_first)
   proof bridge.duties_apply_voltage(granted, ahead, @period)
   duties = modulate(inverse_park(granted, ahead), @period)
   Stages { rotor, ahead, measured, fed, asked, granted, duties, flows: Flows.of(a, b, c) }

@@ -24,7 +24,7 @@ expect modulate(StatorVoltage { alpha: one, beta: 0 }, 1000) == Duties { a: 932,
 
 test "the motor sees the voltage that was granted" (d: i16, q: i16, angle: u16) {
   period = each(u32(100), 2100, 65_535, u32.max_value())
-  voltage = limit(Request { d, q }, :keep_angle)
+  voltage = limit(Request { d, q }, cuts_quadrature_first: false)
   (seen_d, seen_q) = applied(duties_for(voltage, angle, period), angle, period)
 
   // Losing a tick from both active states moves the vector by two ticks' worth.
@@ -34,7 +34,7 @@ test "the motor sees the voltage that was granted" (d: i16, q: i16, angle: u16) 
 }
 
 test "the pulses are centered in the period" (d: i16, q: i16, angle: u16, period: u32) {
-  duties = duties_for(limit(Request { d, q }, :keep_angle), angle, period)
+  duties = duties_for(limit(Request { d, q }, cuts_quadrature_first: false), angle, period)
   all_on = Int(min(duties.a, min(duties.b, duties.c)))
   all_off = Int(period) - max(duties.a, max(duties.b, duties.c))
   expect 0 <= all_off - all_on <= 1
@@ -42,7 +42,7 @@ test "the pulses are centered in the period" (d: i16, q: i16, angle: u16, period
 
 test "full voltage stays inside the circle all the way around" {
   period = each(u32(1), 2, 7, 2100, u32.max_value())
-  voltage = limit(Request { d: -50_000, q: 90_000 }, :keep_angle)
+  voltage = limit(Request { d: -50_000, q: 90_000 }, cuts_quadrature_first: false)
   for angle in 0..65_536 by 61 {
     (d, q) = applied(duties_for(voltage, u16(angle), period), u16(angle), period)
     expect (d * d + q * q).sqrt() <= 32_768.0

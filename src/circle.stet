@@ -19,15 +19,16 @@ pub type AxisVoltage = Int where -radius <= it <= radius
 pub type Voltage { pub readonly d: AxisVoltage, pub readonly q: AxisVoltage }
   claim @d * @d + @q * @q <= radius * radius
 
-// What to do with a request that's outside the circle.
-pub type Limiting =
-  // Scale both axes by the same factor.
-  | keep_angle
-  // Unless the direct axis asks for a positive voltage, give it what it asks for, and the
-  // quadrature axis what's left. If it does, keep the angle.
-  | direct_first
-
 pub fn Request.fits(self) -> Bool { @d * @d + @q * @q <= radius * radius }
+
+// Whether a request that doesn't fit gives the direct axis its voltage first, and the quadrature
+// axis what's left. Otherwise its angle is kept.
+//
+// A motor that's braking needs a positive direct voltage, whichever way it turns. Cutting the
+// quadrature voltage would then make it brake harder, and so need more direct voltage still.
+pub fn Request.is_direct_first(self, cuts_quadrature_first: Bool) -> Bool {
+  cuts_quadrature_first and @d <= 0
+}
 
 // Whether the voltage is within 3 counts of the edge.
 pub spec fn Voltage.fills_circle(self) -> Bool { @d * @d + @q * @q >= (radius - 3) * (radius - 3) }
@@ -37,45 +38,33 @@ spec fn Voltage.points_along(self, request: Request) -> Bool {
   (@d * request.q - @q * request.d).abs() <= max(request.d.abs(), request.q.abs())
 }
 
-// Whether this is all that the bus can give of `request`. It gathers the claims of `limit`.
+// Whether neither axis is reversed, or given more than it asked for.
+spec fn Voltage.is_no_more_than(self, request: Request) -> Bool {
+  Request { d, q } = request
+  min(d, 0) <= @d <= max(d, 0) and min(q, 0) <= @q <= max(q, 0)
+}
+
+// Whether this is all that the bus can give of `request`. It checks `fits` and `is_direct_first`,
+// so it mustn't call them.
 pub spec fn Voltage.answers(self, request: Request, cuts_quadrature_first: Bool) -> Bool {
   Request { d, q } = request
   if d * d + q * q <= radius * radius { return @d == d and @q == q }
 
-  is_between = min(d, 0) <= @d <= max(d, 0) and min(q, 0) <= @q <= max(q, 0)
   is_aimed = if cuts_quadrature_first and d <= 0 {
     @d == max(d, -radius)
   } else {
     @points_along(request)
   }
 
-  @fills_circle() and is_between and is_aimed
+  @fills_circle() and @is_no_more_than(request) and is_aimed
 }
 
-pub fn limit(request: Request, limiting: Limiting) -> Voltage {
-  spec d = request.d
-  spec q = request.q
+pub fn limit(request: Request, cuts_quadrature_first: Bool) -> Voltage {
+  claim result.answers(request, cuts_quadrature_first)
 
-  // A request that fits is granted exactly. Any other gets nearly the whole circle.
-  claim if d * d + q * q <= radius * radius {
-    result.d == d and result.q == q
-  } else {
-    result.fills_circle()
-  }
-
-  // Neither axis is reversed, or given more than it asked for.
-  claim min(d, 0) <= result.d <= max(d, 0) and min(q, 0) <= result.q <= max(q, 0)
-
-  claim if limiting is :keep_angle or d > 0 { result.points_along(request) }
-
-  // What the direct axis gets doesn't depend on the quadrature axis.
-  claim if limiting is :direct_first and d <= 0 { result.d == max(d, -radius) }
-
-  if request.fits() { return Voltage { d: request.d, q: request.q } }
-
-  // A motor that's braking needs a positive direct voltage, whichever way it turns. Cutting the
-  // quadrature voltage would then make it brake harder, and so need more direct voltage still.
-  if limiting is :direct_first and request.d <= 0 {
+  if request.fits() {
+    Voltage { d: request.d, q: request.q }
+  } else if request.is_direct_first(cuts_quadrature_first) {
     cut_quadrature(request)
   } else {
     scale_down(request)
@@ -87,6 +76,7 @@ fn scale_down(request: Request) -> Voltage {
   require not request.fits()
 
   claim result.fills_circle()
+  claim result.is_no_more_than(request)
   claim result.points_along(request)
 
   length = square_root(request.d * request.d + request.q * request.q - 1) + 1
@@ -103,6 +93,11 @@ fn scale_down(request: Request) -> Voltage {
 }
 
 fn cut_quadrature(request: Request) -> Voltage {
+  require not request.fits()
+
+  claim result.fills_circle()
+  claim result.is_no_more_than(request)
+
   d = request.d.clamp(-radius, radius)
   room = square_root(radius * radius - d * d)
   Voltage { d, q: request.q.clamp(-room, room) }

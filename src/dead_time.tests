@@ -52,7 +52,8 @@ fn plain_make_up(duties: Duties, flows: Flows, dead_time: u16, period: u32) -> (
 test "it agrees with a plain search" (d: i16, q: i16, angle: u16, flows: Flows, dead_time: u16) {
   period = each(u32(0), 1, 7, 2100, 65_535, u32.max_value())
   rotor = Rotation.at(angle, good_sines()) else panic("the table is good")
-  duties = modulate(inverse_park(limit(Request { d, q }, :keep_angle), rotor), period)
+  duties =
+    modulate(inverse_park(limit(Request { d, q }, cuts_quadrature_first: false), rotor), period)
   Duties { a, b, c } = make_up(duties, flows, dead_time, period)
   expect (Int(a), Int(b), Int(c)) == plain_make_up(duties, flows, dead_time, period)
 }
