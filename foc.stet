@@ -200,34 +200,13 @@ fn State.feed_forward(self, speed: Speed, measured: RotorCurrents) -> FeedForwar
 }
 
 // Runs both regulators, adds the feed-forward, and returns as much of that as the bus can give.
+// The claims of `step` say where this leaves each integrator.
 fn State.regulate(
   edit self,
   error_d: regulator.Error,
   error_q: regulator.Error,
   fed: FeedForward,
 ) -> Voltage {
-  spec asked = Request { d: (old @d).demand(error_d) + fed.d, q: (old @q).demand(error_q) + fed.q }
-  spec is_direct_first = (old @cuts_quadrature_first) and asked.d <= 0
-  claim result == circle.limit(asked, old @cuts_quadrature_first)
-
-  // `step` makes the same claims of its own inputs.
-  spec is_direct_excused = -max_voltage <= asked.d <= 0
-  claim @d.is_inside_clamp() and @q.is_inside_clamp()
-  claim not @d.has_drifted(old @d) and not @q.has_drifted(old @q)
-  claim if asked.fits() {
-    @q.integral == (old @q).sum_with(error_q)
-  } else {
-    @q.has_followed(old @q, result.q - fed.q)
-  }
-
-  claim if asked.fits() or is_direct_excused {
-    @d.integral == (old @d).sum_with(error_d)
-  } else if is_direct_first {
-    @d.has_stopped_at(old @d, error_d, -max_voltage - fed.d)
-  } else {
-    @d.has_followed(old @d, result.d - fed.d)
-  }
-
   request = Request { d: @d.demand(error_d) + fed.d, q: @q.demand(error_q) + fed.q }
   voltage = circle.limit(request, @cuts_quadrature_first)
 
