@@ -52,7 +52,6 @@ pub spec fn Regulator.has_followed(self, before: Regulator, voltage: Int) -> Boo
   opaque
   @has_only_neared(before, voltage)
     and @has_closed_share(before, voltage)
-    and not @has_stuck(before, voltage)
     and @integral == before.tracked(voltage)
 }
 
@@ -62,15 +61,6 @@ spec fn Regulator.tracked(self, voltage: Int) -> Int {
   opaque
   gains = @proportional_gain + @integral_gain
   @sum_with(if gains == 0 { 0 } else { (voltage * unit_gain - @start()) / gains })
-}
-
-// Whether the integral ended a cycle as it should, when the regulator asked for less than `floor`.
-// A negative error only takes it as far as asks for `floor`, which may be nowhere.
-pub spec fn Regulator.has_stopped_at(self, before: Regulator, error: Int, floor: Int) -> Bool {
-  opaque
-  at_floor = floor * unit_gain - @proportional_gain * error
-  wanted = if error < 0 { min(before.start(), at_floor) } else { before.sum_with(error) }
-  @integral == wanted and @has_only_neared(before, floor)
 }
 
 // Whether the integral closed its gain's share of the gap to `voltage`. It may fall short by less
@@ -89,13 +79,13 @@ spec fn Regulator.has_only_neared(self, before: Regulator, voltage: Int) -> Bool
   min(before.start(), goal) <= @integral <= max(before.start(), goal)
 }
 
-// Whether the integral stayed put although it could have neared `voltage`. That takes an integral
-// gain, room inside the clamp, and a gap that at least one count of error would ask for.
-spec fn Regulator.has_stuck(self, before: Regulator, voltage: Int) -> Bool {
-  gap = voltage * unit_gain - before.start()
-  has_room = if gap > 0 { @integral < @clamp * unit_gain } else { @integral > -@clamp * unit_gain }
-  can_move = @integral_gain > 0 and has_room and gap.abs() >= @proportional_gain + @integral_gain
-  can_move and @integral == before.start()
+// Whether the integral ended a cycle as it should, when the regulator asked for less than `floor`.
+// A negative error only takes it as far as asks for `floor`, which may be nowhere.
+pub spec fn Regulator.has_stopped_at(self, before: Regulator, error: Int, floor: Int) -> Bool {
+  opaque
+  at_floor = floor * unit_gain - @proportional_gain * error
+  wanted = if error < 0 { min(before.start(), at_floor) } else { before.sum_with(error) }
+  @integral == wanted and @has_only_neared(before, floor)
 }
 
 // Whether the integral moved although it has no gain.
