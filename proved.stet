@@ -3,31 +3,25 @@
 
 import ./foc { Fault, Inputs, State, max_speed, step }
 import ./src/bridge { Duties }
-import ./src/circle { Request }
-import ./src/currents { clarke, park }
-import ./src/motion { feed_forward }
-import ./src/rotation { Rotation, SineTable }
+import ./src/rotation { SineTable }
 
-// If the request fits, or the direct axis asks for a positive voltage,
-// `cuts_quadrature_first` changes neither a cycle's integrals nor its duty cycles.
-pub fn setting_leaves_braking_alone(state: State, inputs: Inputs, sines: SineTable) -> Bool {
-  claim if succeeds { result }
+// `cuts_quadrature_first` changes neither a cycle's integrals nor its duty cycles, unless the
+// request doesn't fit and the direct axis asks for a negative voltage, or none.
+pub fn cutting_quadrature_first_leaves_braking_alone(
+  state: State,
+  inputs: Inputs,
+  sines: SineTable,
+) -> Bool {
+  claim if succeeds {
+    state.stages(inputs, sines) is some(cycle)
+      and if cycle.asked.fits() or cycle.asked.d > 0 { result }
+  }
 
   var on = State { ..state, cuts_quadrature_first: true }
   var off = State { ..state, cuts_quadrature_first: false }
   duties_on = step(edit on, inputs, sines)
   duties_off = step(edit off, inputs, sines)
-
-  rotor = Rotation.at(inputs.angle, sines) else return false
-  measured = park(clarke(inputs.current_a, inputs.current_b, inputs.current_c), rotor)
-  fed = feed_forward(inputs.speed, measured, state.flux, state.inductance_d, state.inductance_q)
-  asked = Request {
-    d: state.d.demand(inputs.target_d - measured.d) + fed.d,
-    q: state.q.demand(inputs.target_q - measured.q) + fed.q,
-  }
-
-  may_differ = asked.d <= 0 and not asked.fits()
-  may_differ or (on.d == off.d and on.q == off.q and duties_on == duties_off)
+  on.d == off.d and on.q == off.q and duties_on == duties_off
 }
 
 // A cycle that the trip level lets through is exactly the cycle with no level.
