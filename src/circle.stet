@@ -81,12 +81,6 @@ fn scale_down(request: Request) -> Voltage {
 
   length = square_root(request.d * request.d + request.q * request.q - 1) + 1
   proof lemmas.division_shortens(request.d * radius, request.q * radius, length, radius)
-  proof product_grows(
-    (radius - 1) * length,
-    (radius - 1) * length,
-    radius * (length - 1),
-    radius * (length - 1),
-  )
   proof lemmas.division_loses_little(request.d * radius, request.q * radius, length, radius - 1)
   proof lemmas.scaling_keeps_angle(request.d, request.q, radius, length)
   Voltage { d: request.d * radius / length, q: request.q * radius / length }
