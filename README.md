@@ -58,7 +58,7 @@ int main(void) {
 | Dead time | Timer ticks, from 0 to 65535. |
 | Duty cycles | Timer ticks for which the high side is on, from 0 to `period`. |
 
-Tune each axis for a bandwidth of B hertz, with a proportional gain of 2π B L I / V and an integral gain of 2π B R T I / V, each times `foc_unit_gain`. R is one phase's resistance, L is that axis's inductance, and the other letters are as in "Give it the speed". `tuned_state` in hosts/c/bench.h does these sums.
+Tune each axis for a bandwidth of B hertz, with a proportional gain of 2π B L I / V and an integral gain of 2π B R T I / V, each times `foc_unit_gain`. R is one phase's resistance, L is that axis's inductance, and the other letters are as in "Give it the speed". `tuned_state` in hosts/c/advice.h does these sums.
 
 Change the state only between cycles, so mask the interrupt while you do. To preset an integral, write `(int64_t)voltage * foc_unit_gain`. The constant is an `int`, so without the cast a voltage or a gain of 128 or more overflows.
 
@@ -93,7 +93,7 @@ Without the speed, the loop only learns of it from errors that have already happ
 - L is one phase's inductance in henries, which is half of the line-to-line inductance.
 - I is the sensor's full scale in amps, and V is the bus voltage / √3.
 
-The fan has T = 50 µs, ψ = 0.008 Wb, L = 0.6 mH, I = 20 A and a 24 V bus. `use_speed` and `speed_to_counts` in hosts/c/bench.h do these sums.
+The fan has T = 50 µs, ψ = 0.008 Wb, L = 0.6 mH, I = 20 A and a 24 V bus. `use_speed` and `speed_to_counts` in hosts/c/advice.h do these sums.
 
 **With the speed, set both clamps to 65535,** as `use_speed` does. Each integral then holds the voltage across the winding's resistance, which in braking can be well beyond the bus circle. With clamps of `foc_max_voltage`, a gimbal motor of 5 ohms that's asked for -2.4 A stays at -1.89 A.
 
@@ -117,7 +117,7 @@ The currents are measured at the given angle, and the voltage is applied speed �
 ## Make up for the dead time
 A real bridge leaves both of a phase's switches off for a moment at each edge. A phase whose current flows into the motor loses that time from its duty cycle, and one whose current flows out gains it.
 
-Set `state.dead_time` to **D / P × `period`,** to the nearest tick, where D is the seconds that both are off at one edge, and P is the seconds in a PWM period. Half a microsecond, in a period of 25 µs and 1,000 ticks, is 20. `seconds_to_ticks` in hosts/c/bench.h does this sum. A timer that counts up and down takes two clocks for each tick of `period`, so don't just copy its dead time in clocks.
+Set `state.dead_time` to **D / P × `period`,** to the nearest tick, where D is the seconds that both are off at one edge, and P is the seconds in a PWM period. Half a microsecond, in a period of 25 µs and 1,000 ticks, is 20. `seconds_to_ticks` in hosts/c/advice.h does this sum. A timer that counts up and down takes two clocks for each tick of `period`, so don't just copy its dead time in clocks.
 
 Each duty cycle is then moved by that many ticks: up if its phase's reading is above the exact mean of the three, down if it's below, and not at all if it's equal. Then the three are centered in the period again. The dead time changes neither the integrals nor the faults.
 

@@ -1,15 +1,99 @@
-// README.md's advice on setting a loop up, and its limits on targets and speed. The tests hold these
-// to what the simulated motors do, so change them and README.md together.
+// README.md's advice as code, for firmware to copy: how to set a motor up, and its limits on targets
+// and speed. It uses floating point, so keep it out of the interrupt.
+//
+// The tests hold this to what the simulated motors do, so change it and README.md together.
 #ifndef ADVICE_H
 #define ADVICE_H
 
-#include "bench.h"
+#include <math.h>
 
+#include "foc.h"
+
+#define TAU 6.283185307179586
+
+// A motor's data, with that of the bridge and the sensors that it's wired to.
+typedef struct {
+  const char *name;
+  double ohms, henries_d, henries_q, webers;
+  double bus_volts, full_scale_amps;
+  double cycle_seconds;
+  uint32_t period_ticks;
+  double bandwidth_hertz;  // What the regulators are tuned for.
+} Drive;
+
+// A drive, and the choices that its firmware makes.
 typedef struct {
   const Drive *drive;
-  bool is_late, cuts_quadrature_first, uses_speed;
+  bool is_late;  // The timer applies new duty cycles a cycle late, when its next period begins.
+  bool cuts_quadrature_first;
+  bool uses_speed;
 } Setup;
 
+typedef struct {
+  double d, q;
+} Amps;
+
+// ---- Units ----
+
+// README.md's V.
+static inline double circle_volts(const Drive *drive) { return drive->bus_volts / sqrt(3); }
+
+static inline int32_t amps_to_counts(const Drive *drive, double amps) {
+  return (int32_t)lround(amps / drive->full_scale_amps * foc_full_scale);
+}
+
+static inline int32_t speed_to_counts(const Drive *drive, double radians_a_second) {
+  return (int32_t)lround(radians_a_second * drive->cycle_seconds / TAU * 65536);
+}
+
+// Converts a time to the unit of the state's dead time, for a loop that runs once in each PWM period.
+static inline uint16_t seconds_to_ticks(const Drive *drive, double seconds) {
+  return (uint16_t)lround(seconds / drive->cycle_seconds * drive->period_ticks);
+}
+
+// Converts a flux linkage to the unit of the state's flux and inductances.
+static inline uint32_t webers_to_setting(const Drive *drive, double webers) {
+  return (uint32_t)llround(webers * TAU * 32768 / (drive->cycle_seconds * drive->bus_volts / sqrt(3)));
+}
+
+// ---- Setting up ----
+
+static inline void fill_sine_table(foc_I16Array256 *sines) {
+  for (int i = 0; i < foc_sine_table_size; i++) {
+    sines->data[i] = (int16_t)lround(32767 * sin(TAU * i / foc_sine_table_size));
+  }
+}
+
+// Tunes one axis for the drive's bandwidth, by canceling the winding's pole.
+static inline foc_Regulator tuned_axis(const Drive *drive, double henries) {
+  double gain_per_ohm =
+      TAU * drive->bandwidth_hertz * drive->full_scale_amps / circle_volts(drive) * foc_unit_gain;
+  return (foc_Regulator){
+      .proportional_gain = (uint32_t)(henries * gain_per_ohm),
+      .integral_gain = (uint32_t)(drive->ohms * drive->cycle_seconds * gain_per_ohm),
+      .clamp = foc_max_voltage,
+  };
+}
+
+static inline foc_State tuned_state(const Drive *drive) {
+  return (foc_State){
+      .d = tuned_axis(drive, drive->henries_d),
+      .q = tuned_axis(drive, drive->henries_q),
+      .period = drive->period_ticks,
+  };
+}
+
+// Gives the loop its timer's delay and the motor's data. Without them, it makes no use of the speed.
+// The integrals then hold the voltage across the resistance, which in braking can be beyond the bus.
+static inline void use_speed(foc_State *state, const Drive *drive, bool is_late) {
+  state->d.clamp = state->q.clamp = UINT16_MAX;
+  state->delay = is_late ? 384 : 128;
+  state->flux = webers_to_setting(drive, drive->webers);
+  state->inductance_d = webers_to_setting(drive, drive->henries_d * drive->full_scale_amps);
+  state->inductance_q = webers_to_setting(drive, drive->henries_q * drive->full_scale_amps);
+}
+
+// This leaves the trip level and the dead time at 0, so set those for your own sensors and bridge.
 static inline foc_State advised_state(Setup setup) {
   foc_State state = tuned_state(setup.drive);
   state.cuts_quadrature_first = setup.cuts_quadrature_first;
@@ -17,8 +101,17 @@ static inline foc_State advised_state(Setup setup) {
   return state;
 }
 
-// README.md's V.
-static inline double circle_volts(const Drive *drive) { return drive->bus_volts / sqrt(3); }
+// Do this before starting again, whenever the bridge has been off.
+static inline void clear_integrals(foc_State *state) { state->d.integral = state->q.integral = 0; }
+
+// ---- Limits on targets and speed ----
+
+// How much of the bus circle it takes to hold these currents steady.
+static inline double bus_share(const Drive *drive, double speed, Amps amps) {
+  double volts_d = drive->ohms * amps.d - speed * drive->henries_q * amps.q;
+  double volts_q = drive->ohms * amps.q + speed * (drive->henries_d * amps.d + drive->webers);
+  return hypot(volts_d, volts_q) / circle_volts(drive);
+}
 
 // README.md's t, or 0 in a loop that uses the speed, which makes up for it.
 static inline double lag_seconds(Setup setup) {

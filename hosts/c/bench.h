@@ -1,24 +1,11 @@
-// A simulated test bench: a small permanent-magnet motor, its bridge and its sensors.
+// A simulated test bench: five permanent-magnet motors, with a bridge, a timer and sensors.
+// Firmware needs nothing from this file.
 #ifndef BENCH_H
 #define BENCH_H
 
-#include <math.h>
+#include "advice.h"
 
-#include "foc.h"
-
-#define TAU 6.283185307179586
-
-// A motor's data, with that of the bridge and the sensors that it's wired to.
-typedef struct {
-  const char *name;
-  double ohms, henries_d, henries_q, webers;
-  double bus_volts, full_scale_amps;
-  double cycle_seconds;
-  uint32_t period_ticks;
-  double bandwidth_hertz;  // What the regulators are tuned for.
-} Drive;
-
-// This is the simulated motor that README.md and NOTES.md speak of.
+// Most tests use this one, and so do NOTES.md's rules 7 and 8.
 static const Drive fan = {
     .name = "fan",
     .ohms = 0.4, .henries_d = 0.6e-3, .henries_q = 0.6e-3, .webers = 0.008,
@@ -42,9 +29,9 @@ static const Drive joint = {
     .cycle_seconds = 25e-6, .period_ticks = 1000, .bandwidth_hertz = 1500,
 };
 
-// A small motor that turns so fast that the loop needs its speed.
-static const Drive fast = {
-    .name = "fast",
+// This one turns so fast that the loop needs its speed.
+static const Drive small_motor = {
+    .name = "small motor",
     .ohms = 0.08, .henries_d = 40e-6, .henries_q = 40e-6, .webers = 0.001,
     .bus_volts = 24, .full_scale_amps = 40,
     .cycle_seconds = 50e-6, .period_ticks = 2100, .bandwidth_hertz = 800,
@@ -63,69 +50,12 @@ typedef struct {
   double amps_d, amps_q;
   double angle;  // Electrical radians.
   double speed;  // Electrical radians a second.
-  // A real timer loads new duty cycles when its next period begins, so they apply a cycle late.
   bool is_late;
-  double waiting[3];
+  double waiting[3];  // The duty cycles that a late timer applies next.
   double dead_ticks;  // The bridge's dead time, which is 0 on an ideal one.
   // Simulates a cycle in 100 steps, and not 10. That's slower, but truer at high speed.
   bool is_fine;
 } Motor;
-
-static inline int32_t amps_to_counts(const Drive *drive, double amps) {
-  return (int32_t)lround(amps / drive->full_scale_amps * foc_full_scale);
-}
-
-static inline void fill_sine_table(foc_I16Array256 *sines) {
-  for (int i = 0; i < foc_sine_table_size; i++) {
-    sines->data[i] = (int16_t)lround(32767 * sin(TAU * i / foc_sine_table_size));
-  }
-}
-
-// Tunes one axis for the drive's bandwidth, by canceling the winding's pole.
-static inline foc_Regulator tuned_axis(const Drive *drive, double henries) {
-  double gain_per_ohm = TAU * drive->bandwidth_hertz * drive->full_scale_amps /
-                        (drive->bus_volts / sqrt(3)) * foc_unit_gain;
-  return (foc_Regulator){
-      .proportional_gain = (uint32_t)(henries * gain_per_ohm),
-      .integral_gain = (uint32_t)(drive->ohms * drive->cycle_seconds * gain_per_ohm),
-      .clamp = foc_max_voltage,
-  };
-}
-
-static inline foc_State tuned_state(const Drive *drive) {
-  return (foc_State){
-      .d = tuned_axis(drive, drive->henries_d),
-      .q = tuned_axis(drive, drive->henries_q),
-      .period = drive->period_ticks,
-  };
-}
-
-// Converts a flux linkage to the unit of the state's flux and inductances.
-static inline uint32_t webers_to_setting(const Drive *drive, double webers) {
-  return (uint32_t)llround(webers * TAU * 32768 / (drive->cycle_seconds * drive->bus_volts / sqrt(3)));
-}
-
-// Gives the loop its timer's delay and the motor's data. Without them, it makes no use of the speed.
-// The integrals then hold the voltage across the resistance, which in braking can be beyond the bus.
-static inline void use_speed(foc_State *state, const Drive *drive, bool is_late) {
-  state->d.clamp = state->q.clamp = UINT16_MAX;
-  state->delay = is_late ? 384 : 128;
-  state->flux = webers_to_setting(drive, drive->webers);
-  state->inductance_d = webers_to_setting(drive, drive->henries_d * drive->full_scale_amps);
-  state->inductance_q = webers_to_setting(drive, drive->henries_q * drive->full_scale_amps);
-}
-
-// Do this before starting again, whenever the bridge has been off.
-static inline void clear_integrals(foc_State *state) { state->d.integral = state->q.integral = 0; }
-
-static inline int32_t speed_to_counts(const Drive *drive, double radians_a_second) {
-  return (int32_t)lround(radians_a_second * drive->cycle_seconds / TAU * 65536);
-}
-
-// Converts a time to the unit of the state's dead time.
-static inline uint16_t seconds_to_ticks(const Drive *drive, double seconds) {
-  return (uint16_t)lround(seconds / drive->cycle_seconds * drive->period_ticks);
-}
 
 // The true current into phase 0, 1 or 2.
 static inline double phase_amps(const Motor *motor, int phase) {
@@ -209,17 +139,6 @@ static inline void motor_coast(Motor *motor) {
   motor->amps_d = motor->amps_q = 0;
   motor->waiting[0] = motor->waiting[1] = motor->waiting[2] = 0;
   motor->angle = fmod(motor->angle + motor->speed * motor->drive->cycle_seconds, TAU);
-}
-
-typedef struct {
-  double d, q;
-} Amps;
-
-// How much of the bus circle it takes to hold these currents steady.
-static inline double bus_share(const Drive *drive, double speed, Amps amps) {
-  double volts_d = drive->ohms * amps.d - speed * drive->henries_q * amps.q;
-  double volts_q = drive->ohms * amps.q + speed * (drive->henries_d * amps.d + drive->webers);
-  return hypot(volts_d, volts_q) / (drive->bus_volts / sqrt(3));
 }
 
 #endif

@@ -2,6 +2,7 @@
 // Last, it lets the fan coast with the bridge off, and starts it again.
 #include <stdio.h>
 
+#include "advice.h"
 #include "bench.h"
 #include "foc.h"
 

@@ -20,19 +20,12 @@ typedef struct {
   double peak_amps;
 } Pair;
 
-typedef struct {
-  const Drive *drive;
-  bool is_late, cuts_quadrature_first, uses_speed;
-} Setup;
-
 static const Setup setting_on = {.drive = &fan, .cuts_quadrature_first = true};
 
 static foc_I16Array256 sines;
 
 static Pair start(double speed, Setup setup) {
-  foc_State state = tuned_state(setup.drive);
-  state.cuts_quadrature_first = setup.cuts_quadrature_first;
-  if (setup.uses_speed) use_speed(&state, setup.drive, setup.is_late);
+  foc_State state = advised_state(setup);
   Motor motor = {.drive = setup.drive, .angle = 1, .speed = speed, .is_late = setup.is_late};
   return (Pair){state, model_of(state), motor, motor, setup.is_late ? LATE_GAP_AMPS : NEAR_AMPS, 0};
 }
@@ -202,7 +195,7 @@ static void test_motors(bool is_late, bool cuts_quadrature_first, bool uses_spee
     test_other_motor(direction * 900, (Setup){&pump, is_late, cuts_quadrature_first, uses_speed});
     test_other_motor(direction * 5000, (Setup){&joint, is_late, cuts_quadrature_first, uses_speed});
     if (uses_speed) {
-      test_other_motor(direction * 13000, (Setup){&fast, is_late, cuts_quadrature_first, uses_speed});
+      test_other_motor(direction * 13000, (Setup){&small_motor, is_late, cuts_quadrature_first, uses_speed});
     }
   }
 }

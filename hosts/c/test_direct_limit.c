@@ -29,7 +29,7 @@ static double lowest_direct_amps(Trial trial) {
   return -(drive->webers - drive->bus_volts / sqrt(3) * delay_seconds(trial)) / drive->henries_d;
 }
 
-static double most_bus_share(Trial trial) { return 0.98 * cos(trial.speed * delay_seconds(trial)); }
+static double most_share(Trial trial) { return 0.98 * cos(trial.speed * delay_seconds(trial)); }
 
 static double between(double low, double high) { return low + (high - low) * drand48(); }
 
@@ -93,7 +93,7 @@ static Trial any_trial(const Drive *drive, bool uses_speed) {
     trial.speed = between(-0.25, 0.25) / drive->cycle_seconds;
     trial.then = (Amps){fmax(lowest, between(2 * lowest, 0)), between(-full_scale, full_scale)};
   } while (hypot(trial.then.d, trial.then.q) > 0.9 * full_scale ||
-           bus_share(drive, trial.speed, trial.then) > most_bus_share(trial));
+           bus_share(drive, trial.speed, trial.then) > most_share(trial));
   trial.first = (Amps){lowest - between(0, 0.1) * full_scale, copysign(full_scale / 2, trial.speed)};
   return trial;
 }

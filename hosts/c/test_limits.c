@@ -5,7 +5,7 @@
 #include <stdio.h>
 #include <stdlib.h>
 
-#include "advice.h"
+#include "bench.h"
 
 #define DRAWS 3000
 
@@ -89,7 +89,7 @@ static void test_readmes_figures(void) {
 }
 
 static void test_swings_with_no_speed(void) {
-  Setup setup = no_speed(&fast);
+  Setup setup = no_speed(&small_motor);
   expect_ruled_out(setup, start(setup, 9000), (Amps){1.5, 2}, 10.8);
 
   setup = no_speed(&pump);
@@ -104,7 +104,7 @@ static void test_swings_with_no_speed(void) {
 }
 
 static void test_swings_with_speed(void) {
-  Setup setup = with_speed(&fast);
+  Setup setup = with_speed(&small_motor);
   Amps target = {-15, 2};
   expect_ruled_out(setup, spin_up(setup, 19000, 20000, target), target, 12.1);
 
@@ -330,7 +330,7 @@ int main(int argc, char **argv) {
   test_allowed_speed(no_speed(&pump), 1500, (Amps){-15, 2});
   test_allowed_speed(no_speed(&joint), 6000, (Amps){-10, 2});
   test_swings_with_speed();
-  test_allowed_speed(with_speed(&fast), 12000, (Amps){0, 5});
+  test_allowed_speed(with_speed(&small_motor), 12000, (Amps){0, 5});
   for (int i = 0; i < 4; i++) test_gimbal_brakes(i & 1, i & 2);
   test_gimbal_sticks();
   test_sticks_with_angle_kept();

@@ -41,15 +41,15 @@ static void expect_quiet_start(foc_State state, Motor motor) {
   exit(1);
 }
 
-static Motor small_motor(double speed) {
-  return (Motor){.drive = &fast, .angle = 1, .speed = speed, .is_late = true};
+static Motor turning_at(double speed) {
+  return (Motor){.drive = &small_motor, .angle = 1, .speed = speed, .is_late = true};
 }
 
 // Takes the small motor up to 7000 rad/s, and has a cycle refused there.
 static foc_State state_after_fault(bool uses_speed) {
-  foc_State state = tuned_state(&fast);
-  if (uses_speed) use_speed(&state, &fast, true);
-  Motor motor = small_motor(0);
+  foc_State state = tuned_state(&small_motor);
+  if (uses_speed) use_speed(&state, &small_motor, true);
+  Motor motor = turning_at(0);
   for (int cycle = 1; cycle <= 22000; cycle++) {
     motor.speed = 7000 * fmin(cycle / 20000.0, 1);
     assert(run_cycle(&state, &motor, (Amps){0, 2}));
@@ -62,15 +62,15 @@ static foc_State state_after_fault(bool uses_speed) {
 
 static void test_starting_at_rest(void) {
   foc_State state = state_after_fault(false);
-  assert(fabs(peak_amps(state, small_motor(0)) - 23) < 0.5);
-  expect_quiet_start(state, small_motor(0));
+  assert(fabs(peak_amps(state, turning_at(0)) - 23) < 0.5);
+  expect_quiet_start(state, turning_at(0));
 }
 
 // README.md warns of this surge, which shrinks with the speed.
 static void test_starting_while_turning(bool uses_speed, double speed, double amps) {
   foc_State state = state_after_fault(uses_speed);
   clear_integrals(&state);
-  assert(fabs(peak_amps(state, small_motor(speed)) - amps) < 0.03 * amps);
+  assert(fabs(peak_amps(state, turning_at(speed)) - amps) < 0.03 * amps);
 }
 
 // The motor runs until a cycle is refused, or the firmware turns the bridge off. Half of the time, the
@@ -94,7 +94,7 @@ static void test_starting_after_any_run(const Drive *drive) {
 int main(void) {
   fill_sine_table(&sines);
   srand48(1);
-  const Drive *drives[] = {&fan, &pump, &joint, &fast};
+  const Drive *drives[] = {&fan, &pump, &joint, &small_motor};
   for (int draw = 0; draw < DRAWS; draw++) test_starting_after_any_run(drives[draw % 4]);
   test_starting_at_rest();
   test_starting_while_turning(false, 7000, 21);

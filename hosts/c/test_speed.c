@@ -16,7 +16,7 @@ typedef struct {
 typedef struct {
   bool cuts_quadrature_first;
   double angle;
-} Setup;
+} Start;
 
 typedef struct {
   double peak_amps, peak_amps_d;
@@ -25,7 +25,7 @@ typedef struct {
 
 static foc_I16Array256 sines;
 
-static Rig without_speed(const Drive *drive, double speed, bool is_late, Setup setup) {
+static Rig without_speed(const Drive *drive, double speed, bool is_late, Start setup) {
   Rig rig = {tuned_state(drive), {.drive = drive, .angle = setup.angle, .speed = speed, .is_late = is_late}};
   rig.state.cuts_quadrature_first = setup.cuts_quadrature_first;
   return rig;
@@ -70,27 +70,27 @@ static Response reverse_torque(Rig rig, double amps) {
   return run(&rig, 600, (Amps){0, -amps});
 }
 
-static void test_reversing_the_fan(Setup setup) {
+static void test_reversing_the_fan(Start setup) {
   Rig rig = without_speed(&fan, 1200, true, setup);
   Response before = reverse_torque(rig, 5), after = reverse_torque(with_speed(rig), 5);
   assert(before.peak_amps_d > 1.9 && before.settling_cycles > 80);
   assert(after.peak_amps_d <= 0.55 && after.settling_cycles <= 12);
 }
 
-static void test_reversing_the_pump(Setup setup) {
+static void test_reversing_the_pump(Start setup) {
   Rig rig = without_speed(&pump, 800, true, setup);
   assert(reverse_torque(rig, 8).peak_amps_d > 6.8);
   assert(reverse_torque(with_speed(rig), 8).peak_amps_d <= 1.8);
 }
 
-static void test_starting_on_a_spinning_fan(bool is_late, Setup setup) {
+static void test_starting_on_a_spinning_fan(bool is_late, Start setup) {
   Rig before = without_speed(&fan, 1500, is_late, setup), after = with_speed(before);
   assert(run(&before, 600, (Amps){0, 0}).peak_amps > (is_late ? 3.2 : 2.9));
   assert(run(&after, 600, (Amps){0, 0}).peak_amps < (is_late ? 1.1 : 0.1));
 }
 
-static void test_fast_motor(Setup setup) {
-  Rig before = without_speed(&fast, 12000, true, setup), after = with_speed(before);
+static void test_small_motor(Start setup) {
+  Rig before = without_speed(&small_motor, 12000, true, setup), after = with_speed(before);
   run(&before, 2000, (Amps){0, 0});
   run(&before, 2000, (Amps){0, 5});
   assert(is_at(&before.motor, (Amps){-7, -27}, 0.5));
@@ -101,7 +101,7 @@ static void test_fast_motor(Setup setup) {
 
 // README.md warns of this stall. The weakened field induces far less than the flux alone says, and
 // the quadrature integrator reaches its clamp before it has made up for that.
-static void test_flux_without_inductances(Setup setup, uint16_t clamp, double speed, double stuck_amps_q) {
+static void test_flux_without_inductances(Start setup, uint16_t clamp, double speed, double stuck_amps_q) {
   Amps target = {-12, 0};
   Rig rig = with_speed(without_speed(&fan, speed, true, setup));
   rig.state.d.clamp = rig.state.q.clamp = clamp;
@@ -120,12 +120,12 @@ int main(void) {
   test_fans_settings();
   for (int cuts_quadrature_first = 0; cuts_quadrature_first <= 1; cuts_quadrature_first++) {
     for (int i = 0; i < ANGLES; i++) {
-      Setup setup = {cuts_quadrature_first, TAU * i / ANGLES};
+      Start setup = {cuts_quadrature_first, TAU * i / ANGLES};
       test_reversing_the_fan(setup);
       test_reversing_the_pump(setup);
       test_starting_on_a_spinning_fan(false, setup);
       test_starting_on_a_spinning_fan(true, setup);
-      test_fast_motor(setup);
+      test_small_motor(setup);
       test_flux_without_inductances(setup, foc_max_voltage, 3000, 2.25);
       test_flux_without_inductances(setup, UINT16_MAX, 5000, 2.39);
     }
