@@ -2,76 +2,29 @@
 //
 //     test_limits [DRAWS SEED]
 #include <assert.h>
-#include <stdio.h>
-#include <stdlib.h>
 
-#include "bench.h"
+#include "rig.h"
 
 #define DRAWS 3000
-
-typedef struct {
-  foc_State state;
-  Motor motor;
-  bool is_refused;  // No cycles run after that.
-} Rig;
-
-static foc_I16Array256 sines;
-
-static Rig start(Setup setup, double speed) {
-  Motor motor = {.drive = setup.drive, .angle = 1, .speed = speed, .is_late = setup.is_late};
-  return (Rig){advised_state(setup), motor, false};
-}
-
-// Returns the rms distance from the target.
-static double run(Rig *rig, int cycles, Amps target) {
-  Motor *motor = &rig->motor;
-  double squares = 0;
-  for (int cycle = 0; cycle < cycles && !rig->is_refused; cycle++) {
-    foc_Inputs inputs = motor_sense(motor, target.d, target.q);
-    foc_DutiesOrFault result = foc_step(&rig->state, &inputs, &sines);
-    rig->is_refused = result.kind != foc_DutiesOrFault_ok;
-    if (!rig->is_refused) motor_drive(motor, result.ok.a, result.ok.b, result.ok.c);
-    squares += pow(motor->amps_d - target.d, 2) + pow(motor->amps_q - target.q, 2);
-  }
-  return sqrt(squares / cycles);
-}
-
-// Starts from rest, and rises evenly to the speed.
-static Rig spin_up(Setup setup, double speed, int cycles, Amps target) {
-  Rig rig = start(setup, 0);
-  for (int cycle = 1; cycle <= cycles; cycle++) {
-    rig.motor.speed = speed * cycle / cycles;
-    run(&rig, 1, target);
-  }
-  return rig;
-}
 
 // The rms distance from the target, once the motor has had all the time that it could need.
 static double lasting_error(Rig *rig, Amps target) {
   run(rig, 20000, target);
-  double amps = run(rig, 20000, target);
-  assert(!rig->is_refused);
-  return amps;
+  return run(rig, 20000, target).rms_error;
 }
 
 // The motor misses this target by about `amps`, so the limits have to rule it out.
-static void expect_ruled_out(Setup setup, Rig rig, Amps target, double amps) {
+static void expect_ruled_out(Rig rig, Amps target, double amps) {
   double error = lasting_error(&rig, target);
-  if (fabs(error - amps) < 0.05 * amps && !is_within_limits(setup, rig.motor.speed, target)) return;
-  fprintf(stderr, "%s motor, %.0f rad/s: (%.2f, %.2f) A is %s, and missed by %.2f A rms\n", setup.drive->name,
-          rig.motor.speed, target.d, target.q,
-          is_within_limits(setup, rig.motor.speed, target) ? "allowed" : "ruled out", error);
-  exit(1);
+  if (!(fabs(error - amps) < 0.05 * amps)) fail(&rig, "it missed by %g A rms, and not by %g", error, amps);
+  if (is_within_limits(rig.setup, rig.motor.speed, target)) fail(&rig, "the limits allow that miss");
 }
 
 // The limits allow this target, and the motor comes within `amps` of it.
-static void expect_reached(Setup setup, Rig rig, Amps target, double amps) {
-  assert(is_within_limits(setup, rig.motor.speed, target));
+static void expect_reached(Rig rig, Amps target, double amps) {
+  assert(is_within_limits(rig.setup, rig.motor.speed, target));
   double error = lasting_error(&rig, target);
-  if (error < amps) return;
-  fprintf(stderr, "%s motor, %.0f rad/s: asked for (%.2f, %.2f) A, it ended at (%.2f, %.2f)\n",
-          setup.drive->name, rig.motor.speed, target.d, target.q, rig.motor.amps_d, rig.motor.amps_q);
-  exit(1);
+  if (!(error < amps)) fail(&rig, "it missed by %g A rms", error);
 }
 
 static Setup no_speed(const Drive *drive) { return (Setup){drive, .is_late = true}; }
@@ -90,40 +43,40 @@ static void test_readmes_figures(void) {
 
 static void test_swings_with_no_speed(void) {
   Setup setup = no_speed(&small_motor);
-  expect_ruled_out(setup, start(setup, 9000), (Amps){1.5, 2}, 10.8);
+  expect_ruled_out(start(setup, 9000), (Amps){1.5, 2}, 10.8);
 
   setup = no_speed(&pump);
   Amps target = {-23, 0};
-  expect_ruled_out(setup, spin_up(setup, 4500, 20000, target), target, 2.2);
+  expect_ruled_out(spin_up(setup, 4500, 20000, target), target, 2.2);
 
   Drive slow_fan = fan;
   slow_fan.bandwidth_hertz = 150;
   setup = no_speed(&slow_fan);
   target = (Amps){-11, 1};
-  expect_ruled_out(setup, spin_up(setup, 5000, 20000, target), target, 1.45);
+  expect_ruled_out(spin_up(setup, 5000, 20000, target), target, 1.45);
 }
 
 static void test_swings_with_speed(void) {
   Setup setup = with_speed(&small_motor);
   Amps target = {-15, 2};
-  expect_ruled_out(setup, spin_up(setup, 19000, 20000, target), target, 12.1);
+  expect_ruled_out(spin_up(setup, 19000, 20000, target), target, 12.1);
 
   setup = with_speed(&fan);
   target = (Amps){-12.5, 0};
-  expect_ruled_out(setup, spin_up(setup, 22000, 20000, target), target, 1.8);
+  expect_ruled_out(spin_up(setup, 22000, 20000, target), target, 1.8);
 }
 
 static void test_allowed_speed(Setup setup, double speed, Amps target) {
-  expect_reached(setup, spin_up(setup, speed, 20000, target), target, 0.1);
+  expect_reached(spin_up(setup, speed, 20000, target), target, 0.1);
 }
 
 // The integrals have to hold the voltage across the winding's resistance, which is beyond the bus here.
 static void test_gimbal_brakes(bool is_late, bool cuts_quadrature_first) {
   Setup setup = {&gimbal, is_late, cuts_quadrature_first, .uses_speed = true};
-  expect_reached(setup, start(setup, 800), (Amps){0, -2}, 0.03);
-  expect_reached(setup, start(setup, 800), (Amps){0, -2.4}, 0.03);
-  expect_reached(setup, start(setup, -800), (Amps){0, 2.4}, 0.03);
-  expect_ruled_out(setup, start(setup, 1150), (Amps){0, -2.95}, 2.95 - 2.86);
+  expect_reached(start(setup, 800), (Amps){0, -2}, 0.03);
+  expect_reached(start(setup, 800), (Amps){0, -2.4}, 0.03);
+  expect_reached(start(setup, -800), (Amps){0, 2.4}, 0.03);
+  expect_ruled_out(start(setup, 1150), (Amps){0, -2.95}, 2.95 - 2.86);
 
   // This is why README.md advises the largest clamps.
   Rig rig = start(setup, 800);
@@ -135,14 +88,14 @@ static void test_gimbal_sticks(void) {
   Setup setup = {&gimbal, .is_late = true, .cuts_quadrature_first = true};
   Rig rig = start(setup, 1150);
   run(&rig, 2000, (Amps){-1.7, 0});
-  expect_ruled_out(setup, rig, (Amps){-1.7, -1.9}, 1.9 - 1.33);
+  expect_ruled_out(rig, (Amps){-1.7, -1.9}, 1.9 - 1.33);
 
   rig = start(setup, 1150);
   run(&rig, 2000, (Amps){-1, 0});
-  expect_reached(setup, rig, (Amps){-1, -2}, 0.03);
+  expect_reached(rig, (Amps){-1, -2}, 0.03);
 }
 
-// That kind of stall needs neither the setting, nor a loop with no speed.
+// That kind of stall needs neither `cuts_quadrature_first`, nor a loop with no speed.
 static void test_sticks_with_angle_kept(void) {
   Drive drive = {
       .name = "17 ohm",
@@ -152,7 +105,7 @@ static void test_sticks_with_angle_kept(void) {
   };
   Setup setup = with_speed(&drive);
   Amps target = {-1.25, -0.6};
-  expect_ruled_out(setup, spin_up(setup, 1300, 2000, target), target, 0.106);
+  expect_ruled_out(spin_up(setup, 1300, 2000, target), target, 0.106);
 }
 
 // At -ψ / L itself, a motor whose field has been reversed can take seconds to leave saturation. The
@@ -168,11 +121,9 @@ static void test_sticks_where_the_field_reverses(void) {
   Rig rig = start(setup, 12000);
   rig.motor.is_fine = true;
   run(&rig, 500, (Amps){-11, -14});
-  expect_ruled_out(setup, rig, (Amps){-8, -0.5}, 1.44);
-  expect_reached(setup, rig, (Amps){lowest_direct_for_field(setup), -0.5}, 0.03);
+  expect_ruled_out(rig, (Amps){-8, -0.5}, 1.44);
+  expect_reached(rig, (Amps){lowest_direct_for_field(setup), -0.5}, 0.03);
 }
-
-static double between(double low, double high) { return low + (high - low) * drand48(); }
 
 // Draws evenly on a log scale, but gives each end one time in seven.
 static double spread(double low, double high) {
@@ -200,10 +151,6 @@ typedef struct {
   double speed;
   Amps target;
 } Point;
-
-static Amps any_target(const Drive *drive) {
-  return (Amps){between(-1, 1) * drive->full_scale_amps, between(-1, 1) * drive->full_scale_amps};
-}
 
 // Motors differ so much that the speed is drawn on a log scale, up to nearly the most that's accepted.
 static Point any_point(const Drive *drive) {
@@ -255,26 +202,24 @@ static bool find_weakest_field(Setup setup, Point *point) {
 typedef enum { SETTLED, REFUSED, MISSED } Outcome;
 
 // The motor has 10,000 cycles to settle. Over the next 1,000, it has to be within 1% of full scale, rms.
-static Outcome settle(Setup setup, Rig rig, Amps target) {
-  const Drive *drive = setup.drive;
-  run(&rig, 10000, target);
-  double error = run(&rig, 1000, target);
+static Outcome settle(Rig rig, Amps target) {
+  const Drive *drive = rig.setup.drive;
+  try_run(&rig, 10000, target);
+  double error = try_run(&rig, 1000, target).rms_error;
   if (rig.is_refused) return REFUSED;
   if (error <= 0.01 * drive->full_scale_amps) return SETTLED;
 
   fprintf(stderr, "%g ohms, %g and %g H, %g Wb, %g V, %g A, %g s, %u ticks, %g Hz, ", drive->ohms,
           drive->henries_d, drive->henries_q, drive->webers, drive->bus_volts, drive->full_scale_amps,
           drive->cycle_seconds, drive->period_ticks, drive->bandwidth_hertz);
-  fprintf(stderr, "%s timer, %s, %s, ", setup.is_late ? "late" : "prompt",
-          setup.cuts_quadrature_first ? "quadrature cut" : "angle kept",
-          setup.uses_speed ? "with speed" : "no speed");
-  fprintf(stderr, "%g rad/s: asked for (%g, %g) A, it ended at (%g, %g), and missed by %g rms\n",
+  print_setup(stderr, rig.setup);
+  fprintf(stderr, ", %g rad/s: asked for (%g, %g) A, it ended at (%g, %g), and missed by %g rms\n",
           rig.motor.speed, target.d, target.q, rig.motor.amps_d, rig.motor.amps_q, error);
   return MISSED;
 }
 
 static Outcome rise_from_rest(Setup setup, Point point) {
-  return settle(setup, spin_up(setup, point.speed, 2000, point.target), point.target);
+  return settle(spin_up(setup, point.speed, 2000, point.target), point.target);
 }
 
 // Whether a motor sticks depends on the way there. This one is at its speed from the start, and is first
@@ -284,9 +229,9 @@ static Outcome follow_other_targets(Setup setup, Point point) {
   for (int targets = lrand48() % 4; targets > 0; targets--) {
     Amps target = any_target(setup.drive);
     if (drand48() < 0.5) target.d = point.target.d;
-    run(&rig, (int)spread(10, 2000), target);
+    try_run(&rig, (int)spread(10, 2000), target);
   }
-  return settle(setup, rig, point.target);
+  return settle(rig, point.target);
 }
 
 // This one is simulated finely, and is first asked for a lower direct current.
@@ -294,8 +239,8 @@ static Outcome follow_a_weaker_field(Setup setup, Point point) {
   Rig rig = start(setup, point.speed);
   rig.motor.is_fine = true;
   double full_scale = setup.drive->full_scale_amps;
-  run(&rig, 500, (Amps){point.target.d - between(0, 0.2) * full_scale, between(-0.8, 0.8) * full_scale});
-  return settle(setup, rig, point.target);
+  try_run(&rig, 500, (Amps){point.target.d - between(0, 0.2) * full_scale, between(-0.8, 0.8) * full_scale});
+  return settle(rig, point.target);
 }
 
 // Draws motors, with every setup in turn, and takes each to a point that `find` gives it.
