@@ -3,7 +3,7 @@
 #ifndef MODEL_H
 #define MODEL_H
 
-#include "bench.h"
+#include "advice.h"
 
 typedef struct {
   double proportional_gain, integral_gain, clamp, integral;

@@ -1,4 +1,4 @@
-// Records a run of the simulated motor at a fixed speed, with the model in control.
+// Records a run of the simulated fan at a fixed speed, with the model in control.
 //
 //     record [--with-speed] SPEED AMPS_D AMPS_Q AMPS_D AMPS_Q ... > run.csv
 //
@@ -8,7 +8,7 @@
 #include <stdlib.h>
 #include <string.h>
 
-#include "model.h"
+#include "rig.h"
 
 int main(int argc, char **argv) {
   bool uses_speed = argc > 1 && strcmp(argv[1], "--with-speed") == 0;
@@ -22,17 +22,14 @@ int main(int argc, char **argv) {
   for (int i = 1; i < argc; i++) printf(" %s", argv[i]);
   puts("\ncurrent_a,current_b,current_c,angle,target_d,target_q");
 
-  Motor motor = {.drive = &fan, .angle = 1, .speed = atof(argv[speed_at]), .is_late = uses_speed};
-  foc_State state = tuned_state(&fan);
-  if (uses_speed) use_speed(&state, &fan, motor.is_late);
-  Model model = model_of(state);
+  Setup setup = {&fan, .is_late = uses_speed, .uses_speed = uses_speed};
+  Rig rig = with_model(start(setup, atof(argv[speed_at])));
   for (int pair = speed_at + 1; pair < argc; pair += 2) {
     for (int cycle = 0; cycle < 100; cycle++) {
-      foc_Inputs inputs = motor_sense(&motor, atof(argv[pair]), atof(argv[pair + 1]));
+      run(&rig, 1, (Amps){atof(argv[pair]), atof(argv[pair + 1])});
+      foc_Inputs inputs = rig.inputs;
       printf("%d,%d,%d,%d,%d,%d\n", inputs.current_a, inputs.current_b, inputs.current_c,
              inputs.angle, inputs.target_d, inputs.target_q);
-      ModelOutput output = model_step(&model, inputs);
-      motor_drive(&motor, output.duties[0], output.duties[1], output.duties[2]);
     }
   }
 }

@@ -8,6 +8,7 @@
 #include <stdlib.h>
 
 #include "bench.h"
+#include "model.h"
 
 // Each test's main fills this in.
 static foc_I16Array256 sines;
@@ -17,6 +18,9 @@ typedef struct {
   Setup setup;
   foc_State state;
   Motor motor;
+  // After `with_model`, the model runs the cycles, and the state and the result aren't used.
+  bool is_modeled;
+  Model model;
   // What the last cycle was given, and what the library made of it.
   foc_Inputs inputs;
   foc_DutiesOrFault result;
@@ -44,6 +48,13 @@ static inline Rig start_at(Setup setup, double speed, double angle) {
 // For a test that has no angle in mind. This one lines up with no phase.
 static inline Rig start(Setup setup, double speed) { return start_at(setup, speed, 1); }
 
+// Puts the floating-point model in the library's place, from the same state.
+static inline Rig with_model(Rig rig) {
+  rig.is_modeled = true;
+  rig.model = model_of(rig.state);
+  return rig;
+}
+
 static inline void print_setup(FILE *out, Setup setup) {
   fprintf(out, "%s, %s timer, %s, %s", setup.drive->name, setup.is_late ? "late" : "prompt",
           setup.cuts_quadrature_first ? "quadrature cut" : "angle kept",
@@ -54,6 +65,7 @@ static inline void print_setup(FILE *out, Setup setup) {
 __attribute__((noreturn, format(printf, 2, 3)))
 static inline void fail(const Rig *rig, const char *why, ...) {
   double amps_per_count = rig->setup.drive->full_scale_amps / foc_full_scale;
+  if (rig->is_modeled) fputs("the model's ", stderr);
   print_setup(stderr, rig->setup);
   fprintf(stderr, ", %g rad/s, asked for (%.3f, %.3f) A, at (%.3f, %.3f): ", rig->motor.speed,
           rig->inputs.target_d * amps_per_count, rig->inputs.target_q * amps_per_count, rig->motor.amps_d,
@@ -82,9 +94,15 @@ static inline bool try_cycle(Rig *rig, Amps target) {
   if (rig->is_refused) return false;
 
   rig->inputs = motor_sense(&rig->motor, target.d, target.q);
-  rig->result = foc_step(&rig->state, &rig->inputs, &sines);
-  rig->is_refused = rig->result.kind != foc_DutiesOrFault_ok;
-  if (!rig->is_refused) motor_drive(&rig->motor, rig->result.ok.a, rig->result.ok.b, rig->result.ok.c);
+  if (rig->is_modeled) {
+    ModelOutput output = model_step(&rig->model, rig->inputs);
+    rig->is_refused = output.has_tripped;
+    if (!rig->is_refused) motor_drive(&rig->motor, output.duties[0], output.duties[1], output.duties[2]);
+  } else {
+    rig->result = foc_step(&rig->state, &rig->inputs, &sines);
+    rig->is_refused = rig->result.kind != foc_DutiesOrFault_ok;
+    if (!rig->is_refused) motor_drive(&rig->motor, rig->result.ok.a, rig->result.ok.b, rig->result.ok.c);
+  }
   return !rig->is_refused;
 }
 

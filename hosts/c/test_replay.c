@@ -9,6 +9,7 @@
 #include <stdlib.h>
 #include <string.h>
 
+#include "bench.h"
 #include "model.h"
 
 typedef struct {
@@ -96,9 +97,9 @@ static void replay(const char *path, bool cuts_quadrature_first) {
   if (!fgets(line, sizeof line, run)) give_up(path, 0, "it's empty");
   bool uses_speed = sscanf(line, "# record --with-speed %lf", &speed) == 1;
 
-  foc_State state = tuned_state(&fan);
-  state.cuts_quadrature_first = cuts_quadrature_first;
-  if (uses_speed) use_speed(&state, &fan, true);
+  foc_State state = advised_state((Setup){&fan, .is_late = uses_speed,
+                                          .cuts_quadrature_first = cuts_quadrature_first,
+                                          .uses_speed = uses_speed});
   int cycles = 0, saturated = 0, tripped = 0;
   double worst_ticks = 0, worst_counts = 0;
   while (fgets(line, sizeof line, run)) {
