@@ -89,11 +89,23 @@ static inline int32_t clip(int32_t counts, Ends ends) {
   return counts < ends.low ? ends.low : counts > ends.high ? ends.high : counts;
 }
 
-// Reads phases A and B by sensors that clip, and works out C from them.
-static inline foc_Inputs through_two_sensors(foc_Inputs inputs, Ends a, Ends b) {
-  inputs.current_a = clip(inputs.current_a, a);
-  inputs.current_b = clip(inputs.current_b, b);
-  inputs.current_c = -inputs.current_a - inputs.current_b;
+// With a count of 2, phase C is worked out from the other two. With 0, the sensors are ideal.
+typedef struct {
+  int count;
+  Ends ends[3];
+} Sensors;
+
+static inline Sensors two_sensors(Ends ends) { return (Sensors){2, {ends, ends}}; }
+
+// What the sensors make of the currents that `motor_sense` gave.
+static inline foc_Inputs through_sensors(foc_Inputs inputs, Sensors sensors) {
+  if (sensors.count == 0) return inputs;
+
+  int32_t current_c = -inputs.current_a - inputs.current_b;
+  inputs.current_a = clip(inputs.current_a, sensors.ends[0]);
+  inputs.current_b = clip(inputs.current_b, sensors.ends[1]);
+  inputs.current_c =
+      sensors.count == 3 ? clip(current_c, sensors.ends[2]) : -inputs.current_a - inputs.current_b;
   return inputs;
 }
 

@@ -26,7 +26,7 @@ static void timer_interrupt(void) {
   if (!is_bridge_on) return;
 
   // These are the phase currents, the rotor's angle and speed, and the targets.
-  foc_Inputs inputs = through_two_sensors(motor_sense(&motor, 0, wanted_amps), amplifier, amplifier);
+  foc_Inputs inputs = through_sensors(motor_sense(&motor, 0, wanted_amps), two_sensors(amplifier));
   foc_DutiesOrFault result = foc_step(&state, &inputs, &sines);
   if (result.kind == foc_DutiesOrFault_ok) {
     compare_registers = result.ok;

@@ -13,11 +13,13 @@
 // Each test's main fills this in.
 static foc_I16Array256 sines;
 
-// A test may change the state and the motor between runs, and copy a rig to try two things from one start.
+// A test may change the state, the motor and the sensors between runs, and copy a rig to try two
+// things from one start.
 typedef struct {
   Setup setup;
   foc_State state;
   Motor motor;
+  Sensors sensors;
   // After `with_model`, the model runs the cycles, and the state and the result aren't used.
   bool is_modeled;
   Model model;
@@ -93,7 +95,7 @@ static inline void expect_at(const Rig *rig, Amps amps, double tolerance) {
 static inline bool try_cycle(Rig *rig, Amps target) {
   if (rig->is_refused) return false;
 
-  rig->inputs = motor_sense(&rig->motor, target.d, target.q);
+  rig->inputs = through_sensors(motor_sense(&rig->motor, target.d, target.q), rig->sensors);
   if (rig->is_modeled) {
     ModelOutput output = model_step(&rig->model, rig->inputs);
     rig->is_refused = output.has_tripped;

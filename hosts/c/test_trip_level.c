@@ -1,84 +1,53 @@
-// Drives the simulated motor through sensors that clip, and checks that the trip level stops it
+// Drives the simulated motors through sensors that clip, and checks that the trip level stops them
 // before the current runs away, and does nothing else.
 #include <assert.h>
-#include <stdio.h>
-#include <stdlib.h>
 #include <string.h>
 
-#include "bench.h"
+#include "rig.h"
 
 #define DRAWS 2000
 
 static const Ends amplifier = {-28800, 28800};
 static const Ends converter = {-32768, 32752};
 
-typedef struct {
-  foc_State state;
-  Motor motor;
-  Ends ends;
-  double peak_amps;
-} Rig;
-
-static foc_I16Array256 sines;
-
 static Rig start_fan(Ends ends, uint16_t trip_level, double speed, bool is_late) {
-  Rig rig = {tuned_state(&fan), {.drive = &fan, .speed = speed, .is_late = is_late}, ends, 0};
+  Rig rig = start_at((Setup){&fan, .is_late = is_late}, speed, 0);
+  rig.sensors = two_sensors(ends);
   rig.state.trip_level = trip_level;
   return rig;
 }
 
-static foc_DutiesOrFault run_cycle(Rig *rig, Amps target) {
-  foc_Inputs actual = motor_sense(&rig->motor, target.d, target.q);
-  foc_Inputs inputs = through_two_sensors(actual, rig->ends, rig->ends);
-  foc_DutiesOrFault result = foc_step(&rig->state, &inputs, &sines);
-  if (result.kind == foc_DutiesOrFault_ok) {
-    motor_drive(&rig->motor, result.ok.a, result.ok.b, result.ok.c);
-    rig->peak_amps = fmax(rig->peak_amps, hypot(rig->motor.amps_d, rig->motor.amps_q));
-  }
-  return result;
+// Returns the most current on the way.
+static double run_until_tripped(Rig rig, int most_cycles, Amps target) {
+  double peak_amps = try_run(&rig, most_cycles, target).peak_amps;
+  assert(rig.is_refused && rig.result.failed == foc_Fault_current_out_of_range);
+  return peak_amps;
 }
 
-static bool is_refused_within(Rig *rig, int cycles, Amps target) {
-  for (int cycle = 0; cycle < cycles; cycle++) {
-    foc_DutiesOrFault result = run_cycle(rig, target);
-    if (result.kind == foc_DutiesOrFault_ok) continue;
-    assert(result.failed == foc_Fault_current_out_of_range);
-    return true;
-  }
-  return false;
-}
-
+// README.md warns of this runaway.
 static void test_amplifiers_end(double amps_d, bool is_late) {
   Rig unguarded = start_fan(amplifier, 0, 0, is_late);
-  assert(!is_refused_within(&unguarded, 20000, (Amps){amps_d, 0}));
-  assert(fabs(hypot(unguarded.motor.amps_d, unguarded.motor.amps_q) - 34.6) < 0.05);
+  run(&unguarded, 20000, (Amps){amps_d, 0});
+  assert(fabs(amps_from(&unguarded, (Amps){0, 0}) - 34.6) < 0.05);
 
-  Rig rig = start_fan(amplifier, 28800, 0, is_late);
-  assert(is_refused_within(&rig, 30, (Amps){amps_d, 0}));
-  assert(rig.peak_amps <= 17.7);
+  assert(run_until_tripped(start_fan(amplifier, 28800, 0, is_late), 30, (Amps){amps_d, 0}) <= 17.7);
 }
 
 static void test_converters_end(bool is_late) {
   Rig unguarded = start_fan(converter, 0, 0, is_late);
-  assert(!is_refused_within(&unguarded, 20000, (Amps){20, 0}));
-  assert(unguarded.peak_amps > 33);
+  assert(run(&unguarded, 20000, (Amps){20, 0}).peak_amps > 33);
 
-  Rig rig = start_fan(converter, 32752, 0, is_late);
-  assert(is_refused_within(&rig, 60, (Amps){20, 0}));
-  assert(rig.peak_amps <= 20.1);
+  assert(run_until_tripped(start_fan(converter, 32752, 0, is_late), 60, (Amps){20, 0}) <= 20.1);
 }
 
 static void test_ordinary_run_is_unchanged(bool is_late) {
   Rig rig = start_fan(amplifier, 28800, 500, is_late), unguarded = start_fan(amplifier, 0, 500, is_late);
   for (int cycle = 0; cycle < 4000; cycle++) {
-    foc_DutiesOrFault result = run_cycle(&rig, (Amps){0, 15});
-    foc_DutiesOrFault expected = run_cycle(&unguarded, (Amps){0, 15});
-    assert(result.kind == foc_DutiesOrFault_ok && expected.kind == foc_DutiesOrFault_ok);
-    assert(memcmp(&result.ok, &expected.ok, sizeof result.ok) == 0);
+    run(&rig, 1, (Amps){0, 15});
+    run(&unguarded, 1, (Amps){0, 15});
+    assert(memcmp(&rig.result.ok, &unguarded.result.ok, sizeof rig.result.ok) == 0);
   }
 }
-
-static double between(double low, double high) { return low + (high - low) * drand48(); }
 
 static int32_t largest_current(foc_Inputs inputs) {
   return fmax(abs(inputs.current_a), fmax(abs(inputs.current_b), abs(inputs.current_c)));
@@ -88,20 +57,22 @@ static int32_t largest_current(foc_Inputs inputs) {
 // them, and three targets of any size. Each cycle is judged by the motor's currents, and not by what
 // the sensors made of them. Returns whether one was refused.
 static bool test_drawn_sensors(const Drive *drive, double top_speed) {
-  int sensors = drand48() < 0.5 ? 2 : 3;
-  Ends ends[3];
+  Sensors sensors = {.count = drand48() < 0.5 ? 2 : 3};
   int32_t nearest_end = foc_full_scale;
-  for (int i = 0; i < sensors; i++) {
-    ends[i] = (Ends){-between(20000, foc_full_scale), between(20000, foc_full_scale)};
-    nearest_end = fmin(nearest_end, fmin(-ends[i].low, ends[i].high));
+  for (int i = 0; i < sensors.count; i++) {
+    Ends ends = {-between(20000, foc_full_scale), between(20000, foc_full_scale)};
+    sensors.ends[i] = ends;
+    nearest_end = fmin(nearest_end, fmin(-ends.low, ends.high));
   }
 
-  foc_State unguarded = tuned_state(drive);
-  unguarded.cuts_quadrature_first = drand48() < 0.5;
-  foc_State state = unguarded;
-  state.trip_level = drand48() < 0.5 ? nearest_end : between(1, nearest_end);
-  Motor motor = {.drive = drive, .angle = between(0, TAU), .is_late = drand48() < 0.5};
-  if (drand48() < 0.75) motor.speed = between(-top_speed, top_speed);
+  Setup setup = {drive, .cuts_quadrature_first = drand48() < 0.5};
+  uint16_t level = drand48() < 0.5 ? nearest_end : between(1, nearest_end);
+  double rotor_angle = between(0, TAU);
+  setup.is_late = drand48() < 0.5;
+  Rig rig = start_at(setup, drand48() < 0.75 ? between(-top_speed, top_speed) : 0, rotor_angle);
+  foc_State unguarded = rig.state;
+  rig.sensors = sensors;
+  rig.state.trip_level = level;
 
   Amps target = {0, 0};
   for (int cycle = 0; cycle < 300; cycle++) {
@@ -110,26 +81,20 @@ static bool test_drawn_sensors(const Drive *drive, double top_speed) {
       target = (Amps){amps * cos(angle), amps * sin(angle)};
     }
 
-    foc_Inputs actual = motor_sense(&motor, target.d, target.q);
+    foc_Inputs actual = motor_sense(&rig.motor, target.d, target.q);
     actual.current_c = -actual.current_a - actual.current_b;  // The bench rounds each by itself.
-    foc_Inputs inputs = through_two_sensors(actual, ends[0], ends[1]);
-    if (sensors == 3) inputs.current_c = clip(actual.current_c, ends[2]);
-
-    foc_DutiesOrFault result = foc_step(&state, &inputs, &sines);
-    bool is_refused = result.kind != foc_DutiesOrFault_ok;
-    if (is_refused != (largest_current(actual) >= state.trip_level)) {
-      fprintf(stderr, "%s, %d sensors, level %d: a phase of %d counts was %s\n", drive->name, sensors,
-              state.trip_level, largest_current(actual), is_refused ? "refused" : "driven");
-      exit(1);
+    try_cycle(&rig, target);
+    if (rig.is_refused != (largest_current(actual) >= level)) {
+      fail(&rig, "with %d sensors and a level of %d, a phase of %d counts was %s", sensors.count, level,
+           largest_current(actual), rig.is_refused ? "refused" : "driven");
     }
-    if (is_refused) return true;
+    if (rig.is_refused) return true;
 
     // Until then, the cycle is the one that perfect sensors would get with no level.
     foc_DutiesOrFault expected = foc_step(&unguarded, &actual, &sines);
     assert(expected.kind == foc_DutiesOrFault_ok);
-    assert(memcmp(&result.ok, &expected.ok, sizeof result.ok) == 0);
-    assert(state.d.integral == unguarded.d.integral && state.q.integral == unguarded.q.integral);
-    motor_drive(&motor, result.ok.a, result.ok.b, result.ok.c);
+    assert(memcmp(&rig.result.ok, &expected.ok, sizeof expected.ok) == 0);
+    assert(rig.state.d.integral == unguarded.d.integral && rig.state.q.integral == unguarded.q.integral);
   }
   return false;
 }
