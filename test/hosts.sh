@@ -27,7 +27,7 @@ $build/test_recovery --with-speed &
 with_speed=$!
 $build/test_recovery && wait $overshoot && wait $with_speed || { wait; exit 1; }
 
-run test_direct_limit
+run test_looser_limits
 run test_trip_level
 run test_restart
 run test_speed

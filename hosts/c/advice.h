@@ -129,11 +129,15 @@ static inline double most_bus_share(Setup setup, double speed) {
   return 0.98 * cos(speed * lag_seconds(setup));
 }
 
+// The direct current at which the field starts to reverse.
+static inline double field_reversal_amps(Setup setup) {
+  const Drive *drive = setup.drive;
+  return -(drive->webers - circle_volts(drive) * lag_seconds(setup)) / drive->henries_d;
+}
+
 // Limit 3.
 static inline double lowest_direct_for_field(Setup setup) {
-  const Drive *drive = setup.drive;
-  if (setup.uses_speed) return -0.98 * drive->webers / drive->henries_d;
-  return -(drive->webers - circle_volts(drive) * lag_seconds(setup)) / drive->henries_d;
+  return (setup.uses_speed ? 0.98 : 1) * field_reversal_amps(setup);
 }
 
 // Limit 4.
