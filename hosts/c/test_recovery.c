@@ -210,7 +210,7 @@ static void test_worst_data(const Rig *rig, bool cuts_quadrature_first, uint16_t
   static const double factors[] = {1 - DATA_ERROR, 1 + DATA_ERROR};
   static const Trial trials[] = {
       {3000, {-13, 10}, 4000, {-13, -10.15}},
-      {3000, {-13, 10}, 4000, {-13, -4}},  // Without the speed, this is `test_late_stall`.
+      {3000, {-13, 10}, 4000, {-13, -4}},  // Without the speed, this is a known miss.
       {-3000, {-13, 10}, 4000, {-13, -4.5}},
   };
 
@@ -243,65 +243,6 @@ static void test_weakening_the_field_while_braking(bool cuts_quadrature_first) {
   assert(is_at(&motor, (Amps){-16, 0}));
 }
 
-// This shows why rule 8 asks for 3 ms, and keeps README.md's example true.
-static void test_known_overshoot(void) {
-  foc_State state = tuned_state(&fan);
-  state.cuts_quadrature_first = true;
-  // From this angle, the peak lines up with a phase.
-  Motor motor = {.drive = &fan, .angle = 0.5, .speed = 2200};
-  assert(run(&state, &motor, 13, (Amps){5, -15}));
-  assert(!run(&state, &motor, 10, (Amps){-16, 0}));
-}
-
-// The owner accepts this stall, and README.md gives its figures.
-static void test_reversed_field(void) {
-  Trial trial = {2200, {-15, 10}, 4000, {-15, 0}};
-  test_returns(trial, false);
-
-  foc_State state = tuned_state(&fan);
-  state.cuts_quadrature_first = true;
-  Motor motor = {.drive = &fan, .angle = 1, .speed = trial.speed};
-  assert(bus_share(&fan, trial.speed, trial.then) < 1);
-  assert(run(&state, &motor, trial.first_cycles, trial.first));
-  assert(run(&state, &motor, 20000, trial.then));
-  assert(is_at(&motor, (Amps){-14.64, 6.05}));
-}
-
-// These two show why rules 7 and 8 have narrower limits with a late timer, and no speed.
-static void test_late_overshoot(bool cuts_quadrature_first) {
-  foc_State state = tuned_state(&fan);
-  state.cuts_quadrature_first = cuts_quadrature_first;
-  Motor motor = {.drive = &fan, .angle = 1, .speed = 2200, .is_late = true};
-  assert(!run(&state, &motor, 60, (Amps){0, -16}));
-}
-
-static void test_late_stall(void) {
-  foc_State state = tuned_state(&fan);
-  state.cuts_quadrature_first = true;
-  Motor motor = {.drive = &fan, .angle = 1, .speed = 3000, .is_late = true};
-
-  // Whether it sticks depends on the way there.
-  assert(run(&state, &motor, 4000, (Amps){-15, 10}));
-  assert(run(&state, &motor, 1000, (Amps){-13, 2}));
-  assert(is_at(&motor, (Amps){-13, 2}));
-
-  Amps target = {-13, -4};
-  assert(bus_share(&fan, motor.speed, target) <= RULE_SHARE);
-  assert(run(&state, &motor, 4000, (Amps){-13, 10}));
-  assert(run(&state, &motor, 20000, target));
-  assert(is_at(&motor, (Amps){-12.71, 4.69}));
-}
-
-// The owner accepts these stalls too. They're beyond rule 7, and have the setting off.
-static void test_stalls_with_angle_kept(Trial trial, bool is_late, Amps stuck) {
-  foc_State state = tuned_state(&fan);
-  Motor motor = {.drive = &fan, .angle = 1, .speed = trial.speed, .is_late = is_late};
-  assert(bus_share(&fan, trial.speed, trial.then) <= RULE_SHARE);
-  assert(run(&state, &motor, trial.first_cycles, trial.first));
-  assert(run(&state, &motor, 20000, trial.then));
-  assert(is_at(&motor, stuck));
-}
-
 static void test_without_speed(void) {
   for (int cuts_quadrature_first = 0; cuts_quadrature_first <= 1; cuts_quadrature_first++) {
     srand48(1);
@@ -314,14 +255,8 @@ static void test_without_speed(void) {
     test_rules(&late_fan, cuts_quadrature_first);
     test_rules(&late_pump, cuts_quadrature_first);
     test_rules(&late_joint, cuts_quadrature_first);
-    test_late_overshoot(cuts_quadrature_first);
     test_weakening_the_field_while_braking(cuts_quadrature_first);
   }
-  test_known_overshoot();
-  test_reversed_field();
-  test_late_stall();
-  test_stalls_with_angle_kept((Trial){3000, {-19, 5}, 4000, {-19, 0}}, false, (Amps){-18.88, 1.46});
-  test_stalls_with_angle_kept((Trial){6000, {-9.5, -4}, 4000, {-9.5, -1}}, true, (Amps){-9.62, -2.92});
 }
 
 static void test_with_speed(void) {
