@@ -27,6 +27,7 @@ $build/test_recovery --with-speed &
 with_speed=$!
 $build/test_recovery && wait $overshoot && wait $with_speed || { wait; exit 1; }
 
+run test_recovery_margin
 run test_known_misses
 run test_looser_limits
 run test_trip_level

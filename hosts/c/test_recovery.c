@@ -40,17 +40,6 @@ static const Rig late_joint = {&joint, true, 6000, 21, {-21, -21}, 0.6, 5000, 15
 // Rule 8 asks that each target is held for this long, which is 3 ms on the fan.
 #define LEAST_HOLD_CYCLES 60
 
-// Within these limits, a trial also fails if it's refused on the way back.
-#define TOP_SPEED 2200
-#define LOWEST_AMPS_D -12
-
-// How much of the bus circle a target may need: one with no torque, and any other.
-#define LETTING_GO_SHARE 0.995
-#define TORQUE_SHARE 0.8
-
-// A trial that starts with a larger target may overshoot the sensor's full scale, and be refused.
-#define SAFE_AMPS 17
-
 typedef struct {
   double speed;
   Amps first;
@@ -61,18 +50,6 @@ typedef struct {
 static foc_I16Array256 sines;
 
 static double between(double low, double high) { return low + (high - low) * drand48(); }
-
-static Trial any_trial(bool lets_go) {
-  Trial trial = {.speed = between(-TOP_SPEED, TOP_SPEED), .first_cycles = (int)between(1, 2000)};
-  trial.first.d = between(-fan.full_scale_amps, fan.full_scale_amps);
-  trial.first.q = between(-fan.full_scale_amps, fan.full_scale_amps);
-  do {
-    trial.then.d = between(LOWEST_AMPS_D, SAFE_AMPS);
-    trial.then.q = lets_go ? 0 : between(-SAFE_AMPS, SAFE_AMPS);
-  } while (hypot(trial.then.d, trial.then.q) > SAFE_AMPS ||
-           bus_share(&fan, trial.speed, trial.then) > (lets_go ? LETTING_GO_SHARE : TORQUE_SHARE));
-  return trial;
-}
 
 // Returns false if a cycle is refused.
 static bool run(foc_State *state, Motor *motor, int cycles, Amps target) {
@@ -95,22 +72,6 @@ static void give_up(Trial trial, bool cuts_quadrature_first, const Motor *motor,
           cuts_quadrature_first ? "quadrature cut" : "angle kept", trial.speed, trial.first.d,
           trial.first.q, trial.then.d, trial.then.q, why, motor->amps_d, motor->amps_q);
   exit(1);
-}
-
-// The motor has 50 ms to return.
-static void test_returns(Trial trial, bool cuts_quadrature_first) {
-  foc_State state = tuned_state(&fan);
-  state.cuts_quadrature_first = cuts_quadrature_first;
-  Motor motor = {.drive = &fan, .angle = 1, .speed = trial.speed};
-  if (!run(&state, &motor, trial.first_cycles, trial.first)) {
-    if (hypot(trial.first.d, trial.first.q) > SAFE_AMPS) return;
-    give_up(trial, cuts_quadrature_first, &motor, "it ran away");
-  }
-
-  if (!run(&state, &motor, 1000, trial.then)) {
-    give_up(trial, cuts_quadrature_first, &motor, "it was refused on the way back");
-  }
-  if (!is_at(&motor, trial.then)) give_up(trial, cuts_quadrature_first, &motor, "it stuck");
 }
 
 static Motor any_motor(const Rig *rig, double speed) {
@@ -246,11 +207,6 @@ static void test_weakening_the_field_while_braking(bool cuts_quadrature_first) {
 static void test_without_speed(void) {
   for (int cuts_quadrature_first = 0; cuts_quadrature_first <= 1; cuts_quadrature_first++) {
     srand48(1);
-    for (int draw = 0; draw < DRAWS; draw++) {
-      test_returns(any_trial(true), cuts_quadrature_first);
-      test_returns(any_trial(false), cuts_quadrature_first);
-    }
-
     test_rules(&prompt_fan, cuts_quadrature_first);
     test_rules(&late_fan, cuts_quadrature_first);
     test_rules(&late_pump, cuts_quadrature_first);
