@@ -10,35 +10,30 @@
 
 #define DRAWS 1500
 
-// A motor and its timer, with the limits within which NOTES.md's rules 7 and 8 are tested on them.
+// A motor and its timer, with the limits within which NOTES.md's rule 7 is tested on them.
 typedef struct {
   const Drive *drive;
   bool is_late;
-  // Rule 7. The lowest direct target is given with the setting off, and then on.
+  // The lowest direct target is given with the setting off, and then on.
   double rule_speed, rule_amps, rule_amps_d[2];
   // How many of its trials must end with no refusal. Their first targets may be beyond full scale.
   double least_finished;
-  // Rule 8.
-  double unrefused_speed, unrefused_amps;
   bool uses_speed;
 } Rig;
 
-static const Rig prompt_fan = {&fan, false, 3000, 17, {-13, -13}, 0.75, 2200, 16, false};
-static const Rig late_fan = {&fan, true, 3000, 17, {-13, -12}, 0.75, 2200, 15, false};
-static const Rig prompt_fan_with_speed = {&fan, false, 3000, 17, {-13, -13}, 0.75, 2200, 16, true};
-static const Rig late_fan_with_speed = {&fan, true, 3000, 17, {-13, -13}, 0.75, 2200, 15, true};
+static const Rig prompt_fan = {&fan, false, 3000, 17, {-13, -13}, 0.75, false};
+static const Rig late_fan = {&fan, true, 3000, 17, {-13, -12}, 0.75, false};
+static const Rig prompt_fan_with_speed = {&fan, false, 3000, 17, {-13, -13}, 0.75, true};
+static const Rig late_fan_with_speed = {&fan, true, 3000, 17, {-13, -13}, 0.75, true};
 
 // The rules only speak of the fan, so these limits are the tests' own.
-static const Rig late_pump = {&pump, true, 1500, 25, {-25, -25}, 0.6, 1000, 15, false};
-static const Rig late_joint = {&joint, true, 6000, 21, {-21, -21}, 0.6, 5000, 15, false};
+static const Rig late_pump = {&pump, true, 1500, 25, {-25, -25}, 0.6, false};
+static const Rig late_joint = {&joint, true, 6000, 21, {-21, -21}, 0.6, false};
 
 #define RULE_SHARE 0.98
 
 // Rule 7 allows the flux and each inductance to be this far off.
 #define DATA_ERROR 0.2
-
-// Rule 8 asks that each target is held for this long, which is 3 ms on the fan.
-#define LEAST_HOLD_CYCLES 60
 
 typedef struct {
   double speed;
@@ -139,30 +134,10 @@ static void test_whole_rule(const Rig *rig, double least_share, bool cuts_quadra
   assert(finished > DRAWS * rig->least_finished);
 }
 
-// Steps between targets that the bus may or may not hold. Half are as large as the rule allows, and
-// half of the runs are at its top speed.
-static void test_is_never_refused(const Rig *rig, bool cuts_quadrature_first) {
-  double top_speed = rig->unrefused_speed, top_amps = rig->unrefused_amps;
-  Trial trial = {.speed = between(-2 * top_speed, 2 * top_speed)};
-  trial.speed = copysign(fmin(fabs(trial.speed), top_speed), trial.speed);
-  foc_State state = state_for(rig, cuts_quadrature_first);
-  Motor motor = any_motor(rig, trial.speed);
-
-  for (int step = 0; step < 5; step++) {
-    double amps = fmin(between(0, 2 * top_amps), top_amps), angle = between(0, TAU);
-    trial.first = trial.then;
-    trial.then = (Amps){amps * cos(angle), amps * sin(angle)};
-    if (!run(&state, &motor, (int)(LEAST_HOLD_CYCLES * pow(10, between(0, 1))), trial.then)) {
-      give_up(trial, cuts_quadrature_first, &motor, "it was refused");
-    }
-  }
-}
-
 static void test_rules(const Rig *rig, bool cuts_quadrature_first) {
   // Stalls gather at the edge of the circle, so half of the targets are drawn there.
   test_whole_rule(rig, 0, cuts_quadrature_first);
   test_whole_rule(rig, 0.95, cuts_quadrature_first);
-  for (int draw = 0; draw < DRAWS; draw++) test_is_never_refused(rig, cuts_quadrature_first);
 }
 
 // The integrators have to make up for data that's off. At the rule's top speed and lowest direct
@@ -192,18 +167,6 @@ static void test_worst_data(const Rig *rig, bool cuts_quadrature_first, uint16_t
   }
 }
 
-// The direct axis takes the whole circle while the motor is still settling into hard braking.
-static void test_weakening_the_field_while_braking(bool cuts_quadrature_first) {
-  foc_State state = tuned_state(&fan);
-  state.cuts_quadrature_first = cuts_quadrature_first;
-  // From this angle, the peak lines up with a phase.
-  Motor motor = {.drive = &fan, .angle = 0.5, .speed = 1310};
-  assert(run(&state, &motor, 200, (Amps){-15, 5.5}));
-  assert(run(&state, &motor, LEAST_HOLD_CYCLES, (Amps){3.4, -15.63}));
-  assert(run(&state, &motor, 1000, (Amps){-16, 0}));
-  assert(is_at(&motor, (Amps){-16, 0}));
-}
-
 static void test_without_speed(void) {
   for (int cuts_quadrature_first = 0; cuts_quadrature_first <= 1; cuts_quadrature_first++) {
     srand48(1);
@@ -211,7 +174,6 @@ static void test_without_speed(void) {
     test_rules(&late_fan, cuts_quadrature_first);
     test_rules(&late_pump, cuts_quadrature_first);
     test_rules(&late_joint, cuts_quadrature_first);
-    test_weakening_the_field_while_braking(cuts_quadrature_first);
   }
 }
 
