@@ -19,13 +19,12 @@ done
 
 run test_replay test/runs/*.csv
 
-# These three are slow, so they run side by side.
-compile test_recovery
+# These two are slow, so they run beside the rest.
+trap wait EXIT
 run test_overshoot &
 overshoot=$!
-$build/test_recovery --with-speed &
-with_speed=$!
-$build/test_recovery && wait $overshoot && wait $with_speed || { wait; exit 1; }
+run test_recovery &
+recovery=$!
 
 run test_recovery_margin
 run test_known_misses
@@ -36,4 +35,8 @@ run test_speed
 run test_dead_time
 run test_closed_loop
 run test_sharing
+wait $overshoot
+wait $recovery
+
+# This times the cycle, so it runs last.
 run test_extremes
