@@ -132,13 +132,17 @@ static inline Response run(Rig *rig, int cycles, Amps target) {
   return response;
 }
 
-// Starts from rest, and rises evenly to the speed, unless a cycle is refused.
+// Takes a motor that's at rest evenly up to the speed, unless a cycle is refused.
+static inline void rise_to(Rig *rig, double speed, int cycles, Amps target) {
+  for (int cycle = 1; cycle <= cycles; cycle++) {
+    rig->motor.speed = speed * cycle / cycles;
+    try_cycle(rig, target);
+  }
+}
+
 static inline Rig spin_up(Setup setup, double speed, int cycles, Amps target) {
   Rig rig = start(setup, 0);
-  for (int cycle = 1; cycle <= cycles; cycle++) {
-    rig.motor.speed = speed * cycle / cycles;
-    try_cycle(&rig, target);
-  }
+  rise_to(&rig, speed, cycles, target);
   return rig;
 }
 

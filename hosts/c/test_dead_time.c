@@ -60,6 +60,15 @@ static void test_ripple_at_the_very_edge(Rig rig) {
   assert(fabs(ripple_amps(LIBRARY, rig, DEAD_TICKS, target) - 0.18) < 0.01);
 }
 
+// README.md warns of this mistake, which is to give the nanoseconds in place of the ticks. No cycle is refused.
+static void test_far_too_high(Rig rig) {
+  Amps nothing = {0, 0};
+  rig.motor.speed = 200;
+  assert(ripple_amps(LIBRARY, rig, DEAD_TICKS, nothing) < 0.2);
+  double amps = ripple_amps(LIBRARY, rig, 500, nothing);
+  assert(7 <= amps && amps <= 7.7);
+}
+
 int main(void) {
   fill_sine_table(&sines);
   assert(seconds_to_ticks(&joint, 0.5e-6) == DEAD_TICKS);
@@ -69,6 +78,7 @@ int main(void) {
       rig.motor.dead_ticks = DEAD_TICKS;
       test_edge_of_the_bus(rig);
       if (is_late) test_ripple_at_the_very_edge(rig);
+      if (is_late) test_far_too_high(rig);
       for (Loop loop = LIBRARY; loop <= MODEL; loop++) {
         test_ripple(loop, rig, 200, 0.10, 0.025);
         test_ripple(loop, rig, 1000, 0.15, 0.05);

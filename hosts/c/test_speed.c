@@ -76,6 +76,28 @@ static void test_flux_without_inductances(bool cuts_quadrature_first, double ang
   expect_at(&rig, target, 0.05);
 }
 
+static Rig brake_pump_with_data_off(Setup setup, uint16_t clamp, Amps target) {
+  Rig rig = start(setup, 0);
+  rig.state.d.clamp = rig.state.q.clamp = clamp;
+  rig.state.flux *= 1.2;
+  rig.state.inductance_d *= 0.8;
+  rise_to(&rig, 4000, 20000, target);
+  run(&rig, 20000, target);
+  return rig;
+}
+
+// The integrators make up for data that's off, but only as far as their clamps allow. With the lower
+// clamps, the pump drives when it's asked to brake.
+static void test_pump_with_data_off(bool is_late, bool cuts_quadrature_first) {
+  Setup setup = {&pump, is_late, cuts_quadrature_first, .uses_speed = true};
+  Amps target = {-24, -2};
+  Rig advised = brake_pump_with_data_off(setup, UINT16_MAX, target);
+  expect_at(&advised, target, 0.03);
+
+  Rig clamped = brake_pump_with_data_off(setup, foc_max_voltage, target);
+  expect_at(&clamped, (Amps){-24, 0.48}, 0.03);
+}
+
 int main(void) {
   fill_sine_table(&sines);
   test_fans_settings();
@@ -90,6 +112,8 @@ int main(void) {
       test_flux_without_inductances(cuts_quadrature_first, angle, foc_max_voltage, 3000, 2.25);
       test_flux_without_inductances(cuts_quadrature_first, angle, UINT16_MAX, 5000, 2.39);
     }
+    test_pump_with_data_off(false, cuts_quadrature_first);
+    test_pump_with_data_off(true, cuts_quadrature_first);
   }
   puts("speed: passed");
 }
