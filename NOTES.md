@@ -21,16 +21,16 @@ README.md explains the terms, and describes the simulated motors. The tests cite
 11. A motor that's started again at rest as README.md advises, and asked for nothing, draws nothing.
 
 ## Other rules
-- The turn ahead and each feed-forward are rounded once, to the nearest count, with halves away from zero. A feed-forward is limited to ±1,048,576 counts, and the clamps don't bound it.
-- The loop never clears its integrals, since one cycle can't know how long the bridge was off. That's the caller's job, as README.md says.
 - If the caller lowers a clamp, or presets an integral outside it, the next cycle starts from the clamp.
-- In each saturated cycle, an integrator closes integral gain / (proportional gain + integral gain) of the gap to its axis's voltage minus its feed-forward, and stops once that's less than one count of error would ask for. So an integral gain of 0 moves nothing. README.md says when the direct one goes on, or stops, instead.
-- The dead time moves each duty cycle up if its phase's reading is above the exact mean of the three, down if it's below, and not at all if it's equal. Then the three are centered again. Only the readings give the direction, however small they are.
-- If that move would leave the bus circle, the cycle uses the largest whole number of ticks that doesn't, which may be 0. It's the same number for all three phases.
+- In each saturated cycle, an integrator closes integral gain / (proportional gain + integral gain) of the gap to its axis's voltage minus its feed-forward. It stops at its clamp, or once the gap is less than one count of error would ask for. So an integral gain of 0 moves nothing.
+- The direct integrator has two exceptions to that, both while its axis asks for a negative voltage, or none. If that's no more than the whole circle, it adds up its error as usual, to win its voltage back. If it's more, and `cuts_quadrature_first` is set, it does the same, but leaves out any part that would take its axis further beyond the circle.
+- A regulator's voltage counts this cycle's error in its integral.
+- The turn ahead and each feed-forward are rounded once, to the nearest count, with halves away from zero. The clamps don't bound a feed-forward.
 - The highest and lowest duty cycles are centered in the period, with an odd tick above the highest, so no voltage is half the period on every phase. Line-to-line voltages are rounded toward zero.
-- Outside rule 7, a motor may swing, or stick short of a target that the bus can hold, with no fault. The loop doesn't check README.md's limits, since one cycle can't know whether a motor will settle.
+- The dead time compares each reading with the exact mean of the three, however small they are, and doesn't move a phase that equals it. A move that's cut short is the same whole number of ticks for all three phases, and may be 0.
 - An offset that all three current sensors share doesn't change the duty cycles, but it counts toward the trip level and full scale.
-- A sine table is refused at every angle unless entries 0, 1 and 128 are within 32 of 0, 804 and 0, and entries 64 and 192 are within 1% of the two peaks. So an encoder's offset goes in the angle, and not in the table.
+- Sines and cosines are interpolated between the table's entries, to the nearest count.
+- A sine table is refused at every angle unless entries 0, 1 and 128 are within 32 of 0, 804 and 0, and entries 64 and 192 are within 1% of the two peaks.
 - A sine table is also refused at an angle where the length of (cos, sin) is over 32772, or more than 1% under 32768. It has to pass both at the given angle and at the one where the voltage is applied.
-- If several faults apply, a current is reported before a target, a target before the speed, and the speed before the table. A fault isn't latched, and a new kind never changes the others' numbers.
+- A new kind of fault never changes the others' numbers.
 - There's no bus-voltage input or minimum pulse width. Duty cycles can reach 0 and the whole period.

@@ -38,7 +38,7 @@ pub fn turn_ahead(angle: u16, speed: Speed, delay: u16) -> u16 {
   angle +% u16.wrap(divide_rounding(speed * Int(delay), 256))
 }
 
-// Whether these are the voltages that the motor induces, with their figures as NOTES.md gives them.
+// Whether these are the voltages that the motor induces, by README.md's formulas.
 pub spec fn FeedForward.is_from(
   self,
   speed: Int,

@@ -60,7 +60,7 @@ static void test_ripple_at_the_very_edge(Rig rig) {
   assert(fabs(ripple_amps(LIBRARY, rig, DEAD_TICKS, target) - 0.18) < 0.01);
 }
 
-// README.md warns of this mistake, which is to give the nanoseconds in place of the ticks. No cycle is refused.
+// README.md warns of this mistake, which gives the nanoseconds in place of the ticks.
 static void test_far_too_high(Rig rig) {
   Amps nothing = {0, 0};
   rig.motor.speed = 200;

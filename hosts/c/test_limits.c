@@ -31,8 +31,9 @@ static Setup no_speed(const Drive *drive) { return (Setup){drive, .is_late = tru
 
 static Setup with_speed(const Drive *drive) { return (Setup){drive, .is_late = true, .uses_speed = true}; }
 
-// Limit 6 also rules out two of the gimbal motor's targets below, so these show that limits 4 and 5 do.
-static void test_readmes_figures(void) {
+// These are worked out from README.md's formulas. Limit 6 also rules out two of the gimbal motor's
+// targets below, so the last two show that limits 4 and 5 do.
+static void test_worked_figures(void) {
   assert(fabs(top_speed(no_speed(&fan)) - 3266) < 0.5);
   assert(fabs(top_speed(with_speed(&fan)) - 12566) < 0.5);
   assert(fabs(lowest_direct_for_field(no_speed(&fan)) - -11.6) < 0.05);
@@ -269,7 +270,7 @@ int main(int argc, char **argv) {
   }
 
   fill_sine_table(&sines);
-  test_readmes_figures();
+  test_worked_figures();
   test_swings_with_no_speed();
   test_allowed_speed(no_speed(&fan), 3000, (Amps){-11, 1});
   test_allowed_speed(no_speed(&pump), 1500, (Amps){-15, 2});
